@@ -1,0 +1,15 @@
+# Notes
+
+## Open questions
+- **Who receives after a demotion?** SPEC.md says that the other members of the former peer group "still form one peer group and receive from it". We read "it" as the group: they go on receiving from one another, and the demoted mount receives from them, as in Linux. If "it" meant the demoted mount, a group would be the slave of a mount, which none of the spec's three states can say.
+- **May a step take away the last peer of a group that has slaves?** Linux allows it, and quietly makes the slaves private. Here it isn't a legal step, so a step only ever changes the mount that it names. "Shortest" means among legal steps.
+- **Does a group's name matter?** We take "exactly the edited state" to include it, so renaming a group moves each of its mounts.
+
+## Rules that must always hold
+1. Following the steps in order gives exactly the state that I saved in the editor.
+2. No shorter list of steps does that.
+3. When a mount is demoted, its former peers stay together in their group, and it receives from them.
+4. No step changes a mount that it doesn't name, or leaves a slave with no group to receive from.
+5. If I change nothing, I get no steps.
+6. It runs nothing but my editor, and leaves my snapshot alone.
+7. A mistake in my edit gives me no steps, and doesn't cost me the edit.
