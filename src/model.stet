@@ -1,0 +1,52 @@
+// The model of propagation: what a step means, and when it's legal.
+
+pub type Propagation =
+  | shared(Text)  // a peer in this group
+  | slave(Text)   // receives from this group
+  | private
+
+// Each mount's propagation, by the mount's name.
+pub type State = Map<Text, Propagation>
+
+pub type Action =
+  | share(Text)  // joins this group, or starts it
+  | slave        // demotes a peer to a slave of its own group
+  | private
+
+pub data Step { mount: Text, action: Action }
+
+pub type SpecState = SpecMap<Text, Propagation>
+
+// Returns what the action makes of a mount, or none if it doesn't apply to such a mount.
+pub spec fn outcome(current: Propagation, action: Action) -> Propagation? {
+  match action {
+    :share(group) => :shared(group)
+    :slave => if current is :shared(group) { :slave(group) } else { none }
+    :private => :private
+  }
+}
+
+// True if every slave has a peer to receive from.
+pub spec fn is_sound(state: SpecState) -> Bool {
+  every mount: Text {
+    if state.get(mount) is some(:slave(group)) {
+      any peer: Text { state.get(peer) == :shared(group) }
+    }
+  }
+}
+
+// Returns the state after a step, or none if the step isn't legal.
+pub spec fn after(state: SpecState, step: Step) -> SpecState? {
+  current = try state.get(step.mount)
+  next = state.with_entry(step.mount, try outcome(current, step.action))
+  if is_sound(next) { next } else { none }
+}
+
+// True if each step is legal in its turn, and the last one leaves exactly the goal.
+pub spec fn leads_to(state: SpecState, steps: [Step], goal: SpecState) -> Bool {
+  if steps.is_empty() {
+    return every mount: Text { state.get(mount) == goal.get(mount) }
+  }
+
+  after(state, steps[0]) is some(next) and leads_to(next, steps[1..], goal)
+}

@@ -1,0 +1,59 @@
+// A slow and obvious model for the tests, which shares only its types with the program.
+import ./model { Action, Propagation, State, Step }
+
+// Reads a state such as "a=g b<g c", in which a is a peer in g, b is its slave and c is private.
+pub fn state_of(text: Str) -> State {
+  var state = State()
+  for word in text.words() {
+    if word.cut('=') is (mount, some(group)) {
+      state[mount] = :shared(group)
+    } else if word.cut('<') is (mount, some(group)) {
+      state[mount] = :slave(group)
+    } else {
+      state[word] = :private
+    }
+  }
+
+  state
+}
+
+pub fn has_orphan(state: State) -> Bool {
+  state.any((_, each) => each is :slave(group) and not state.values().has(:shared(group)))
+}
+
+// Returns none if the step isn't legal.
+pub fn after(state: State, step: Step) -> State? {
+  var next = copy state
+  next[step.mount] = match (try state.get(step.mount), step.action) {
+    (_, :share(group)) => :shared(group)
+    (:shared(group), :slave) => :slave(group)
+    (_, :slave) => return none
+    (_, :private) => :private
+  }
+
+  if has_orphan(next) { none } else { next }
+}
+
+// Returns every way to arrange the mounts in these groups that leaves no slave without a peer.
+pub fn every_state(mounts: [Text], groups: [Text]) -> List<State> {
+  var choices: List<Propagation> = [:private]
+  for group in groups { choices.append([:shared(group), :slave(group)]) }
+
+  var states: List<State> = [State()]
+  for mount in mounts {
+    states = states.flat_map(state => choices.map(choice => {
+      var next = copy state
+      next[mount] = choice
+      next
+    }))
+  }
+
+  states.filter(state => not has_orphan(state))
+}
+
+// Returns every step for these mounts and groups, legal or not.
+pub fn every_step(mounts: [Text], groups: [Text]) -> List<Step> {
+  var actions: List<Action> = [:private, :slave]
+  for group in groups { actions.push(:share(group)) }
+  mounts.flat_map(mount => actions.map(action => Step { mount, action }))
+}
