@@ -50,3 +50,7 @@ pub spec fn leads_to(state: SpecState, steps: [Step], goal: SpecState) -> Bool {
 
   after(state, steps[0]) is some(next) and leads_to(next, steps[1..], goal)
 }
+
+pub spec fn have_same_mounts(a: State, b: State) -> Bool {
+  every mount: Text { a.has(mount) == b.has(mount) }
+}

@@ -1,0 +1,135 @@
+// The text formats: the list of mounts, which the snapshot and the editor share, and the steps.
+import ./model { Propagation, State, Step }
+import ./mounts
+
+pub type Problem =
+  | malformed(line: Int)
+  | unprintable(line: Int)
+  | repeated(line: Int, mount: Text)
+  | unknown(line: Int, mount: Text)
+  | missing(mount: Text)
+  | orphan(line: Int, mount: Text)
+
+pub fn Problem.message(self) -> Text {
+  match self {
+    :malformed(line) =>
+      "line {line}: expected MOUNT shared GROUP, MOUNT slave GROUP or MOUNT private"
+    :unprintable(line) => "line {line}: a name has a control character"
+    :repeated(line, mount) => "line {line}: {mount} is listed twice"
+    :unknown(line, mount) => "line {line}: {mount} isn't in the snapshot"
+    :missing(mount) => "{mount} is in the snapshot, but has no line"
+    :orphan(line, mount) => "line {line}: {mount} is a slave of a group that has no shared mount"
+  }
+}
+
+pub fn parse_snapshot(text: Str) -> State {
+  claim if succeeds { model.is_sound(SpecMap.of(result)) }
+
+  listing = parse(text)
+  listing.reject_orphans()
+  listing.state
+}
+
+// Reads the edited list, which has to have the snapshot's mounts and no others, in any order.
+pub fn parse_desired(text: Str, snapshot: State) -> State {
+  claim if succeeds {
+    model.is_sound(SpecMap.of(result)) and model.have_same_mounts(snapshot, result)
+  }
+
+  listing = parse(text)
+  for mount, _ in listing.state {
+    if not snapshot.has(mount) { fail Problem.unknown(listing.lines[mount], mount) }
+  }
+
+  for mount, _ in snapshot {
+    if not listing.state.has(mount) { fail Problem.missing(mount) }
+  }
+
+  listing.reject_orphans()
+  listing.state
+}
+
+// `lines` has the line number of each mount in `state`.
+type Listing { state: State = State(), lines: Map<Text, Int> = Map() }
+
+fn Listing.reject_orphans(self) {
+  if mounts.find_orphan(@state) is some(mount) { fail Problem.orphan(@lines[mount], mount) }
+}
+
+const byte_order_mark = "\u{feff}"
+
+fn parse(text: Str) -> Listing {
+  var listing = Listing {}
+  for index, line in text.trim_prefix(byte_order_mark).lines() {
+    number = index + 1
+    words = words_before_comment(line)
+    mount = words.first() else continue
+    if words.any(word => word.char_list().any(c => c.is_unsafe_to_print())) {
+      fail Problem.unprintable(number)
+    }
+
+    propagation: Propagation = match words {
+      [_, "shared", group] => :shared(group)
+      [_, "slave", group] => :slave(group)
+      [_, "private"] => :private
+      else => fail Problem.malformed(number)
+    }
+
+    if listing.state.has(mount) { fail Problem.repeated(number, mount) }
+    listing.state[mount] = propagation
+    listing.lines[mount] = number
+  }
+
+  listing
+}
+
+fn words_before_comment(line: Str) -> List<Str> {
+  var words = List<Str>()
+  for word in line.words() {
+    if word.starts_with("#") { break }
+    words.push(word)
+  }
+
+  words
+}
+
+const instructions = """
+  # Give each mount the propagation that you want, then save and quit.
+  #   MOUNT shared GROUP   a peer in GROUP, which may be a new name
+  #   MOUNT slave GROUP    receives from GROUP, which needs a shared mount
+  #   MOUNT private
+  # Keep a line for every mount. Nothing will be run.
+  """
+
+// A longer name sticks out, so that one deep path doesn't push every line off the screen.
+const widest_aligned_name = 40
+
+pub fn format_editable(state: State) -> Text {
+  widths = state.map((mount, _) => mount.char_count())
+  width = widths.filter(each => each <= widest_aligned_name).max() else 0
+  var text = "{instructions}\n"
+  for mount, propagation in state {
+    text.add("{mount.pad_end(width)}  {format_propagation(propagation)}\n")
+  }
+
+  text
+}
+
+table format_propagation(propagation: Propagation) -> Text {
+  :shared(group) => "shared {group}"
+  :slave(group)  => "slave {group}"
+  :private       => "private"
+}
+
+pub fn format_steps(steps: [Step]) -> Text {
+  var text = ""
+  for step in steps {
+    text.add(match step.action {
+      :share(group) => "share {step.mount} {group}\n"
+      :slave => "slave {step.mount}\n"
+      :private => "private {step.mount}\n"
+    })
+  }
+
+  text
+}

@@ -1,0 +1,56 @@
+import ./plain { state_of }
+
+test "a snapshot may have comments, blank lines, tabs, CR LF and a byte-order mark" {
+  text = "\u{feff}# host\r\n\r\n  a\tshared g # root\r\nb#1 slave g\nc private"
+  expect parse_snapshot(text) == state_of("a=g b#1<g c")
+  expect parse_snapshot("").is_empty()
+}
+
+test "a malformed line is refused" {
+  line = each("a", "a shared", "a slave", "a private g", "a shared g h", "a Shared g", "a slave #g")
+  expect parse_snapshot("z shared g\n{line}\n") fails Problem.malformed(2)
+}
+
+test "a snapshot can't repeat a mount, orphan a slave or hide a control character" {
+  expect parse_snapshot("a private\n\na private") fails Problem.repeated(3, "a")
+  expect parse_snapshot("a shared g\nb slave h") fails Problem.orphan(2, "b")
+  expect parse_snapshot("a shared g\u{1b}[2J") fails Problem.unprintable(1)
+}
+
+test "an edited list has the snapshot's mounts, in any order" {
+  snapshot = state_of("a=g b<g")
+  expect parse_desired("b shared h\na private", snapshot) == state_of("a b=h")
+  expect parse_desired("a shared g", snapshot) fails Problem.missing("b")
+  expect parse_desired("", snapshot) fails Problem.missing("a")
+  expect parse_desired("a shared g\nB private", snapshot) fails Problem.unknown(2, "B")
+  expect parse_desired("a private\nb slave g", snapshot) fails Problem.orphan(2, "b")
+}
+
+test "the editable list lines up all but very long names" {
+  long = "/x".repeat(30)
+  expect format_editable(state_of("/=g /café<g {long}"))
+    == "{instructions}\n/      shared g\n/café  slave g\n{long}  private\n"
+}
+
+test "the editable list reads back as it was, even if names look like keywords" {
+  for state in plain.every_state(["private", `/my\040disk`, "é#"], ["shared", "slave"]) {
+    expect parse_desired(format_editable(state), state) == state
+  }
+}
+
+test "a damaged snapshot is refused, or else survives the editor" (position: u16, damage: Char?) {
+  var chars = "# c\n/ shared g\n/a slave g # d\n/b private\n".char_list()
+  index = Int(position) % chars.size
+  if damage is some(c) { chars[index] = c } else { chars.truncate(index) }
+  state = parse_snapshot(chars.map(c => "{c}").join("")) catch _ { return }
+  expect parse_desired(format_editable(state), state) == state
+}
+
+test "each step is a line" {
+  steps = [
+    Step { mount: "/a", action: :share("g") },
+    Step { mount: "/a", action: :slave },
+    Step { mount: "/b", action: :private },
+  ]
+  expect format_steps(steps) == "share /a g\nslave /a\nprivate /b\n"
+}
