@@ -57,3 +57,34 @@ pub fn every_step(mounts: [Text], groups: [Text]) -> List<Step> {
   for group in groups { actions.push(:share(group)) }
   mounts.flat_map(mount => actions.map(action => Step { mount, action }))
 }
+
+// Returns none if any step isn't legal.
+pub fn after_all(start: State, steps: [Step]) -> State? {
+  var state = copy start
+  for step in steps { state = try after(state, step) }
+  state
+}
+
+// For each state, returns the positions of the states that one step can turn it into.
+pub fn neighbors(states: [State], steps: [Step]) -> List<List<Int>> {
+  var positions = Map<List<Propagation>, Int>()
+  for position, state in states { positions[state.values()] = position }
+  states.map(
+    state => steps.filter_map(step => after(state, step)).map(next => positions[next.values()])
+  )
+}
+
+// Returns the fewest steps from one state to each that it can reach, by a breadth-first search.
+pub fn distances(neighbors: [List<Int>], from: Int) -> Map<Int, Int> {
+  var found = Map.of_pairs([(from, 0)]), next = 0
+  while next < found.size {
+    distance = found.value_at(next)
+    for neighbor in neighbors[found.key_at(next)] {
+      _ = found.get_or_insert(neighbor, distance + 1)
+    }
+
+    next += 1
+  }
+
+  found
+}

@@ -1,0 +1,113 @@
+import ./listing
+import ./plain { state_of }
+
+fn steps_between(start: Str, goal: Str) -> Text {
+  listing.format_steps(plan(state_of(start), state_of(goal))).lines().join(", ")
+}
+
+test "an unchanged state takes no steps, in whatever order it's listed" {
+  expect steps_between("a=g b<g c", "c b<g a=g") == ""
+  expect steps_between("", "") == ""
+}
+
+test "demoting a peer takes one step" {
+  expect steps_between("a=g b=g c=g", "a=g b<g c=g") == "slave b"
+}
+
+test "any other mount joins a group before it can be its slave" {
+  expect steps_between("a b", "a<g b=g") == "share a g, share b g, slave a"
+}
+
+test "the last peer waits for its replacement, or for its slaves to leave" {
+  expect steps_between("a=g s<g b=h", "a s<g b=g") == "share b g, private a"
+  expect steps_between("a=g s<g", "a s") == "private s, private a"
+}
+
+test "a peer and its slave can change places" {
+  expect steps_between("a=g b<g", "a<g b=g") == "share b g, slave a"
+}
+
+test "a group with two peers sends first the one that frees its cycle" {
+  expect steps_between("a=g b=g s<g c=h t<h", "a b=h s<g c=g t<h")
+    == "share b h, share c g, private a"
+}
+
+test "in a ring, a mount that moves anyway stands in" {
+  expect steps_between("a=g s<g b=h t<h x", "a=h s<g b=g t<h x=k")
+    == "share x g, share a h, share b g, share x k"
+}
+
+test "if nothing else moves, one of the ring's slaves stands in" {
+  expect steps_between("a=g s<g b=h t<h x", "a=h s<g b=g t<h x")
+    == "share s g, share a h, share b g, slave s"
+}
+
+test "one stand-in visits every ring" {
+  expect steps_between("a=g s<g b=h t<h c=i u<i d=j v<j", "a=h s<g b=g t<h c=j u<i d=i v<j")
+    == "share u g, share a h, share b g, share u i, share c j, share d i, slave u"
+}
+
+// Compares the plans from each of `starts` to every state with a search of all lists of steps.
+fn expect_shortest(mount_names: [Text], groups: [Text], starts: fn(State) -> Bool) {
+  states = plain.every_state(mount_names, groups)
+  neighbors = plain.neighbors(states, plain.every_step(mount_names, groups))
+  for from, start in states {
+    if not starts(start) { continue }
+    distances = plain.distances(neighbors, from)
+    for to, goal in states {
+      steps = plan(start, goal)
+      expect plain.after_all(start, steps) == goal
+      expect steps.size == distances[to]
+    }
+  }
+}
+
+test "every plan for four mounts in two groups is as short as a search finds" {
+  set_time_limit(120s)
+  expect_shortest(["a", "b", "c", "d"], ["g", "h"], _ => true)
+}
+
+test "so is every plan from two groups with slaves and any fifth mount, given a third group" {
+  set_time_limit(120s)
+  core = state_of("a=g b<g c=h d<h")
+  expect_shortest(["a", "b", "c", "d", "e"], ["g", "h", "i"], start => {
+    core.all((mount, propagation) => start[mount] == propagation)
+  })
+}
+
+type GroupName = g | h | i | j | k | l
+type Role = peer(GroupName) | slave(GroupName) | private
+
+fn Role.propagation(self) -> model.Propagation {
+  match self {
+    :peer(group) => :shared(group.name)
+    :slave(group) => :slave(group.name)
+    :private => :private
+  }
+}
+
+// Rings and cycles seldom come up by chance. So each group starts with a peer and a slave, the
+// peers are shuffled among the groups, and the generated mounts then get in the way.
+test "shuffled groups get a legal plan" (
+  ranks: [u8; 6],
+  has_slave: [Bool; 6],
+  extras: List<(Role, Role)>,
+) {
+  shuffled = GroupName.all.sorted_by(group => ranks[Int(group)])
+  var start = State(), goal = State()
+  for index, group in GroupName.all {
+    start["peer{index}"] = :shared(group.name)
+    goal["peer{index}"] = :shared(shuffled[index].name)
+    if has_slave[index] {
+      start["slave{index}"] = :slave(group.name)
+      goal["slave{index}"] = :slave(group.name)
+    }
+  }
+
+  expect plain.after_all(start, plan(start, goal)) == goal
+  for index, (from, to) in extras {
+    start["extra{index}"] = from.propagation()
+    goal["extra{index}"] = to.propagation()
+    expect plain.after_all(start, plan(start, goal)) == goal
+  }
+}
