@@ -1,14 +1,12 @@
 // Gets the desired state from the administrator, by way of their editor.
+import file_changes
 import io
+import system
 import user
 import ./listing
 import ./model { State }
 
-pub type Failure =
-  | no_editor
-  | editor_failed(draft: Path?)
-  | file_failed(io.Error)
-  | rejected(listing.Problem)
+pub type Failure = no_editor | editor_failed(draft: Path?) | io_failed(io.Error) | gave_up
 
 pub fn Failure.message(self) -> Text {
   match self {
@@ -16,27 +14,72 @@ pub fn Failure.message(self) -> Text {
     :editor_failed(none) => "the editor failed, so there are no steps"
     :editor_failed(some(draft)) =>
       "the editor failed, so there are no steps. Your list is in {draft}"
-    :file_failed(error) => "the list couldn't be edited: {error}"
-    :rejected(problem) => "your list: {problem.message()}"
+    :io_failed(error) => "the list couldn't be edited: {error}"
+    :gave_up => "the list has a mistake, so there are no steps"
   }
 }
 
+// Opens the editor until the list has no mistake, or the administrator gives up.
 pub fn ask_for_desired(snapshot: State) -> State {
   claim if succeeds {
     model.is_sound(SpecMap.of(result)) and model.have_same_mounts(snapshot, result)
   }
 
-  text = listing.format_editable(snapshot)
-  io.print_error(text.trim_end())
-  listing.parse_desired(run_editor(text), snapshot) catch listing.Problem(problem) {
-    fail Failure.rejected(problem)
+  editable = listing.format_editable(snapshot)
+  io.print_error(editable.trim_end())
+
+  var text = run_editor(editable)
+  loop {
+    return listing.parse_desired(text, snapshot) catch problem {
+      text = offer_another_try(text, problem)
+      continue
+    }
+  }
+}
+
+// The rejected list stays on disk until the editor has returned a newer one, so that it survives a
+// Ctrl-C at the question or a failure of the editor.
+fn offer_another_try(rejected: Str, problem: listing.Problem) -> Text {
+  draft: Path? = save_draft(rejected) catch e {
+    io.print_error("Your list couldn't be saved ({e}), so here it is:\n{rejected}")
+    none
+  }
+
+  io.print_error("Mistake: {problem.message()}")
+  if draft is some(path) { io.print_error("Your list is in {path}") }
+  if not wants_another_try() { fail Failure.gave_up }
+
+  edited = run_editor(rejected)
+  if draft is some(path) {
+    io.remove(path) catch e { io.print_error("The earlier list couldn't be removed: {e}") }
+  }
+
+  edited
+}
+
+fn save_draft(text: Str) -> Path {
+  folder = io.temp_folder()
+  (name, file) = file_changes.create_temp(folder)
+  file.add(text)
+  "{folder}/{name}"
+}
+
+// The end of the input counts as no, so a run with nobody at the keyboard ends.
+fn wants_another_try() -> Bool {
+  loop {
+    io.print_error("Edit it again? [Y/n]")
+    line = io.read_stdin_line(system.no_limit) catch e { fail Failure.io_failed(e) }
+    answer = line else return false
+    match answer.utf8_lossy().trim().lower_ascii() {
+      "" | "y" | "yes" => return true
+      "n" | "no" => return false
+      else => {}
+    }
   }
 }
 
 fn run_editor(text: Str) -> Text {
-  outcome = user.any_editor(text, io.temp_folder(), ".mounts") catch e {
-    fail Failure.file_failed(e)
-  }
+  outcome = user.any_editor(text, io.temp_folder(), ".mounts") catch e { fail Failure.io_failed(e) }
 
   match outcome {
     :saved(edited) => edited

@@ -1,7 +1,9 @@
 // These tests run the real main on a simulated machine.
 import io
 import system
-import server/scenarios { CommandResult, read_file, run_command, write_file }
+import server/scenarios {
+  CommandResult, becomes_true, main_host, read_file, run_command, start_command, write_file,
+}
 
 const snapshot = "/a shared g\n/b slave g\n/c private\n"
 const shown = listing.format_editable(listing.parse_snapshot(snapshot) catch _ { panic("invalid") })
@@ -101,12 +103,53 @@ test "what a failed editor saved is kept, but not planned" with scenarios {
   })
 }
 
-test "a mistake in the list gives no steps" with scenarios {
+const mistaken = "/a private\n/b slave g\n/c private\n"
+const corrected = "/a private\n/b slave g\n/c shared g\n"
+
+fn drafts() -> List<Text> {
+  var names = List<Text>()
+  main_host().edit_disk(disk => { names = disk.files.keys() })
+  names.filter(name => name.contains("drafts/") and not name.ends_with("/other"))
+}
+
+test "a mistake in the list gives no steps, and the list is kept" with scenarios {
   with_tool(() => {
-    expect run_with_edits(["/a private\n/b slave g\n/c private\n"]) == CommandResult {
+    outcome = run_with_edits([mistaken, corrected], input: each("", "n\n", " No \n"))
+    expect outcome == CommandResult {
       exit_code: 1,
-      stderr: "{shown}propagation-planner: your list: line 2: "
-        + "/b is a slave of a group that has no shared mount\n",
+      stderr: "{shown}Mistake: line 2: /b is a slave of a group that has no shared mount\n"
+        + "Your list is in {drafts()[0]}\nEdit it again? [Y/n]\n"
+        + "propagation-planner: the list has a mistake, so there are no steps\n",
     }
+
+    expect draft_of(outcome) == mistaken
+  })
+}
+
+test "another try starts from the rejected list, and leaves no draft" with scenarios {
+  with_tool(() => {
+    outcome = run_with_edits([mistaken, "oops\n", corrected], input: "\nwhat?\nY\n")
+    expect outcome.exit_code == 0 and outcome.stdout == "share /c g\nprivate /a\n"
+    expect read_file("opened") == "{shown}{mistaken}oops\n"
+    expect drafts().is_empty()
+  })
+}
+
+test "the rejected list is kept if the editor then fails" with scenarios {
+  with_tool(() => {
+    outcome = run_with_edits([mistaken], input: "y\n")
+    expect outcome.exit_code == 1 and outcome.stdout == ""
+    expect draft_of(outcome) == mistaken
+  })
+}
+
+test "the rejected list is kept after Ctrl-C at the question" with scenarios {
+  with_tool(() => {
+    write_file("edits", mistaken)
+    process = start_command("snapshot", has_terminal: true)
+    expect becomes_true(1m, () => process.terminal_output().contains("[Y/n]"))
+    process.signal(:int)
+    expect process.wait_for_exit(1m) == 130
+    expect drafts().map(name => read_file(name)) == [some(mistaken)]
   })
 }

@@ -44,3 +44,8 @@ diff original snapshot
 code=0
 EDITOR='cp desired' "$PROGRAM" snapshot < /dev/null > /dev/full 2> err || code=$?
 [ "$code" = 3 ]
+
+# A rejected list is kept where the message says.
+expect_exit 1 'sed -i s/private/privat/' < /dev/null
+diff /dev/null out
+grep -q 'box2:/srv  privat$' "$(sed -n 's/^Your list is in //p' err)"
