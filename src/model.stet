@@ -54,3 +54,10 @@ pub spec fn leads_to(state: SpecState, steps: [Step], goal: SpecState) -> Bool {
 pub spec fn have_same_mounts(a: State, b: State) -> Bool {
   every mount: Text { a.has(mount) == b.has(mount) }
 }
+
+// True if no list of legal steps from `start` to `goal` is shorter than `count`.
+pub spec fn takes_at_least(start: State, goal: State, count: Int) -> Bool {
+  every steps: [Step] {
+    if leads_to(SpecMap.of(start), steps, SpecMap.of(goal)) { steps.size >= count }
+  }
+}

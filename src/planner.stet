@@ -1,4 +1,5 @@
 // Checks the schedule's steps before anyone sees them.
+import ./bound
 import ./model { State, Step }
 import ./mounts
 import ./schedule
@@ -8,10 +9,15 @@ pub fn plan(start: State, goal: State) -> List<Step> {
   proved require model.is_sound(SpecMap.of(start)), model.is_sound(SpecMap.of(goal))
   proved require model.have_same_mounts(start, goal)
   claim model.leads_to(SpecMap.of(start), result, SpecMap.of(goal))
+  claim model.takes_at_least(start, goal, result.size)
   claim if start == goal { result.is_empty() }
 
   if start == goal { return [] }
-  steps = schedule.propose(start, goal)
+  schedule.Proposal { steps, rings } = schedule.propose(start, goal)
   if not mounts.reaches(start, steps, goal) { panic("the steps don't give the desired state") }
+  if bound.fewest_steps(start, goal, rings) != steps.size {
+    panic("the steps may not be the fewest")
+  }
+
   steps
 }

@@ -77,6 +77,7 @@ test "so is every plan from two groups with slaves and any fifth mount, given a 
 
 type GroupName = g | h | i | j | k | l
 type Role = peer(GroupName) | slave(GroupName) | private
+type Extras = List<(Role, Role)> where it.size <= 16
 
 fn Role.propagation(self) -> model.Propagation {
   match self {
@@ -87,11 +88,12 @@ fn Role.propagation(self) -> model.Propagation {
 }
 
 // Rings and cycles seldom come up by chance. So each group starts with a peer and a slave, the
-// peers are shuffled among the groups, and the generated mounts then get in the way.
-test "shuffled groups get a legal plan" (
+// peers are shuffled among the groups, and the generated mounts then get in the way. These are too
+// large to search, but `plan` panics unless it can show that its steps are the fewest.
+test "shuffled groups get a legal and shortest plan" (
   ranks: [u8; 6],
   has_slave: [Bool; 6],
-  extras: List<(Role, Role)>,
+  extras: Extras,
 ) {
   shuffled = GroupName.all.sorted_by(group => ranks[Int(group)])
   var start = State(), goal = State()

@@ -5,6 +5,7 @@
 // has its peers. So the only thing that can hold up a move is a slave that stays as it is, since
 // the last peer of its group can't leave until another has come.
 import graph
+import ./bound { RingGroup, Rings }
 import ./model { Propagation, State, Step }
 
 type Schedule {
@@ -13,7 +14,10 @@ type Schedule {
   waiting: Map<Text, List<Step>> = Map(),
 }
 
-pub fn propose(start: State, goal: State) -> List<Step> {
+// `rings` is the reason why there are more steps than the mounts would each need alone.
+pub data Proposal { steps: List<Step>, rings: Rings }
+
+pub fn propose(start: State, goal: State) -> Proposal {
   var kept_slaves = Map<Text, Text>(), keeps_a_peer = Set<Text>()
   for mount, current in start {
     if move(current, goal[mount]) is not none { continue }
@@ -41,6 +45,7 @@ pub fn propose(start: State, goal: State) -> List<Step> {
   cycles = schedule.cycles()
   for cycle in cycles { schedule.send_spare_peer(cycle) }
   rings = cycles.filter(cycle => schedule.waiting.has(cycle[0]))
+  evidence = schedule.describe_rings(rings, kept_slaves)
   schedule.break_rings(rings, kept_slaves)
 
   for mount, current in start {
@@ -49,7 +54,7 @@ pub fn propose(start: State, goal: State) -> List<Step> {
     }
   }
 
-  schedule.steps
+  Proposal { steps: schedule.steps, rings: evidence }
 }
 
 // Returns none if the mount is already as it should be, or only has to be demoted.
@@ -115,4 +120,20 @@ fn Schedule.break_rings(edit self, rings: [List<Text>], kept_slaves: Map<Text, T
   }
 
   @steps.push(last_step)
+}
+
+fn Schedule.describe_rings(self, rings: [List<Text>], kept_slaves: Map<Text, Text>) -> Rings {
+  var described = Rings {}
+  for ring in rings {
+    described.intact.add(ring[0])
+    for group in ring {
+      described.groups[group] = RingGroup {
+        ring: ring[0],
+        peer: @waiting[group][0].mount,
+        slave: kept_slaves[group],
+      }
+    }
+  }
+
+  described
 }

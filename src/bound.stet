@@ -1,0 +1,199 @@
+// Works out how many steps any plan must take, so that a plan of that length is the shortest.
+//
+// Each mount needs its own steps. Each ring (see schedule.stet) needs one more, from the stand-in
+// that breaks it. And if every mount that has to move is in a ring, the stand-in needs one more to
+// get back. The proof shows that no legal step lowers that total by more than one.
+import ./model { Propagation, SpecState, State, Step }
+
+// A group in a ring, with its only peer, and one slave that stays.
+pub data RingGroup { ring: Text, peer: Text, slave: Text }
+
+// A ring is named after one of its groups. `intact` has those that no step has broken yet.
+pub data Rings { groups: Map<Text, RingGroup> = Map(), intact: Set<Text> = Set() }
+
+// Returns a number of steps that no plan can beat, or none if `rings` aren't really stuck.
+pub fn fewest_steps(start: State, goal: State, rings: Rings) -> Int? {
+  proved require model.have_same_mounts(start, goal)
+  claim if result is some(fewest) { model.takes_at_least(start, goal, fewest) }
+
+  are_stuck = rings.intact.all(ring => rings.ring_of(ring) == ring)
+    and rings.groups.all((group, entry) => {
+      is_held(
+        group,
+        start.get(entry.peer),
+        goal.get(entry.peer),
+        start.get(entry.slave),
+        goal.get(entry.slave),
+      )
+    })
+    and start.all((mount, current) => rings.gets_no_help(mount, current, goal.get(mount)))
+  if not are_stuck { return none }
+
+  needs_volunteer = not rings.intact.is_empty()
+    and not start.any((mount, current) => rings.can_stand_in(current, goal.get(mount)))
+  own = start.entry_list().sum(entry => own_steps(entry.value, goal.get(entry.key)))
+  fewest = own + rings.intact.size + Int(needs_volunteer)
+
+  spec from = SpecMap.of(start)
+  spec to = SpecMap.of(goal)
+  prove rings.are_stuck(from, to), fewest == steps_left(from, to, rings)
+  prove every steps: [Step] {
+    if model.leads_to(from, steps, to) { steps.size >= fewest }
+  } by {
+    all_steps(from, to, rings, steps)
+  }
+
+  fewest
+}
+
+// The steps that a mount would need if no other were in its way.
+fn own_steps(current: Propagation?, wanted: Propagation?) -> Int {
+  if current == wanted { return 0 }
+  if wanted is some(:slave(group)) and current != :shared(group) { 2 } else { 1 }
+}
+
+// False if the mount needs no step, or only a demotion.
+fn has_to_move(current: Propagation?, wanted: Propagation?) -> Bool {
+  current != wanted and not (wanted is some(:slave(group)) and current == :shared(group))
+}
+
+// True if the group's peer has to leave it, and its slave has to stay.
+fn is_held(
+  group: Text,
+  peer: Propagation?,
+  peer_wants: Propagation?,
+  slave: Propagation?,
+  slave_wants: Propagation?,
+) -> Bool {
+  peer == :shared(group)
+    and has_to_move(peer, peer_wants)
+    and slave == :slave(group)
+    and slave_wants == slave
+}
+
+fn Rings.ring_of(self, group: Text) -> Text? {
+  if @groups.get(group) is some(entry) and @intact.has(entry.ring) { entry.ring } else { none }
+}
+
+fn Rings.ring_of_peer(self, propagation: Propagation?) -> Text? {
+  if propagation is some(:shared(group)) { @ring_of(group) } else { none }
+}
+
+fn Rings.ring_of_slave(self, propagation: Propagation?) -> Text? {
+  if propagation is some(:slave(group)) { @ring_of(group) } else { none }
+}
+
+// True unless the mount is a second peer in a ring's group, or is bound for a ring from outside it.
+fn Rings.gets_no_help(self, mount: Text, current: Propagation?, wanted: Propagation?) -> Bool {
+  if current is some(:shared(group)) and @groups.get(group) is some(entry) {
+    if @intact.has(entry.ring) and entry.peer != mount { return false }
+  }
+
+  destination = (@ring_of_peer(wanted) else @ring_of_slave(wanted))
+  current == wanted or destination is none or @ring_of_peer(current) == destination
+}
+
+fn Rings.can_stand_in(self, current: Propagation?, wanted: Propagation?) -> Bool {
+  has_to_move(current, wanted) and @ring_of_peer(current) is none
+}
+
+// The rest is the proof.
+
+spec fn Rings.are_stuck(self, state: SpecState, goal: SpecState) -> Bool {
+  are_named = every ring: Text {
+    if @intact.has(ring) { @ring_of(ring) == ring }
+  }
+
+  are_held = every group: Text {
+    if @groups.get(group) is some(entry) and @intact.has(entry.ring) {
+      is_held(
+        group,
+        state.get(entry.peer),
+        goal.get(entry.peer),
+        state.get(entry.slave),
+        goal.get(entry.slave),
+      )
+    }
+  }
+
+  are_named
+    and are_held
+    and every mount: Text { @gets_no_help(mount, state.get(mount), goal.get(mount)) }
+}
+
+spec fn Rings.need_volunteer(self, state: SpecState, goal: SpecState) -> Bool {
+  not @intact.is_empty()
+    and every mount: Text { not @can_stand_in(state.get(mount), goal.get(mount)) }
+}
+
+spec fn all_own_steps(state: SpecState, goal: SpecState) -> Int {
+  state.entry_list().sum(entry => own_steps(entry.value, goal.get(entry.key)))
+}
+
+spec fn steps_left(state: SpecState, goal: SpecState, rings: Rings) -> Int {
+  all_own_steps(state, goal) + rings.intact.size + Int(rings.need_volunteer(state, goal))
+}
+
+spec fn Rings.without(self, ring: Text?) -> Rings {
+  name = ring else return self
+  var intact = @intact
+  _ = intact.swap_remove(name)
+  Rings { groups: @groups, intact }
+}
+
+// A ring is broken when a mount joins it, or when one of the slaves that should stay leaves.
+spec fn Rings.after(
+  self,
+  current: Propagation?,
+  next: Propagation?,
+  wanted: Propagation?,
+) -> Rings {
+  if current == next { return self }
+  @without(@ring_of_peer(next))
+    .without(if current == wanted { @ring_of_slave(current) } else { none })
+}
+
+proof fn own_steps_after(state: SpecState, goal: SpecState, mount: Text, next: Propagation) {
+  require state.has(mount)
+  claim all_own_steps(state.with_entry(mount, next), goal)
+    == all_own_steps(state, goal)
+      + own_steps(next, goal.get(mount))
+      - own_steps(state.get(mount), goal.get(mount))
+}
+
+proof fn one_step(state: SpecState, goal: SpecState, rings: Rings, step: Step, next: SpecState) {
+  require rings.are_stuck(state, goal), identical(model.after(state, step), some(next))
+
+  spec current = state.get(step.mount)
+  spec changed = next.get(step.mount)
+  spec wanted = goal.get(step.mount)
+  spec left = rings.after(current, changed, wanted)
+  claim left.are_stuck(next, goal)
+  claim steps_left(state, goal, rings) <= steps_left(next, goal, left) + 1
+
+  own_steps_after(state, goal, step.mount, next[step.mount])
+
+  // A ring's peer has no legal way out.
+  prove if rings.ring_of_peer(current) is not none { changed == current }
+
+  // A step that breaks a ring gets its own mount no closer, and sets a volunteer back.
+  broken = rings.intact.size - left.intact.size
+  setback = own_steps(changed, wanted) - own_steps(current, wanted)
+  prove 0 <= broken <= 2, setback >= broken - 1
+  prove if rings.need_volunteer(state, goal) and broken > 0 { setback >= broken }
+  prove if rings.need_volunteer(state, goal) and broken == 0 and setback < 0 {
+    left.need_volunteer(next, goal)
+  }
+}
+
+proof fn all_steps(state: SpecState, goal: SpecState, rings: Rings, steps: [Step]) {
+  require rings.are_stuck(state, goal)
+  decreases steps.size
+  claim if model.leads_to(state, steps, goal) { steps_left(state, goal, rings) <= steps.size }
+
+  if steps.first() is some(step) and model.after(state, step) is some(next) {
+    one_step(state, goal, rings, step, next)
+    left = rings.after(state.get(step.mount), next.get(step.mount), goal.get(step.mount))
+    all_steps(next, goal, left, steps[1..])
+  }
+}

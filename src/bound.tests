@@ -1,0 +1,31 @@
+import ./plain { state_of }
+
+fn one_ring() -> Rings {
+  Rings {
+    groups: Map.of_pairs([
+      ("g", RingGroup { ring: "g", peer: "a", slave: "s" }),
+      ("h", RingGroup { ring: "g", peer: "b", slave: "t" }),
+    ]),
+    intact: Set.of(["g"]),
+  }
+}
+
+// Two groups swap their peers, and a fifth mount does as it's told.
+fn bound_with(start: Str, goal: Str) -> Int? {
+  fewest_steps(state_of("a=g s<g b=h t<h {start}"), state_of("a=h s<g b=g t<h {goal}"), one_ring())
+}
+
+test "without rings, each mount counts for itself" {
+  expect fewest_steps(state_of("a=g b=g c d"), state_of("a=g b<g c<g d=h"), Rings {}) == 4
+}
+
+test "a ring costs one step more, or two if nothing else moves" {
+  expect bound_with("x", "x=k") == 4
+  expect bound_with("x", "x") == 4
+}
+
+test "a ring that isn't stuck is refused" {
+  expect bound_with("x=g", "x=g") is none
+  expect bound_with("x", each("x=g", "x<h")) is none
+  expect fewest_steps(state_of("a=g s<g b=h t<h"), state_of("a=h s b=g t<h"), one_ring()) is none
+}
