@@ -1,0 +1,33 @@
+#!/bin/sh
+# Plans for 20,000 mounts, or as many as MOUNTS says (a multiple of 4), in the hardest shapes.
+set -eu
+mounts=${MOUNTS:-20000}
+unset VISUAL
+export TMPDIR="$PWD" EDITOR='cp desired'
+
+# Makes n groups of a peer and a slave. Peer i is in the group that the awk expression gives.
+groups() {
+  awk "BEGIN { n = $mounts / 2; for (i = 0; i < n; i++) {
+    print \"/peer\" i, \"shared\", \"g\" ($1); print \"/slave\" i, \"slave\", \"g\" i } }"
+}
+
+expect_steps() {
+  "$PROGRAM" snapshot < /dev/null > out 2> err || { tail -n 3 err; exit 1; }
+  count=$(wc -l < out)
+  [ "$count" -eq "$2" ] || { echo "$1: expected $2 steps, but got $count"; exit 1; }
+}
+
+groups i > snapshot
+
+groups '(i + 1) % n' > desired
+expect_steps 'one long ring' $((mounts / 2 + 2))
+
+groups 'i + 1 - 2 * (i % 2)' > desired
+expect_steps 'many rings of two' $((mounts * 3 / 4 + 1))
+
+awk '{ print $1, $1 == "/peer0" ? "shared" : "slave", "all" }' snapshot > desired
+expect_steps 'everything into one group' $((mounts * 2 - 1))
+
+cp desired snapshot
+awk '{ print $1, "private" }' snapshot > desired
+expect_steps 'one group dissolved' "$mounts"
