@@ -2,6 +2,7 @@
 import file_changes
 import io
 import system
+import terminal
 import user
 import ./listing
 import ./model { State }
@@ -79,7 +80,9 @@ fn wants_another_try() -> Bool {
 }
 
 fn run_editor(text: Str) -> Text {
-  outcome = user.any_editor(text, io.temp_folder(), ".mounts") catch e { fail Failure.io_failed(e) }
+  outcome = on_terminal(() => user.any_editor(text, io.temp_folder(), ".mounts")) catch e {
+    fail Failure.io_failed(e)
+  }
 
   match outcome {
     :saved(edited) => edited
@@ -87,4 +90,9 @@ fn run_editor(text: Str) -> Text {
     :failed(_) => fail Failure.editor_failed(none)
     :draft_left(draft, _) => fail Failure.editor_failed(draft)
   }
+}
+
+// After `> plan.txt`, the editor still has to draw on the screen, and not into the plan.
+fn on_terminal(run: fn() -> user.EditResult fails io.Error) -> user.EditResult {
+  terminal.take_over_output(run) catch terminal.NoTerminal(_) { run() }
 }
