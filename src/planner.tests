@@ -47,6 +47,13 @@ test "one stand-in visits every ring" {
     == "share u g, share a h, share b g, share u i, share c j, share d i, slave u"
 }
 
+// Of the mounts that weren't edited, at most one takes a step, and it's a slave. So a mount that
+// was to stay private is never exposed, even for a moment.
+fn expect_bystanders_left_alone(start: State, goal: State, steps: [Step]) {
+  disturbed = Set.of(steps.map(step => step.mount).filter(mount => start[mount] == goal[mount]))
+  expect disturbed.size <= 1 and disturbed.all(mount => start[mount] is :slave(_))
+}
+
 // Compares the plans from each of `starts` to every state with a search of all lists of steps.
 fn expect_shortest(mount_names: [Text], groups: [Text], starts: fn(State) -> Bool) {
   states = plain.every_state(mount_names, groups)
@@ -58,6 +65,7 @@ fn expect_shortest(mount_names: [Text], groups: [Text], starts: fn(State) -> Boo
       steps = plan(start, goal)
       expect plain.after_all(start, steps) == goal
       expect steps.size == distances[to]
+      expect_bystanders_left_alone(start, goal, steps)
     }
   }
 }
@@ -73,6 +81,12 @@ test "so is every plan from two groups with slaves and any fifth mount, given a 
   expect_shortest(["a", "b", "c", "d", "e"], ["g", "h", "i"], start => {
     core.all((mount, propagation) => start[mount] == propagation)
   })
+}
+
+fn expect_good_plan(start: State, goal: State) {
+  steps = plan(start, goal)
+  expect plain.after_all(start, steps) == goal
+  expect_bystanders_left_alone(start, goal, steps)
 }
 
 type GroupName = g | h | i | j | k | l
@@ -106,10 +120,10 @@ test "shuffled groups get a legal and shortest plan" (
     }
   }
 
-  expect plain.after_all(start, plan(start, goal)) == goal
+  expect_good_plan(start, goal)
   for index, (from, to) in extras {
     start["extra{index}"] = from.propagation()
     goal["extra{index}"] = to.propagation()
-    expect plain.after_all(start, plan(start, goal)) == goal
+    expect_good_plan(start, goal)
   }
 }
