@@ -88,6 +88,7 @@ pub fn Table.apply(edit self, step: Step) -> Bool {
     :private => :private
   }
 
+  // The last peer of a group can't leave any slave behind, itself included.
   if current is :shared(group) and next != current and not @has_other_peer(group, step.mount) {
     if next is :slave(_) or @has_slaves(group) { return false }
   }
@@ -100,22 +101,14 @@ fn Table.has_other_peer(self, group: Text, mount: Text) -> Bool {
   claim result == any peer: Text { peer != mount and @propagation(peer) == :shared(group) }
 
   id = @groups.find(group) else return false
-  for peer in @peers.members_of(id) {
-    name = @mounts.at(peer).name
-    prove @propagation(name) == :shared(group)
-    if name != mount { return true }
-  }
-
-  false
+  @peers.members_of(id).any(peer => @mounts.at(peer).name != mount)
 }
 
 fn Table.has_slaves(self, group: Text) -> Bool {
   claim result == any slave: Text { @propagation(slave) == :slave(group) }
 
   id = @groups.find(group) else return false
-  slave = @slaves.members_of(id).first() else return false
-  prove @propagation(@mounts.at(slave).name) == :slave(group)
-  true
+  not @slaves.members_of(id).is_empty()
 }
 
 fn Table.set(edit self, name: Text, to: Propagation) {
