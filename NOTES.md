@@ -4,6 +4,7 @@
 - **Who receives after a demotion?** SPEC.md says that the other members of the former peer group "still form one peer group and receive from it". We read "it" as the group: they go on receiving from one another, and the demoted mount receives from them, as in Linux. If "it" meant the demoted mount, a group would be the slave of a mount, which none of the spec's three states can say.
 - **May a step take away the last peer of a group that has slaves?** Linux allows it, and quietly makes the slaves private. Here it isn't a legal step, so a step only ever changes the mount that it names. "Shortest" means among legal steps.
 - **Does a group's name matter?** We take "exactly the edited state" to include it, so renaming a group moves each of its mounts.
+- **Is a shorter plan worth a stand-in?** We take "no shorter list" strictly, so one stand-in visits every ring, even those whose groups it has nothing to do with. A slave of each ring would keep the groups apart, for up to one more step a ring.
 
 ## Rules that must always hold
 1. Following the steps in order gives exactly the state that I saved in the editor.
@@ -13,3 +14,13 @@
 5. If I change nothing, I get no steps.
 6. It runs nothing but my editor, and leaves my snapshot alone.
 7. A mistake in my edit gives me no steps, and doesn't cost me the edit.
+
+## Other rules
+- Names are compared exactly as written, so `/a` and `/a/` are two mounts, and stacked mounts need names of their own.
+- A list is refused if it names a mount twice, or has a control character in a name.
+- The edited list may be in any order, but needs every mount of the snapshot and no other. Deleting a line is a mistake, and doesn't mean "unchanged".
+- Only the first mistake in a list is reported.
+- At "Edit it again?", Enter means yes, and the end of the input means no.
+- If the editor exits with an error there are no steps, and anything that it saved is kept in a file that the message names.
+- With no editor set, the program says so, and doesn't guess one.
+- With no terminal at all, whatever the editor prints goes to standard output, ahead of the steps.
