@@ -17,7 +17,7 @@
 
 ## Other rules
 - Names are compared exactly as written, so `/a` and `/a/` are two mounts, and stacked mounts need names of their own.
-- A list is refused if it names a mount twice, or has a control character in a name.
+- A list is refused if it names a mount twice, or has a control character in a name. So is a name with bytes that aren't UTF-8, or with U+FFFD, which stands for them in the editor's text and in a kept list.
 - The edited list may be in any order, but needs every mount of the snapshot and no other. Deleting a line is a mistake, and doesn't mean "unchanged".
 - Only the first mistake in a list is reported.
 - At "Edit it again?", Enter means yes, and the end of the input means no.

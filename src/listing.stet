@@ -5,6 +5,7 @@ import ./mounts
 pub type Problem =
   | malformed(line: Int)
   | unprintable(line: Int)
+  | garbled(line: Int)
   | repeated(line: Int, mount: Text)
   | unknown(line: Int, mount: Text)
   | missing(mount: Text)
@@ -15,6 +16,7 @@ pub fn Problem.message(self) -> Text {
     :malformed(line) =>
       "line {line}: expected MOUNT shared GROUP, MOUNT slave GROUP or MOUNT private"
     :unprintable(line) => "line {line}: a name has a control character"
+    :garbled(line) => "line {line}: a name isn't valid UTF-8"
     :repeated(line, mount) => "line {line}: {mount} is listed twice"
     :unknown(line, mount) => "line {line}: {mount} isn't in the snapshot"
     :missing(mount) => "{mount} is in the snapshot, but has no line"
@@ -58,6 +60,10 @@ fn Listing.reject_orphans(self) {
 
 const byte_order_mark = "\u{feff}"
 
+// The editor's text has this in place of any bytes that aren't UTF-8, so two names that have it may
+// have been saved as different ones.
+const replacement_char = '\u{fffd}'
+
 fn parse(text: Str) -> Listing {
   var listing = Listing {}
   for index, line in text.trim_prefix(byte_order_mark).lines() {
@@ -67,6 +73,8 @@ fn parse(text: Str) -> Listing {
     if words.any(word => word.char_list().any(c => c.is_unsafe_to_print())) {
       fail Problem.unprintable(number)
     }
+
+    if words.any(word => word.char_list().has(replacement_char)) { fail Problem.garbled(number) }
 
     propagation: Propagation = match words {
       [_, "shared", group] => :shared(group)

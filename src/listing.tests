@@ -17,6 +17,11 @@ test "a snapshot can't repeat a mount, orphan a slave or hide a control characte
   expect parse_snapshot("a shared g\u{1b}[2J") fails Problem.unprintable(1)
 }
 
+test "a name that wasn't UTF-8 is refused, but a comment may be anything" {
+  expect parse_desired("a shared caf\u{fffd}", state_of("a")) fails Problem.garbled(1)
+  expect parse_desired("a shared café # caf\u{fffd}", state_of("a")) == state_of("a=café")
+}
+
 test "an edited list has the snapshot's mounts, in any order" {
   snapshot = state_of("a=g b<g")
   expect parse_desired("b shared h\na private", snapshot) == state_of("a b=h")

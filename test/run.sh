@@ -45,6 +45,12 @@ code=0
 EDITOR='cp desired' "$PROGRAM" snapshot < /dev/null > /dev/full 2> err || code=$?
 [ "$code" = 3 ]
 
+# Two groups whose names differ only in bytes that aren't UTF-8 don't become one.
+printf 'host:/srv shared caf\351\nbox1:/srv shared caf\350\nbox2:/srv private\n' > latin1
+expect_exit 1 'cp latin1' < /dev/null
+diff /dev/null out
+grep -q "line 1: a name isn't valid UTF-8" err
+
 # A rejected list is kept where the message says.
 expect_exit 1 'sed -i s/private/privat/' < /dev/null
 diff /dev/null out
