@@ -22,5 +22,6 @@
 - Only the first mistake in a list is reported.
 - At "Edit it again?", Enter means yes, and the end of the input means no.
 - If the editor exits with an error there are no steps, and anything that it saved is kept in a file that the message names.
+- If a rejected list can't be saved, it's printed on standard error instead, and can still be edited again.
 - With no editor set, the program says so, and doesn't guess one.
 - With no terminal at all, whatever the editor prints goes to standard output, ahead of the steps.

@@ -58,11 +58,21 @@ fn offer_another_try(rejected: Str, problem: listing.Problem) -> Text {
   edited
 }
 
+// The user will be told that their list is in this file, so it has to be on the disk, and whole.
 fn save_draft(text: Str) -> Path {
   folder = io.temp_folder()
   (name, file) = file_changes.create_temp(folder)
-  file.add(text)
-  "{folder}/{name}"
+  path: Path = "{folder}/{name}"
+  {
+    file.add(text)
+    file.sync()
+    io.sync_parent(path)
+  } catch e {
+    io.remove(path) catch _ {}  // The first failure is the one to report.
+    fail e
+  }
+
+  path
 }
 
 // The end of the input counts as no, so a run with nobody at the keyboard ends.

@@ -1,8 +1,10 @@
 // These tests run the real main on a simulated machine.
 import io
-import system
+import system { FakeDisk }
+import tasks
 import server/scenarios {
-  CommandResult, becomes_true, main_host, read_file, run_command, start_command, write_file,
+  CommandResult, becomes_true, main_host, power_loss, read_file, run_command, start_command,
+  write_file,
 }
 
 const snapshot = "/a shared g\n/b slave g\n/c private\n"
@@ -22,6 +24,7 @@ fn edit_once() -> u8 {
   (edited, rest) = edits.cut_text("---\n")
   if rest is some(later) { io.save("edits", later) } else { io.remove("edits") }
   io.save("{file}", edited)
+  _ = tasks.sleep(2s)  // A test can harm the disk in this time.
   if edited == "abort" { 1 } else { 0 }
 }
 
@@ -151,5 +154,70 @@ test "the rejected list is kept after Ctrl-C at the question" with scenarios {
     process.signal(:int)
     expect process.wait_for_exit(1m) == 130
     expect drafts().map(name => read_file(name)) == [some(mistaken)]
+  })
+}
+
+// Harms the disk after the editor's first save, just before it exits.
+fn run_on_bad_disk(edits: [Str], input: Str, harm: nonblocking fn(edit FakeDisk)) -> CommandResult {
+  write_file("edits", edits.join("---\n"))
+  process = start_command("snapshot")
+  _ = tasks.sleep(1s)
+  main_host().edit_disk(harm)
+  process.type_text(input)
+  process.close_input()
+  exit_code = process.wait_for_exit(1m) else panic("the tool didn't end")
+  CommandResult { exit_code, stdout: process.stdout(), stderr: process.stderr() }
+}
+
+test "a list that there's no room for is printed, and no part of it is left" with scenarios {
+  with_tool(() => {
+    outcome = run_on_bad_disk([mistaken], "", disk => { disk.max_file_size = 5 })
+    expect outcome.exit_code == 1 and outcome.stdout == ""
+    expect outcome.stderr.contains("so here it is:\n{mistaken}\nMistake: line 2: ")
+    expect not outcome.stderr.contains("Your list is in")
+    expect drafts().is_empty()
+  })
+}
+
+test "a draft that can't be synced isn't passed off as saved" with scenarios {
+  with_tool(() => {
+    outcome = run_on_bad_disk([mistaken], "", disk => { disk.failing_syncs = 1 })
+    expect outcome.stderr.contains("so here it is:\n{mistaken}")
+    expect drafts().is_empty()
+  })
+}
+
+test "a list that couldn't be saved can still be edited again" with scenarios {
+  with_tool(() => {
+    outcome = run_on_bad_disk([mistaken, corrected], "y\n", disk => { disk.failing_syncs = 1 })
+    expect outcome.stderr.contains("so here it is:")
+    expect outcome.exit_code == 0 and outcome.stdout == "share /c g\nprivate /a\n"
+    expect read_file("opened") == "{shown}{mistaken}"
+  })
+}
+
+test "the rejected list is kept through a power cut" with scenarios {
+  with_tool(() => {
+    outcome = run_with_edits([mistaken])
+    power_loss()
+    expect draft_of(outcome) == mistaken
+  })
+}
+
+const most_disk_calls = 80
+
+test "whichever disk call fails, the user is told where the list is" with scenarios {
+  with_tool(() => {
+    good_calls = each(0..=most_disk_calls)
+    outcome =
+      run_on_bad_disk([mistaken], each("", "y\n"), disk => { disk.failing_calls = [good_calls] })
+
+    // The last run has no call left to fail, which shows that the others covered them all.
+    unused = main_host().edit_disk(disk => replace(edit disk.failing_calls, []))
+    expect good_calls < most_disk_calls or not unused.is_empty()
+
+    expect outcome.exit_code == 1 and outcome.stdout == ""
+    named = drafts().filter(name => outcome.stderr.contains(name))
+    expect outcome.stderr.contains(mistaken) or named.any(name => read_file(name) == mistaken)
   })
 }
