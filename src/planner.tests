@@ -32,6 +32,16 @@ test "a group with two peers sends first the one that frees its cycle" {
     == "share b h, share c g, private a"
 }
 
+test "a cycle isn't a ring if a peer from another cycle is on its way there" {
+  expect steps_between("a=g s<g b=h t<h c=i d=i u<i e=j v<j", "a=h s<g b=g t<h c=g d=j u<i e=i v<j")
+    == "share d j, share e i, share c g, share a h, share b g"
+}
+
+test "a spare peer that's outside its cycle waits for the one inside" {
+  expect steps_between("a=g b=g s<g c=h d=h t<h e=i u<i", "a b s<g c=g d=i t<h e=h u<i")
+    == "share d i, share e h, share c g, private a, private b"
+}
+
 test "in a ring, a mount that moves anyway stands in" {
   expect steps_between("a=g s<g b=h t<h x", "a=h s<g b=g t<h x=k")
     == "share x g, share a h, share b g, share x k"

@@ -1,139 +1,117 @@
 // Puts the changes in a legal order.
 //
-// A mount that changes first *moves*: it becomes private, or a peer in the group that it's to share
-// with or receive from. Those that are to be slaves are demoted at the very end, when every group
-// has its peers. So the only thing that can hold up a move is a slave that stays as it is, since
-// the last peer of its group can't leave until another has come.
-import graph
+// The moves (see moves.stet) come first. Mounts that are to be slaves are demoted at the very end,
+// when every group has its peers. So the only thing that can hold up a move is a held group.
 import ./bound { RingGroup, Rings }
-import ./model { Propagation, State, Step }
+import ./model { Action, State, Step }
+import ./moves { Moves, move }
 
 type Schedule {
   steps: List<Step> = [],
-  // For each group that would be left with slaves and no peer, the moves that wait for a new one.
-  waiting: Map<Text, List<Step>> = Map(),
+  pending: Map<Text, Action>,  // the moves that haven't been made, by mount
+  waiting: Set<Text>,          // the held groups that no move has joined
 }
 
 // `rings` is the reason why there are more steps than the mounts would each need alone.
 pub data Proposal { steps: List<Step>, rings: Rings }
 
 pub fn propose(start: State, goal: State) -> Proposal {
-  var kept_slaves = Map<Text, Text>(), keeps_a_peer = Set<Text>()
-  for mount, current in start {
-    if move(current, goal[mount]) is not none { continue }
-    match current {
-      :shared(group) => keeps_a_peer.add(group)
-      :slave(group) => _ = kept_slaves.get_or_insert(group, mount)
-      :private => {}
-    }
-  }
-
-  // Peers move after the others, so that no slave that's about to leave is still in their way.
-  var schedule = Schedule {}, others = List<Step>(), peers = List<Step>()
-  for mount, current in start {
-    action = move(current, goal[mount]) else continue
-    step = Step { mount, action }
-    match current {
-      :shared(group) if kept_slaves.has(group) and not keeps_a_peer.has(group) =>
-        schedule.waiting.get_or_insert(group, []).push(step)
-      :shared(_) => peers.push(step)
-      :slave(_) | :private => others.push(step)
-    }
-  }
-
-  schedule.add(others + peers)
-  cycles = schedule.cycles()
-  for cycle in cycles { schedule.send_spare_peer(cycle) }
-  rings = cycles.filter(cycle => schedule.waiting.has(cycle[0]))
-  evidence = schedule.describe_rings(rings, kept_slaves)
-  schedule.break_rings(rings, kept_slaves)
-
-  for mount, current in start {
-    if goal[mount] is :slave(_) and goal[mount] != current {
-      schedule.steps.push(Step { mount, action: :slave })
-    }
-  }
-
-  Proposal { steps: schedule.steps, rings: evidence }
+  moves = Moves.of(start, goal)
+  var schedule = Schedule.new(moves)
+  schedule.send_free_mounts(moves)
+  schedule.send_spare_peers(moves)
+  (trails, rings) = find_rings(moves, schedule.waiting)
+  schedule.break_rings(moves, trails)
+  schedule.demote(moves)
+  Proposal { steps: schedule.steps, rings }
 }
 
-// Returns none if the mount is already as it should be, or only has to be demoted.
-fn move(current: Propagation, wanted: Propagation) -> model.Action? {
-  if current == wanted { return none }
-  match wanted {
-    :shared(group) | :slave(group) => if current == :shared(group) { none } else { :share(group) }
-    :private => :private
+fn Schedule.new(moves: Moves) -> Schedule {
+  var pending = Map<Text, Action>()
+  for mount, current in moves.start {
+    if move(current, moves.goal[mount]) is some(action) { pending[mount] = action }
   }
+
+  Schedule { pending, waiting: Set.of(moves.held_peers.keys()) }
 }
 
-// Adds the steps, and then all the moves that were waiting for them, directly or not.
-fn Schedule.add(edit self, steps: [Step]) {
-  var next = @steps.size
-  @steps.extend(steps)
-  while next < @steps.size {
-    if @steps[next].action is :share(group) and @waiting.swap_remove(group) is some(freed) {
-      @steps.append(freed)
-    }
-
+// Makes the mount's move, if it's pending, and then all that were waiting for it, directly or not.
+fn Schedule.send(edit self, moves: Moves, first: Text) {
+  var ready: List<Text> = [first], next = 0
+  while next < ready.size {
+    mount = ready[next]
     next += 1
-  }
-}
-
-// Returns the sets of groups that are all waiting for one another's peers.
-fn Schedule.cycles(self) -> List<List<Text>> {
-  var edges = List<(Text, Text)>()
-  for from, steps in @waiting {
-    for step in steps {
-      if step.action is :share(to) and @waiting.has(to) { edges.push((from, to)) }
+    action = @pending.swap_remove(mount) else continue
+    @steps.push(Step { mount, action })
+    if action is :share(group) and @waiting.swap_remove(group) {
+      ready.extend(moves.held_peers[group])
     }
   }
-
-  graph.strongly_connected_components(@waiting.keys(), edges).filter(groups => groups.size > 1)
 }
 
-// A waiting group only has to hold on to one peer. If it has another that's bound for a group in
-// the same cycle, sending that one first frees the whole cycle.
-fn Schedule.send_spare_peer(edit self, cycle: [Text]) {
-  groups = Set.of(cycle)
-  for group in cycle {
-    edit steps = @waiting.get(group) else return
-    if steps.size == 1 { continue }
-    spare = steps.find_where(step => step.action is :share(to) and groups.has(to))
-      else panic("each group of a cycle has a peer that's bound for another")
-    step = steps.remove(spare)
-    @add([step])
-    return
+// Peers move after the others, so that no slave that's about to leave is still in their way.
+fn Schedule.send_free_mounts(edit self, moves: Moves) {
+  for mount, current in moves.start {
+    if current is not :shared(_) { @send(moves, mount) }
   }
+
+  for mount, current in moves.start {
+    if current is :shared(group) and not moves.held_peers.has(group) { @send(moves, mount) }
+  }
+}
+
+// A waiting group only has to hold on to one peer. If it has more, so does the group at which its
+// trail closes, which can therefore send one ahead.
+fn Schedule.send_spare_peers(edit self, moves: Moves) {
+  for group, peers in moves.held_peers {
+    if peers.size > 1 and @waiting.has(group) { @free_trail(moves, moves.trail_from(group)) }
+  }
+}
+
+fn Schedule.free_trail(edit self, moves: Moves, trail: [Text]) {
+  @send(moves, moves.replacements[trail[trail.size - 1]])
 }
 
 // A *ring* is a cycle in which every group has just one peer, and that no other mount is going to
-// join. It takes a stand-in, who joins one of its groups for a moment. One stand-in visits them
-// all.
-fn Schedule.break_rings(edit self, rings: [List<Text>], kept_slaves: Map<Text, Text>) {
+// join. By now, every waiting group is in one.
+fn find_rings(moves: Moves, waiting: Set<Text>) -> (List<List<Text>>, Rings) {
+  var trails = List<List<Text>>(), rings = Rings {}
+  for first, _ in moves.held_peers {
+    if not waiting.has(first) or rings.groups.has(first) { continue }
+    trail = moves.trail_from(first)
+    rings.intact.add(first)
+    for group in trail {
+      rings.groups[group] = RingGroup {
+        ring: first,
+        peer: moves.held_peers[group][0],
+        slave: moves.kept_slaves[group],
+      }
+    }
+
+    trails.push(trail)
+  }
+
+  (trails, rings)
+}
+
+// A ring takes a stand-in, who joins one of its groups for a moment. One stand-in visits them all.
+fn Schedule.break_rings(edit self, moves: Moves, rings: [List<Text>]) {
   last_ring = rings.last() else return
 
   // A mount that has to move anyway can make the visits on its way. Failing that, a slave of the
   // last group that's visited has the shortest way back.
-  last_step = @steps.pop() else Step { mount: kept_slaves[last_ring[0]], action: :slave }
+  last_step = @steps.pop() else Step { mount: moves.kept_slaves[last_ring[0]], action: :slave }
   for ring in rings {
-    @add([Step { mount: last_step.mount, action: :share(ring[0]) }])
+    @steps.push(Step { mount: last_step.mount, action: :share(ring[0]) })
+    @free_trail(moves, ring)
   }
 
   @steps.push(last_step)
 }
 
-fn Schedule.describe_rings(self, rings: [List<Text>], kept_slaves: Map<Text, Text>) -> Rings {
-  var described = Rings {}
-  for ring in rings {
-    described.intact.add(ring[0])
-    for group in ring {
-      described.groups[group] = RingGroup {
-        ring: ring[0],
-        peer: @waiting[group][0].mount,
-        slave: kept_slaves[group],
-      }
-    }
+fn Schedule.demote(edit self, moves: Moves) {
+  for mount, current in moves.start {
+    wanted = moves.goal[mount]
+    if wanted is :slave(_) and wanted != current { @steps.push(Step { mount, action: :slave }) }
   }
-
-  described
 }
