@@ -1,0 +1,104 @@
+// A list of steps that can only hold legal ones.
+import ./model { Propagation, SpecState, State, Step }
+
+// `state` is where the steps have got to.
+pub type Route {
+  pub readonly steps: List<Step>,
+  pub readonly start: ProofOnly<SpecState>,
+  pub readonly state: ProofOnly<SpecState>,
+}
+  claim model.is_sound(@start), identical(end_of(@start, @steps), some(@state))
+  claim model.is_sound(@state), not @steps.is_empty() or identical(@state, @start)
+
+pub fn Route.new(start: State) -> Route {
+  proved require model.is_sound(SpecMap.of(start))
+  claim result.steps.is_empty()
+  claim identical(result.start, SpecMap.of(start)), identical(result.state, SpecMap.of(start))
+
+  Route { steps: [], start: proof_only(SpecMap.of(start)), state: proof_only(SpecMap.of(start)) }
+}
+
+// True if no slave, the mount itself aside, has only this mount to receive from.
+pub spec fn can_leave(state: SpecState, mount: Text) -> Bool {
+  if state.get(mount) is some(:shared(group)) {
+    has_other_peer(state, group, mount) or every slave: Text { state.get(slave) != :slave(group) }
+  } else {
+    true
+  }
+}
+
+pub spec fn has_other_peer(state: SpecState, group: Text, mount: Text) -> Bool {
+  any peer: Text { peer != mount and state.get(peer) == :shared(group) }
+}
+
+// What the step makes of its mount.
+pub spec fn outcome(state: SpecState, step: Step) -> Propagation? {
+  model.outcome(try state.get(step.mount), step.action)
+}
+
+// True if the step is legal, and changes its mount.
+pub spec fn can_take(state: SpecState, step: Step) -> Bool {
+  next = outcome(state, step) else return false
+  next != state.get(step.mount)
+    and can_leave(state, step.mount)
+    and if next is :slave(group) { has_other_peer(state, group, step.mount) } else { true }
+}
+
+// True if `after` is `before` with just this step's change.
+pub spec fn differs_by(before: SpecState, step: Step, after: SpecState) -> Bool {
+  every mount: Text {
+    after.get(mount) == if mount == step.mount { outcome(before, step) } else { before.get(mount) }
+  }
+}
+
+pub fn Route.push(edit self, step: Step) {
+  proved require can_take(@state, step)
+  claim @steps == old @steps + [step], identical(@start, old @start)
+  claim differs_by(old @state, step, @state)
+
+  @state = proof_only(@state.with_entry(step.mount, outcome(@state, step) else :private))
+  @steps.push(step)
+}
+
+// Takes back the last step.
+pub fn Route.pop(edit self) -> Step? {
+  claim result == (old @steps).last(), identical(@start, old @start)
+  claim if result is some(step) {
+    @steps + [step] == old @steps
+      and can_take(@state, step)
+      and differs_by(@state, step, old @state)
+  } else {
+    identical(self, old self)
+  }
+
+  step = try @steps.pop()
+  @state = proof_only(end_of(@start, @steps) else @start)
+  step
+}
+
+// The steps lead to any state that has the same entries as `state`.
+pub proof fn leads_to(route: Route, goal: SpecState) {
+  require every mount: Text { route.state.get(mount) == goal.get(mount) }
+  claim model.leads_to(route.start, route.steps, goal)
+
+  with_rest(route.start, route.steps, route.state, [], goal)
+}
+
+// Returns the state after the steps, or none if one of them is illegal or changes nothing.
+spec fn end_of(start: SpecState, steps: [Step]) -> SpecState? {
+  claim if model.is_sound(start) and result is some(end) { model.is_sound(end) }
+
+  step = steps.last() else return start
+  before = try end_of(start, steps[..steps.size - 1])
+  if outcome(before, step) == before.get(step.mount) { none } else { model.after(before, step) }
+}
+
+proof fn with_rest(start: SpecState, steps: [Step], end: SpecState, rest: [Step], goal: SpecState) {
+  require identical(end_of(start, steps), some(end)), model.leads_to(end, rest, goal)
+  decreases steps.size
+  claim model.leads_to(start, steps + rest, goal)
+
+  if steps.last() is some(step) and end_of(start, steps[..steps.size - 1]) is some(before) {
+    with_rest(start, steps[..steps.size - 1], before, [step] + rest, goal)
+  }
+}
