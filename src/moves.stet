@@ -13,11 +13,68 @@ pub type Moves {
   pub readonly replacements: Map<Text, Text>,
   pub readonly held_peers: Map<Text, List<Text>>,
 }
+  claim model.is_sound(SpecMap.of(@start)), model.is_sound(SpecMap.of(@goal))
+  claim model.have_same_mounts(@start, @goal)
+  claim every group: Text {
+    if @kept_slaves.get(group) is some(slave) { is_kept_slave(@start, @goal, slave, group) }
+  }
+  claim every group: Text {
+    if @replacements.get(group) is some(mount) { move_of(@start, @goal, mount) == :share(group) }
+  }
+
+  // A held group has a kept slave and a replacement, and lists all its peers, which all move.
+  claim every group: Text {
+    if @held_peers.get(group) is some(peers) {
+      @kept_slaves.has(group)
+        and @replacements.has(group)
+        and are_peers(@start, group, peers)
+        and every peer in peers { move_of(@start, @goal, peer) is not none }
+    }
+  }
+  claim every mount: Text {
+    if @start.get(mount) is some(:shared(group)) and @held_peers.get(group) is some(peers) {
+      peers.has(mount)
+    }
+  }
+
+  // Any other group that keeps a slave keeps a peer too.
+  claim every slave: Text {
+    if @start.get(slave) is some(:slave(group)) and is_kept_slave(@start, @goal, slave, group) {
+      @held_peers.has(group) or any peer: Text { is_kept_peer(@start, @goal, peer, group) }
+    }
+  }
 
 pub fn Moves.of(start: State, goal: State) -> Moves {
+  proved require model.is_sound(SpecMap.of(start)), model.is_sound(SpecMap.of(goal))
+  proved require model.have_same_mounts(start, goal)
+  claim identical(result.start, start), identical(result.goal, goal)
+
   var kept_peers = Map<Text, Text>(), kept_slaves = Map<Text, Text>()
   var replacements = Map<Text, Text>()
   for mount, current in start {
+    invariant every group: Text {
+      if kept_peers.get(group) is some(peer) { is_kept_peer(start, goal, peer, group) }
+    }
+
+    invariant every group: Text {
+      if kept_slaves.get(group) is some(slave) { is_kept_slave(start, goal, slave, group) }
+    }
+
+    invariant every group: Text {
+      if replacements.get(group) is some(mover) { move_of(start, goal, mover) == :share(group) }
+    }
+
+    invariant every done: Text {
+      if not _rest.has(done) and start.get(done) is some(was) {
+        match (was, move_of(start, goal, done)) {
+          (:shared(group), none) => kept_peers.has(group)
+          (:slave(group), none) => kept_slaves.has(group)
+          (_, some(:share(group))) => replacements.has(group)
+          else => true
+        }
+      }
+    }
+
     match (current, move(current, goal[mount])) {
       (:shared(group), none) => _ = kept_peers.get_or_insert(group, mount)
       (:slave(group), none) => _ = kept_slaves.get_or_insert(group, mount)
@@ -28,6 +85,23 @@ pub fn Moves.of(start: State, goal: State) -> Moves {
 
   var held_peers = Map<Text, List<Text>>()
   for mount, current in start {
+    invariant every group: Text {
+      if held_peers.get(group) is some(peers) {
+        kept_slaves.has(group)
+          and not kept_peers.has(group)
+          and are_peers(start, group, peers)
+          and not _rest.has(peers[0])
+      }
+    }
+
+    invariant every done: Text {
+      if not _rest.has(done) and start.get(done) is some(:shared(group)) {
+        if kept_slaves.has(group) and not kept_peers.has(group) {
+          held_peers.get(group) is some(peers) and peers.has(done)
+        }
+      }
+    }
+
     if current is :shared(group) and kept_slaves.has(group) and not kept_peers.has(group) {
       held_peers.get_or_insert(group, []).push(mount)
     }
@@ -53,13 +127,91 @@ pub fn Moves.source(self, group: Text) -> Text? {
 
 // Goes from a group to its source, and to that one's, until the next would be a repeat. So the
 // *trail* ends in a cycle, and once its last group has a replacement, all of them can get theirs.
-pub fn Moves.trail_from(self, first: Text) -> List<Text> {
+pub fn Moves.trail_from(self, first: Text, waiting: ProofOnly<Set<Text>>) -> List<Text> {
+  proved require @is_closed(waiting), waiting.has(first)
+  claim @is_trail(result), result[0] == first
+  claim every group in result { waiting.has(group) }
+
+  // Two groups of the trail get their replacements from the one where it closes, unless that's the
+  // first.
+  claim @source(result[result.size - 1]) is some(closing)
+    and (closing == first or @held_peers[closing].size > 1)
+
   var trail = List<Text>(), seen = Set<Text>(), group = copy first
   while not seen.has(group) {
+    invariant waiting.has(group)
+    invariant every each: Text { seen.has(each) == trail.has(each) }
+    invariant every each in trail { waiting.has(each) }
+    invariant every i in 1..trail.size { @source(trail[i - 1]) == trail[i] }
+    invariant every i in 0..trail.size - 1 { trail[i] != trail[trail.size - 1] }
+    invariant if trail.last() is some(last) {
+      trail[0] == first and @source(last) == group
+    } else {
+      group == first
+    }
+
     seen.add(group)
     trail.push(group)
     group = @source(group) else panic("a group that's still waiting waits for another")
   }
 
+  prove every i in 1..trail.size {
+    if trail[i] == group { @held_peers[group].size > 1 }
+  } by {
+    two_peers(self, trail[i - 1], trail[trail.size - 1], group)
+  }
+
   trail
+}
+
+pub spec fn move_of(start: State, goal: State, mount: Text) -> Action? {
+  move(try start.get(mount), try goal.get(mount))
+}
+
+pub spec fn is_kept_peer(start: State, goal: State, mount: Text, group: Text) -> Bool {
+  start.get(mount) == :shared(group) and move_of(start, goal, mount) is none
+}
+
+pub spec fn is_kept_slave(start: State, goal: State, mount: Text, group: Text) -> Bool {
+  start.get(mount) == :slave(group) and goal.get(mount) == :slave(group)
+}
+
+// True if these are some of the group's peers, and a list of several really has several.
+pub spec fn are_peers(start: State, group: Text, peers: [Text]) -> Bool {
+  (peers.size == 1 or (peers.size > 1 and peers[0] != peers[1]))
+    and every peer in peers { start.get(peer) == :shared(group) }
+}
+
+// True if these are held groups that each wait for another of them.
+pub spec fn Moves.is_closed(self, groups: Set<Text>) -> Bool {
+  every group: Text {
+    if groups.has(group) {
+      @held_peers.has(group) and @source(group) is some(source) and groups.has(source)
+    }
+  }
+}
+
+pub spec fn Moves.is_trail(self, trail: [Text]) -> Bool {
+  trail.last() is some(last)
+    and @source(last) is some(closing)
+    and trail.has(closing)
+    and every i in 1..trail.size { @source(trail[i - 1]) == trail[i] }
+}
+
+proof fn two_peers(moves: Moves, a: Text, b: Text, source: Text) {
+  require a != b, moves.source(a) == source, moves.source(b) == source, moves.held_peers.has(source)
+  claim moves.held_peers[source].size > 1
+
+  prove moves.held_peers[source].has(moves.replacements[a])
+  prove moves.held_peers[source].has(moves.replacements[b])
+}
+
+// What passes from each group of a trail to the next holds for all the rest of it.
+pub proof fn passes_along(trail: [Text], holds: fn(Text) -> Bool, from: Int, to: Int) {
+  require 0 <= from <= to < trail.size
+  require every i in 1..trail.size { not holds(trail[i - 1]) or holds(trail[i]) }
+  decreases to
+  claim if holds(trail[from]) { holds(trail[to]) }
+
+  if from < to { passes_along(trail, holds, from, to - 1) }
 }

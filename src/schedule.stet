@@ -64,7 +64,9 @@ fn Schedule.send_free_mounts(edit self, moves: Moves) {
 // trail closes, which can therefore send one ahead.
 fn Schedule.send_spare_peers(edit self, moves: Moves) {
   for group, peers in moves.held_peers {
-    if peers.size > 1 and @waiting.has(group) { @free_trail(moves, moves.trail_from(group)) }
+    if peers.size > 1 and @waiting.has(group) {
+      @free_trail(moves, moves.trail_from(group, proof_only(@waiting)))
+    }
   }
 }
 
@@ -78,7 +80,7 @@ fn find_rings(moves: Moves, waiting: Set<Text>) -> (List<List<Text>>, Rings) {
   var trails = List<List<Text>>(), rings = Rings {}
   for first, _ in moves.held_peers {
     if not waiting.has(first) or rings.groups.has(first) { continue }
-    trail = moves.trail_from(first)
+    trail = moves.trail_from(first, proof_only(waiting))
     rings.intact.add(first)
     for group in trail {
       rings.groups[group] = RingGroup {
