@@ -54,17 +54,23 @@ pub spec fn differs_by(before: SpecState, step: Step, after: SpecState) -> Bool 
 pub fn Route.push(edit self, step: Step) {
   proved require can_take(@state, step)
   claim @steps == old @steps + [step], identical(@start, old @start)
-  claim differs_by(old @state, step, @state)
+  claim differs_by(old @state, step, @state), identical(@previous_state(), old @state)
 
   @state = proof_only(@state.with_entry(step.mount, outcome(@state, step) else :private))
   @steps.push(step)
+}
+
+// The state before the last step.
+pub spec fn Route.previous_state(self) -> SpecState {
+  end_of(@start, @steps[..max(@steps.size - 1, 0)]) else @start
 }
 
 // Takes back the last step.
 pub fn Route.pop(edit self) -> Step? {
   claim result == (old @steps).last(), identical(@start, old @start)
   claim if result is some(step) {
-    @steps + [step] == old @steps
+    identical(@state, (old self).previous_state())
+      and @steps + [step] == old @steps
       and can_take(@state, step)
       and differs_by(@state, step, old @state)
   } else {

@@ -2,47 +2,91 @@
 //
 // The moves (see moves.stet) come first. Mounts that are to be slaves are demoted at the very end,
 // when every group has its peers. So the only thing that can hold up a move is a held group.
-import ./bound { RingGroup, Rings }
-import ./model { Action, State, Step }
-import ./moves { Moves, move }
+import ./bound { Rings }
+import ./model { Action, Propagation, State, Step }
+import ./moves { Moves, move, move_of, passes_along }
+import ./rings { are_rings, covers, find_rings }
+import ./route { Route, can_leave, has_other_peer }
 
 type Schedule {
-  steps: List<Step> = [],
+  route: Route,
   pending: Map<Text, Action>,  // the moves that haven't been made, by mount
   waiting: Set<Text>,          // the held groups that no move has joined
+  stand_in: ProofOnly<Text?> = proof_only(none),
 }
 
 // `rings` is the reason why there are more steps than the mounts would each need alone.
 pub data Proposal { steps: List<Step>, rings: Rings }
 
 pub fn propose(start: State, goal: State) -> Proposal {
+  proved require model.is_sound(SpecMap.of(start)), model.is_sound(SpecMap.of(goal))
+  proved require model.have_same_mounts(start, goal)
+  claim model.leads_to(SpecMap.of(start), result.steps, SpecMap.of(goal))
+
   moves = Moves.of(start, goal)
   var schedule = Schedule.new(moves)
   schedule.send_free_mounts(moves)
   schedule.send_spare_peers(moves)
-  (trails, rings) = find_rings(moves, schedule.waiting)
+  (trails, evidence) = find_rings(moves, schedule.waiting)
   schedule.break_rings(moves, trails)
-  schedule.demote(moves)
-  Proposal { steps: schedule.steps, rings }
+  demote(edit schedule.route, moves)
+  proof route.leads_to(schedule.route, SpecMap.of(goal))
+  Proposal { steps: schedule.route.steps, rings: evidence }
 }
 
 fn Schedule.new(moves: Moves) -> Schedule {
+  claim result.is_valid(moves), result.holds_back_peers(moves), result.stand_in is none
+
   var pending = Map<Text, Action>()
   for mount, current in moves.start {
+    invariant every each: Text {
+      pending.get(each)
+        == if _rest.has(each) { none } else { move_of(moves.start, moves.goal, each) }
+    }
+
     if move(current, moves.goal[mount]) is some(action) { pending[mount] = action }
   }
 
-  Schedule { pending, waiting: Set.of(moves.held_peers.keys()) }
+  Schedule { route: Route.new(moves.start), pending, waiting: Set.of(moves.held_peers.keys()) }
 }
 
 // Makes the mount's move, if it's pending, and then all that were waiting for it, directly or not.
 fn Schedule.send(edit self, moves: Moves, first: Text) {
+  proved require @is_valid(moves), @holds_back_peers(moves)
+  proved require not @pending.has(first) or can_leave(@route.state, first)
+  claim @is_valid(moves), @follows(old self), not @pending.has(first)
+  claim every mount: Text {
+    if moves.start.get(mount) is some(:shared(group)) and moves.held_peers.has(group) {
+      @pending.has(mount) == (mount != first and @waiting.has(group))
+    }
+  }
+
   var ready: List<Text> = [first], next = 0
   while next < ready.size {
+    invariant @is_valid(moves), @follows(old self), 0 <= next <= ready.size
+    invariant ready.size > 0, ready[0] == first
+    invariant if next == 0 { identical(self, old self) and ready.size == 1 }
+    invariant every i in 0..next { not @pending.has(ready[i]) }
+    invariant every i in 1..ready.size {
+      moves.start.get(ready[i]) is some(:shared(group))
+        and not @waiting.has(group)
+        and @has_settled_peer(group)
+    }
+
+    invariant every mount: Text {
+      if moves.start.get(mount) is some(:shared(group)) and moves.held_peers.has(group) {
+        if @waiting.has(group) {
+          mount == first or @pending.has(mount)
+        } else {
+          not @pending.has(mount) or ready.has(mount)
+        }
+      }
+    }
+
     mount = ready[next]
     next += 1
     action = @pending.swap_remove(mount) else continue
-    @steps.push(Step { mount, action })
+    @route.push(Step { mount, action })
     if action is :share(group) and @waiting.swap_remove(group) {
       ready.extend(moves.held_peers[group])
     }
@@ -51,11 +95,27 @@ fn Schedule.send(edit self, moves: Moves, first: Text) {
 
 // Peers move after the others, so that no slave that's about to leave is still in their way.
 fn Schedule.send_free_mounts(edit self, moves: Moves) {
+  proved require @is_valid(moves), @holds_back_peers(moves), @stand_in is none
+  claim @is_stuck(moves), @follows(old self)
+
   for mount, current in moves.start {
+    invariant @is_valid(moves), @holds_back_peers(moves), @follows(old self)
+    invariant every each: Text {
+      if @pending.has(each) { _rest.has(each) or moves.start.get(each) is some(:shared(_)) }
+    }
+
     if current is not :shared(_) { @send(moves, mount) }
   }
 
   for mount, current in moves.start {
+    invariant @is_valid(moves), @holds_back_peers(moves), @follows(old self)
+    invariant every each: Text {
+      if @pending.has(each) {
+        moves.start.get(each) is some(:shared(group))
+          and (_rest.has(each) or moves.held_peers.has(group))
+      }
+    }
+
     if current is :shared(group) and not moves.held_peers.has(group) { @send(moves, mount) }
   }
 }
@@ -63,57 +123,198 @@ fn Schedule.send_free_mounts(edit self, moves: Moves) {
 // A waiting group only has to hold on to one peer. If it has more, so does the group at which its
 // trail closes, which can therefore send one ahead.
 fn Schedule.send_spare_peers(edit self, moves: Moves) {
+  proved require @is_stuck(moves)
+  claim @is_stuck(moves), @follows(old self)
+  claim every group: Text {
+    if @waiting.has(group) { moves.held_peers[group].size == 1 }
+  }
+
   for group, peers in moves.held_peers {
+    invariant @is_stuck(moves), @follows(old self)
+    invariant every each: Text {
+      if @waiting.has(each) { _rest.has(each) or moves.held_peers[each].size == 1 }
+    }
+
     if peers.size > 1 and @waiting.has(group) {
-      @free_trail(moves, moves.trail_from(group, proof_only(@waiting)))
+      trail = moves.trail_from(group, proof_only(@waiting))
+      prove moves.source(trail[trail.size - 1]) is some(closing)
+        and @route.state.get(moves.held_peers[closing][0]) == :shared(closing)
+        and @route.state.get(moves.held_peers[closing][1]) == :shared(closing)
+      @free_trail(moves, trail)
     }
   }
 }
 
 fn Schedule.free_trail(edit self, moves: Moves, trail: [Text]) {
+  proved require @is_stuck(moves), moves.is_trail(trail)
+  proved require moves.source(trail[trail.size - 1]) is some(closing)
+    and (not @waiting.has(closing)
+      or has_other_peer(@route.state, closing, moves.replacements[trail[trail.size - 1]]))
+  claim @is_stuck(moves), @follows(old self)
+  claim every group in trail { not @waiting.has(group) }
+
   @send(moves, moves.replacements[trail[trail.size - 1]])
-}
-
-// A *ring* is a cycle in which every group has just one peer, and that no other mount is going to
-// join. By now, every waiting group is in one.
-fn find_rings(moves: Moves, waiting: Set<Text>) -> (List<List<Text>>, Rings) {
-  var trails = List<List<Text>>(), rings = Rings {}
-  for first, _ in moves.held_peers {
-    if not waiting.has(first) or rings.groups.has(first) { continue }
-    trail = moves.trail_from(first, proof_only(waiting))
-    rings.intact.add(first)
-    for group in trail {
-      rings.groups[group] = RingGroup {
-        ring: first,
-        peer: moves.held_peers[group][0],
-        slave: moves.kept_slaves[group],
-      }
-    }
-
-    trails.push(trail)
+  prove every i in 0..trail.size { not @waiting.has(trail[i]) } by {
+    passes_along(trail, group => @waiting.has(group), i, trail.size - 1)
   }
-
-  (trails, rings)
 }
 
 // A ring takes a stand-in, who joins one of its groups for a moment. One stand-in visits them all.
-fn Schedule.break_rings(edit self, moves: Moves, rings: [List<Text>]) {
-  last_ring = rings.last() else return
+fn Schedule.break_rings(edit self, moves: Moves, trails: [List<Text>]) {
+  proved require @is_stuck(moves), @stand_in is none
+  proved require are_rings(moves, trails, @waiting), covers(trails, @waiting)
+  claim @is_valid(moves)
+  claim every mount: Text { @route.state.get(mount) == moved(moves, mount) }
+
+  last_ring = trails.last() else return
 
   // A mount that has to move anyway can make the visits on its way. Failing that, a slave of the
   // last group that's visited has the shortest way back.
-  last_step = @steps.pop() else Step { mount: moves.kept_slaves[last_ring[0]], action: :slave }
-  for ring in rings {
-    @steps.push(Step { mount: last_step.mount, action: :share(ring[0]) })
-    @free_trail(moves, ring)
+  last_step = @route.pop() else Step { mount: moves.kept_slaves[last_ring[0]], action: :slave }
+  stand_in = last_step.mount
+  @stand_in = proof_only(stand_in)
+  spec first_state = @route.state.get(stand_in)
+  prove first_state == moves.start.get(stand_in), not (old @pending).has(stand_in)
+  for done, ring in trails {
+    invariant @is_stuck(moves), @stand_in == stand_in
+    invariant every group: Text { not @waiting.has(group) or (old @waiting).has(group) }
+    invariant every trail in trails[..done] {
+      every group in trail { not @waiting.has(group) }
+    }
+
+    invariant if done == 0 {
+      @route.state.get(stand_in) == first_state and can_leave(@route.state, stand_in)
+    } else {
+      @route.state.get(stand_in) == :shared(trails[done - 1][0])
+        and has_other_peer(@route.state, trails[done - 1][0], stand_in)
+    }
+
+    @visit(moves, stand_in, ring)
   }
 
-  @steps.push(last_step)
+  prove every group: Text { not @waiting.has(group) }
+  @route.push(last_step)
 }
 
-fn Schedule.demote(edit self, moves: Moves) {
+fn Schedule.visit(edit self, moves: Moves, stand_in: Text, ring: [Text]) {
+  proved require @is_stuck(moves), @stand_in == stand_in, moves.start.has(stand_in)
+  proved require moves.is_trail(ring), moves.source(ring[ring.size - 1]) == ring[0]
+  proved require moves.held_peers.has(ring[0]), can_leave(@route.state, stand_in)
+  proved require @route.state.get(stand_in) is some(now) and now != :shared(ring[0])
+  proved require moves.replacements[ring[0]] != stand_in,
+    moves.replacements[ring[ring.size - 1]] != stand_in
+  claim @is_stuck(moves), @stand_in == stand_in
+  claim every group: Text { not @waiting.has(group) or (old @waiting).has(group) }
+  claim every group in ring { not @waiting.has(group) }
+  claim @route.state.get(stand_in) == :shared(ring[0]),
+    has_other_peer(@route.state, ring[0], stand_in)
+
+  @route.push(Step { mount: stand_in, action: :share(ring[0]) })
+  @free_trail(moves, ring)
+  prove moves.source(ring[0]) == ring[if ring.size > 1 { 1 } else { 0 }]
+  prove @route.state.get(moves.replacements[ring[0]]) == :shared(ring[0])
+}
+
+fn demote(edit route: Route, moves: Moves) {
+  proved require every mount: Text { route.state.get(mount) == moved(moves, mount) }
+  claim every mount: Text { route.state.get(mount) == moves.goal.get(mount) }
+  claim identical(route.start, (old route).start)
+
   for mount, current in moves.start {
+    invariant identical(route.start, (old route).start)
+    invariant every each: Text {
+      route.state.get(each)
+        == if _rest.has(each) { moved(moves, each) } else { moves.goal.get(each) }
+    }
+
     wanted = moves.goal[mount]
-    if wanted is :slave(_) and wanted != current { @steps.push(Step { mount, action: :slave }) }
+    if wanted is :slave(_) and wanted != current { route.push(Step { mount, action: :slave }) }
+  }
+}
+
+// The rest is for the proof.
+
+// What the mount is after its move, and before its demotion.
+spec fn moved(moves: Moves, mount: Text) -> Propagation? {
+  match move_of(moves.start, moves.goal, mount) {
+    some(:share(group)) => :shared(group)
+    some(_) => :private
+    none => moves.start.get(mount)
+  }
+}
+
+// Each mount but the stand-in is where `pending` says, and no move has joined a waiting group.
+spec fn Schedule.is_valid(self, moves: Moves) -> Bool {
+  are_placed = every mount: Text {
+    if @pending.get(mount) is some(action) {
+      move_of(moves.start, moves.goal, mount) == action
+        and @route.state.get(mount) == moves.start.get(mount)
+        and @stand_in != mount
+    } else {
+      @stand_in == mount or @route.state.get(mount) == moved(moves, mount)
+    }
+  }
+
+  are_awaited = every mount: Text {
+    if move_of(moves.start, moves.goal, mount) is some(:share(group)) and @waiting.has(group) {
+      @pending.has(mount)
+    }
+  }
+
+  // Until there's a stand-in, no mount takes two steps, so the last one came straight from the
+  // start.
+  last_step_is_first = if @stand_in is none and @route.steps.last() is some(last) {
+    @route.previous_state().get(last.mount) == moves.start.get(last.mount)
+  } else {
+    true
+  }
+
+  identical(@route.start, SpecMap.of(moves.start))
+    and are_placed
+    and are_awaited
+    and last_step_is_first
+    and (every group: Text { not @waiting.has(group) or moves.held_peers.has(group) })
+    and every step in @route.steps {
+      @stand_in == step.mount
+        or (move_of(moves.start, moves.goal, step.mount) is not none
+          and not @pending.has(step.mount))
+    }
+}
+
+// A held group has all its peers while it's waiting, and none of them afterward.
+spec fn Schedule.holds_back_peers(self, moves: Moves) -> Bool {
+  every mount: Text {
+    if moves.start.get(mount) is some(:shared(group)) and moves.held_peers.has(group) {
+      @pending.has(mount) == @waiting.has(group)
+    }
+  }
+}
+
+// All that's left is the peers of groups that wait for one another.
+spec fn Schedule.is_stuck(self, moves: Moves) -> Bool {
+  @is_valid(moves)
+    and @holds_back_peers(moves)
+    and moves.is_closed(@waiting)
+    and every mount: Text {
+      if @pending.has(mount) {
+        moves.start.get(mount) is some(:shared(group)) and moves.held_peers.has(group)
+      }
+    }
+}
+
+// Since `earlier`, some pending moves have been made, at one step each, and nothing else.
+spec fn Schedule.follows(self, earlier: Schedule) -> Bool {
+  @route.steps.size + @pending.size == earlier.route.steps.size + earlier.pending.size
+    and @stand_in == earlier.stand_in
+    and (every group: Text { not @waiting.has(group) or earlier.waiting.has(group) })
+    and every mount: Text {
+      earlier.pending.has(mount)
+        or (not @pending.has(mount) and @route.state.get(mount) == earlier.route.state.get(mount))
+    }
+}
+
+spec fn Schedule.has_settled_peer(self, group: Text) -> Bool {
+  any peer: Text {
+    not @pending.has(peer) and @route.state.get(peer) == :shared(group)
   }
 }
