@@ -15,6 +15,9 @@ pub data Rings { groups: Map<Text, RingGroup> = Map(), intact: Set<Text> = Set()
 pub fn fewest_steps(start: State, goal: State, rings: Rings) -> Int? {
   proved require model.have_same_mounts(start, goal)
   claim if result is some(fewest) { model.takes_at_least(start, goal, fewest) }
+  claim if rings.are_real(start, goal) {
+    result is some(fewest) and fewest == steps_left(SpecMap.of(start), SpecMap.of(goal), rings)
+  }
 
   are_stuck = rings.intact.all(ring => rings.ring_of(ring) == ring)
     and rings.groups.all((group, entry) => {
@@ -37,11 +40,7 @@ pub fn fewest_steps(start: State, goal: State, rings: Rings) -> Int? {
   spec from = SpecMap.of(start)
   spec to = SpecMap.of(goal)
   prove rings.are_stuck(from, to), fewest == steps_left(from, to, rings)
-  prove every steps: [Step] {
-    if model.leads_to(from, steps, to) { steps.size >= fewest }
-  } by {
-    all_steps(from, to, rings, steps)
-  }
+  proof is_lower_bound(start, goal, rings)
 
   fewest
 }
@@ -99,6 +98,12 @@ fn Rings.can_stand_in(self, current: Propagation?, wanted: Propagation?) -> Bool
 
 // The rest is the proof.
 
+// True if every group is in a ring that's stuck at the start.
+pub spec fn Rings.are_real(self, start: State, goal: State) -> Bool {
+  @are_stuck(SpecMap.of(start), SpecMap.of(goal))
+    and every _, entry in @groups { @intact.has(entry.ring) }
+}
+
 spec fn Rings.are_stuck(self, state: SpecState, goal: SpecState) -> Bool {
   are_named = every ring: Text {
     if @intact.has(ring) { @ring_of(ring) == ring }
@@ -121,16 +126,16 @@ spec fn Rings.are_stuck(self, state: SpecState, goal: SpecState) -> Bool {
     and every mount: Text { @gets_no_help(mount, state.get(mount), goal.get(mount)) }
 }
 
-spec fn Rings.need_volunteer(self, state: SpecState, goal: SpecState) -> Bool {
+pub spec fn Rings.need_volunteer(self, state: SpecState, goal: SpecState) -> Bool {
   not @intact.is_empty()
     and every mount: Text { not @can_stand_in(state.get(mount), goal.get(mount)) }
 }
 
-spec fn all_own_steps(state: SpecState, goal: SpecState) -> Int {
+pub spec fn all_own_steps(state: SpecState, goal: SpecState) -> Int {
   state.entry_list().sum(entry => own_steps(entry.value, goal.get(entry.key)))
 }
 
-spec fn steps_left(state: SpecState, goal: SpecState, rings: Rings) -> Int {
+pub spec fn steps_left(state: SpecState, goal: SpecState, rings: Rings) -> Int {
   all_own_steps(state, goal) + rings.intact.size + Int(rings.need_volunteer(state, goal))
 }
 
@@ -151,6 +156,18 @@ spec fn Rings.after(
   if current == next { return self }
   @without(@ring_of_peer(next))
     .without(if current == wanted { @ring_of_slave(current) } else { none })
+}
+
+pub proof fn is_lower_bound(start: State, goal: State, rings: Rings) {
+  require rings.are_stuck(SpecMap.of(start), SpecMap.of(goal))
+
+  spec from = SpecMap.of(start)
+  spec to = SpecMap.of(goal)
+  claim every steps: [Step] {
+    if model.leads_to(from, steps, to) { steps.size >= steps_left(from, to, rings) }
+  } by {
+    all_steps(from, to, rings, steps)
+  }
 }
 
 proof fn own_steps_after(state: SpecState, goal: SpecState, mount: Text, next: Propagation) {

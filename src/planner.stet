@@ -14,10 +14,13 @@ pub fn plan(start: State, goal: State) -> List<Step> {
 
   if start == goal { return [] }
   schedule.Proposal { steps, rings } = schedule.propose(start, goal)
-  if not mounts.reaches(start, steps, goal) { panic("the steps don't give the desired state") }
-  if bound.fewest_steps(start, goal, rings) != steps.size {
-    panic("the steps may not be the fewest")
-  }
+
+  // These are proved to pass. They stay, since tests and development builds don't wait for a proof.
+  is_exact = mounts.reaches(start, steps, goal)
+  is_shortest = bound.fewest_steps(start, goal, rings) == steps.size
+  prove is_exact, is_shortest
+  if not is_exact { panic("the steps don't give the desired state") }
+  if not is_shortest { panic("the steps may not be the fewest") }
 
   steps
 }

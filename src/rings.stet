@@ -9,8 +9,9 @@ import ./moves { Moves, move_of, passes_along }
 pub fn find_rings(moves: Moves, waiting: Set<Text>) -> (List<List<Text>>, Rings) {
   proved require are_all_in_rings(moves, waiting)
   claim are_rings(moves, result.0, waiting), covers(result.0, waiting)
-  claim describes(moves, result.1, waiting), result.1.intact.size == result.0.size
-  claim every group: Text { result.1.groups.has(group) == waiting.has(group) }
+  claim result.1.are_real(moves.start, moves.goal), result.1.intact.size == result.0.size
+  claim result.1.need_volunteer(SpecMap.of(moves.start), SpecMap.of(moves.goal))
+    == (result.0.size > 0 and only_rings_move(moves, waiting))
 
   var trails = List<List<Text>>(), rings = Rings {}
   for first, _ in moves.held_peers {
@@ -33,6 +34,7 @@ pub fn find_rings(moves: Moves, waiting: Set<Text>) -> (List<List<Text>>, Rings)
     trails.push(trail)
   }
 
+  proof are_stuck(moves, rings, waiting)
   (trails, rings)
 }
 
@@ -92,6 +94,14 @@ pub spec fn are_all_in_rings(moves: Moves, waiting: Set<Text>) -> Bool {
     }
 }
 
+pub spec fn only_rings_move(moves: Moves, waiting: Set<Text>) -> Bool {
+  every mount: Text {
+    if move_of(moves.start, moves.goal, mount) is not none {
+      moves.start.get(mount) is some(:shared(group)) and waiting.has(group)
+    }
+  }
+}
+
 pub spec fn is_ring(moves: Moves, trail: [Text], waiting: Set<Text>) -> Bool {
   moves.is_trail(trail)
     and moves.source(trail[trail.size - 1]) == trail[0]
@@ -125,7 +135,7 @@ proof fn only_peer(moves: Moves, group: Text, source: Text) {
 }
 
 // True if `rings` has only whole rings of waiting groups.
-pub spec fn describes(moves: Moves, rings: Rings, waiting: Set<Text>) -> Bool {
+spec fn describes(moves: Moves, rings: Rings, waiting: Set<Text>) -> Bool {
   are_named = every ring: Text {
     if rings.intact.has(ring) { rings.groups.get(ring) is some(entry) and entry.ring == ring }
   }
@@ -142,4 +152,12 @@ pub spec fn describes(moves: Moves, rings: Rings, waiting: Set<Text>) -> Bool {
         and next.ring == entry.ring
     }
   }
+}
+
+proof fn are_stuck(moves: Moves, rings: Rings, waiting: Set<Text>) {
+  require are_all_in_rings(moves, waiting), describes(moves, rings, waiting)
+  require every group: Text { rings.groups.has(group) == waiting.has(group) }
+  claim rings.are_real(moves.start, moves.goal)
+  claim rings.need_volunteer(SpecMap.of(moves.start), SpecMap.of(moves.goal))
+    == (rings.intact.size > 0 and only_rings_move(moves, waiting))
 }

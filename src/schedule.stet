@@ -5,7 +5,7 @@
 import ./bound { Rings }
 import ./model { Action, Propagation, State, Step }
 import ./moves { Moves, move, move_of, passes_along }
-import ./rings { are_rings, covers, find_rings }
+import ./rings { are_rings, covers, find_rings, only_rings_move }
 import ./route { Route, can_leave, has_other_peer }
 
 type Schedule {
@@ -22,20 +22,27 @@ pub fn propose(start: State, goal: State) -> Proposal {
   proved require model.is_sound(SpecMap.of(start)), model.is_sound(SpecMap.of(goal))
   proved require model.have_same_mounts(start, goal)
   claim model.leads_to(SpecMap.of(start), result.steps, SpecMap.of(goal))
+  claim result.rings.are_real(start, goal)
+  claim result.steps.size == bound.steps_left(SpecMap.of(start), SpecMap.of(goal), result.rings)
+  claim model.takes_at_least(start, goal, result.steps.size)
 
   moves = Moves.of(start, goal)
   var schedule = Schedule.new(moves)
   schedule.send_free_mounts(moves)
   schedule.send_spare_peers(moves)
   (trails, evidence) = find_rings(moves, schedule.waiting)
+  prove schedule.route.steps.is_empty() == only_rings_move(moves, schedule.waiting)
   schedule.break_rings(moves, trails)
   demote(edit schedule.route, moves)
+  proof bound.is_lower_bound(start, goal, evidence)
+  proof own_steps_add_up(moves)
   proof route.leads_to(schedule.route, SpecMap.of(goal))
   Proposal { steps: schedule.route.steps, rings: evidence }
 }
 
 fn Schedule.new(moves: Moves) -> Schedule {
   claim result.is_valid(moves), result.holds_back_peers(moves), result.stand_in is none
+  claim result.route.steps.is_empty(), result.pending.size == move_count(moves)
 
   var pending = Map<Text, Action>()
   for mount, current in moves.start {
@@ -165,7 +172,13 @@ fn Schedule.break_rings(edit self, moves: Moves, trails: [List<Text>]) {
   proved require are_rings(moves, trails, @waiting), covers(trails, @waiting)
   claim @is_valid(moves)
   claim every mount: Text { @route.state.get(mount) == moved(moves, mount) }
+  claim @route.steps.size
+    == old @route.steps.size
+      + old @pending.size
+      + trails.size
+      + Int(trails.size > 0 and (old @route).steps.is_empty())
 
+  prove trails.size > 0 or @pending.is_empty()
   last_ring = trails.last() else return
 
   // A mount that has to move anyway can make the visits on its way. Failing that, a slave of the
@@ -175,7 +188,9 @@ fn Schedule.break_rings(edit self, moves: Moves, trails: [List<Text>]) {
   @stand_in = proof_only(stand_in)
   spec first_state = @route.state.get(stand_in)
   prove first_state == moves.start.get(stand_in), not (old @pending).has(stand_in)
+  spec planned = @route.steps.size + @pending.size
   for done, ring in trails {
+    invariant @route.steps.size + @pending.size == planned + done
     invariant @is_stuck(moves), @stand_in == stand_in
     invariant every group: Text { not @waiting.has(group) or (old @waiting).has(group) }
     invariant every trail in trails[..done] {
@@ -193,6 +208,7 @@ fn Schedule.break_rings(edit self, moves: Moves, trails: [List<Text>]) {
   }
 
   prove every group: Text { not @waiting.has(group) }
+  prove @pending.is_empty()
   @route.push(last_step)
 }
 
@@ -205,6 +221,7 @@ fn Schedule.visit(edit self, moves: Moves, stand_in: Text, ring: [Text]) {
     moves.replacements[ring[ring.size - 1]] != stand_in
   claim @is_stuck(moves), @stand_in == stand_in
   claim every group: Text { not @waiting.has(group) or (old @waiting).has(group) }
+  claim @route.steps.size + @pending.size == old @route.steps.size + old @pending.size + 1
   claim every group in ring { not @waiting.has(group) }
   claim @route.state.get(stand_in) == :shared(ring[0]),
     has_other_peer(@route.state, ring[0], stand_in)
@@ -219,6 +236,7 @@ fn demote(edit route: Route, moves: Moves) {
   proved require every mount: Text { route.state.get(mount) == moved(moves, mount) }
   claim every mount: Text { route.state.get(mount) == moves.goal.get(mount) }
   claim identical(route.start, (old route).start)
+  claim route.steps.size == (old route).steps.size + demotion_count(moves)
 
   for mount, current in moves.start {
     invariant identical(route.start, (old route).start)
@@ -233,6 +251,22 @@ fn demote(edit route: Route, moves: Moves) {
 }
 
 // The rest is for the proof.
+
+spec fn move_count(moves: Moves) -> Int {
+  moves.start.entry_list().count(entry => move_of(moves.start, moves.goal, entry.key) is not none)
+}
+
+spec fn demotion_count(moves: Moves) -> Int {
+  moves.start.entry_list().count(
+    entry => moves.goal.get(entry.key) is some(:slave(_))
+      and moves.goal.get(entry.key) != entry.value
+  )
+}
+
+proof fn own_steps_add_up(moves: Moves) {
+  claim bound.all_own_steps(SpecMap.of(moves.start), SpecMap.of(moves.goal))
+    == move_count(moves) + demotion_count(moves)
+}
 
 // What the mount is after its move, and before its demotion.
 spec fn moved(moves: Moves, mount: Text) -> Propagation? {
