@@ -61,3 +61,14 @@ pub spec fn takes_at_least(start: State, goal: State, count: Int) -> Bool {
     if leads_to(SpecMap.of(start), steps, SpecMap.of(goal)) { steps.size >= count }
   }
 }
+
+// True if at most one mount that wasn't edited takes a step, and it's a slave.
+pub spec fn spares_bystanders(start: State, goal: State, steps: [Step]) -> Bool {
+  every step in steps {
+    if start.get(step.mount) == goal.get(step.mount) {
+      start.get(step.mount) is some(:slave(_)) and every other in steps {
+        other.mount == step.mount or start.get(other.mount) != goal.get(other.mount)
+      }
+    }
+  }
+}

@@ -150,6 +150,8 @@ pub fn Moves.trail_from(self, first: Text, waiting: ProofOnly<Set<Text>>) -> Lis
       group == first
     }
 
+    decreases @held_peers.entry_list().count(entry => not seen.has(entry.key))
+
     seen.add(group)
     trail.push(group)
     group = @source(group) else panic("a group that's still waiting waits for another")

@@ -11,6 +11,9 @@ pub fn plan(start: State, goal: State) -> List<Step> {
   claim model.leads_to(SpecMap.of(start), result, SpecMap.of(goal))
   claim model.takes_at_least(start, goal, result.size)
   claim if start == goal { result.is_empty() }
+  claim model.spares_bystanders(start, goal, result)
+  claim never panics
+  claim terminates
 
   if start == goal { return [] }
   schedule.Proposal { steps, rings } = schedule.propose(start, goal)

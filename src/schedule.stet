@@ -25,6 +25,7 @@ pub fn propose(start: State, goal: State) -> Proposal {
   claim result.rings.are_real(start, goal)
   claim result.steps.size == bound.steps_left(SpecMap.of(start), SpecMap.of(goal), result.rings)
   claim model.takes_at_least(start, goal, result.steps.size)
+  claim model.spares_bystanders(start, goal, result.steps)
 
   moves = Moves.of(start, goal)
   var schedule = Schedule.new(moves)
@@ -89,6 +90,8 @@ fn Schedule.send(edit self, moves: Moves, first: Text) {
         }
       }
     }
+
+    decreases (@pending.size, ready.size - next)
 
     mount = ready[next]
     next += 1
@@ -171,6 +174,10 @@ fn Schedule.break_rings(edit self, moves: Moves, trails: [List<Text>]) {
   proved require @is_stuck(moves), @stand_in is none
   proved require are_rings(moves, trails, @waiting), covers(trails, @waiting)
   claim @is_valid(moves)
+  claim if @stand_in is some(mount) {
+    move_of(moves.start, moves.goal, mount) is not none or moves.start.get(mount) is some(:slave(_))
+  }
+
   claim every mount: Text { @route.state.get(mount) == moved(moves, mount) }
   claim @route.steps.size
     == old @route.steps.size
@@ -237,6 +244,9 @@ fn demote(edit route: Route, moves: Moves) {
   claim every mount: Text { route.state.get(mount) == moves.goal.get(mount) }
   claim identical(route.start, (old route).start)
   claim route.steps.size == (old route).steps.size + demotion_count(moves)
+  claim every step in route.steps {
+    (old route).steps.has(step) or moves.start.get(step.mount) != moves.goal.get(step.mount)
+  }
 
   for mount, current in moves.start {
     invariant identical(route.start, (old route).start)
