@@ -6,6 +6,8 @@ import server/scenarios {
   CommandResult, becomes_true, main_host, power_loss, read_file, run_command, start_command,
   write_file,
 }
+import ./model { Propagation, State }
+import ./plain
 
 const snapshot = "/a shared g\n/b slave g\n/c private\n"
 const shown = listing.format_editable(listing.parse_snapshot(snapshot) catch _ { panic("invalid") })
@@ -57,6 +59,51 @@ test "an unchanged list prints no steps" with scenarios {
   with_tool(() => {
     expect run_with_edits([shown])
       == CommandResult { stderr: "{shown}propagation-planner: nothing to change\n" }
+  })
+}
+
+// The names look like keywords, like comments and like one another.
+const mount_names: List<Text> = ["private", "/a", "/a/", `/my\040café#1`]
+const group_names: List<Text> = ["slave", "/a"]
+
+type Layout = bare | indented | commented | windows
+
+fn line_for(mount: Str, propagation: Propagation, layout: Layout) -> Text {
+  setting = match propagation {
+    :shared(group) => "shared {group}"
+    :slave(group) => "slave {group}"
+    :private => "private"
+  }
+
+  match layout {
+    :bare => "{mount} {setting}\n"
+    :indented => "\n \t{mount}\t {setting} \n"
+    :commented => "# {mount} private\n{mount} {setting} #shared slave\n"
+    :windows => "{mount} {setting}\r\n"
+  }
+}
+
+// Writes the state as a person might, in the order of `ranks`.
+fn typed(state: State, ranks: [u8], layouts: [Layout]) -> Text {
+  order = List.filled_by(state.size, at => at).sorted_by(at => ranks[at])
+  order.map(at => line_for(state.key_at(at), state.value_at(at), layouts[at])).join("")
+}
+
+test "the printed lines lead from the snapshot to what was saved, by the shortest way" (
+  picks: (u16, u16),
+  ranks: [u8; 8],
+  layouts: [Layout; 8],
+) with scenarios {
+  states = plain.every_state(mount_names, group_names)
+  (from, to) = (Int(picks.0) % states.size, Int(picks.1) % states.size)
+  neighbors = plain.neighbors(states, plain.every_step(mount_names, group_names))
+  with_tool(() => {
+    write_file("snapshot", typed(states[from], ranks[..4], layouts[..4]))
+    outcome = run_with_edits([typed(states[to], ranks[4..], layouts[4..])])
+    expect outcome.exit_code == 0
+    steps = plain.steps_of(outcome.stdout) else panic("a line isn't a step: {outcome.stdout}")
+    expect plain.after_all(states[from], steps) == states[to]
+    expect steps.size == plain.distances(neighbors, from)[to]
   })
 }
 

@@ -17,6 +17,21 @@ pub fn state_of(text: Str) -> State {
   state
 }
 
+// Reads printed steps as README.md's table describes them. Returns none if any line isn't a step.
+pub fn steps_of(printed: Str) -> List<Step>? {
+  var steps = List<Step>()
+  for line in printed.lines() {
+    steps.push(match line.split(' ').list() {
+      ["share", mount, group] => Step { mount, action: :share(group) }
+      ["slave", mount] => Step { mount, action: :slave }
+      ["private", mount] => Step { mount, action: :private }
+      else => return none
+    })
+  }
+
+  steps
+}
+
 pub fn has_orphan(state: State) -> Bool {
   state.any((_, each) => each is :slave(group) and not state.values().has(:shared(group)))
 }

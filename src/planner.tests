@@ -95,6 +95,7 @@ test "so is every plan from two groups with slaves and any fifth mount, given a 
 
 fn expect_good_plan(start: State, goal: State) {
   steps = plan(start, goal)
+  expect plain.steps_of(listing.format_steps(steps)) == steps
   expect plain.after_all(start, steps) == goal
   expect_bystanders_left_alone(start, goal, steps)
 }
