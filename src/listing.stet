@@ -1,6 +1,7 @@
 // The text formats: the list of mounts, which the snapshot and the editor share, and the steps.
 import ./model { Propagation, State, Step }
 import ./mounts
+import ./wording
 
 pub type Problem =
   | malformed(line: Int)
@@ -25,7 +26,9 @@ pub fn Problem.message(self) -> Text {
 }
 
 pub fn parse_snapshot(text: Str) -> State {
-  claim if succeeds { model.is_sound(SpecMap.of(result)) }
+  claim if succeeds {
+    wording.lists(text, result) and model.is_sound(SpecMap.of(result))
+  }
 
   listing = parse(text)
   listing.reject_orphans()
@@ -34,6 +37,7 @@ pub fn parse_snapshot(text: Str) -> State {
 
 // Reads the edited list, which has to have the snapshot's mounts and no others, in any order.
 pub fn parse_desired(text: Str, snapshot: State) -> State {
+  claim if succeeds { wording.lists(text, result) }
   claim if succeeds {
     model.is_sound(SpecMap.of(result)) and model.have_same_mounts(snapshot, result)
   }
@@ -58,15 +62,19 @@ fn Listing.reject_orphans(self) {
   if mounts.find_orphan(@state) is some(mount) { fail Problem.orphan(@lines[mount], mount) }
 }
 
-const byte_order_mark = "\u{feff}"
-
 // The editor's text has this in place of any bytes that aren't UTF-8, so two names that have it may
 // have been saved as different ones.
 const replacement_char = '\u{fffd}'
 
 fn parse(text: Str) -> Listing {
+  claim if succeeds { wording.lists(text, result.state) }
+
   var listing = Listing {}
-  for index, line in text.trim_prefix(byte_order_mark).lines() {
+  lines = text.lines()
+  for index, line in lines {
+    invariant wording.rows(lines[..index])
+      == listing.state.entry_list().map(entry => wording.mount_row(entry.key, entry.value))
+
     number = index + 1
     words = words_before_comment(line)
     mount = words.first() else continue
@@ -92,6 +100,8 @@ fn parse(text: Str) -> Listing {
 }
 
 fn words_before_comment(line: Str) -> List<Str> {
+  claim result == wording.row(line)
+
   var words = List<Str>()
   for word in line.words() {
     if word.starts_with("#") { break }
