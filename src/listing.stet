@@ -27,7 +27,16 @@ pub fn Problem.message(self) -> Text {
 
 pub fn parse_snapshot(text: Str) -> State {
   claim if succeeds {
-    wording.lists(text, result) and model.is_sound(SpecMap.of(result))
+    wording.lists(text, result) and wording.has_good_names(result)
+  }
+
+  claim if succeeds { model.is_sound(SpecMap.of(result)) }
+
+  // No good list is refused.
+  claim every state: State {
+    if wording.lists(text, state) and wording.has_good_names(state) {
+      if model.is_sound(SpecMap.of(state)) { succeeds and result == state }
+    }
   }
 
   listing = parse(text)
@@ -37,9 +46,21 @@ pub fn parse_snapshot(text: Str) -> State {
 
 // Reads the edited list, which has to have the snapshot's mounts and no others, in any order.
 pub fn parse_desired(text: Str, snapshot: State) -> State {
-  claim if succeeds { wording.lists(text, result) }
+  claim if succeeds {
+    wording.lists(text, result) and wording.has_good_names(result)
+  }
+
   claim if succeeds {
     model.is_sound(SpecMap.of(result)) and model.have_same_mounts(snapshot, result)
+  }
+
+  // No good list is refused.
+  claim every state: State {
+    if wording.lists(text, state) and wording.has_good_names(state) {
+      if model.is_sound(SpecMap.of(state)) and model.have_same_mounts(snapshot, state) {
+        succeeds and result == state
+      }
+    }
   }
 
   listing = parse(text)
@@ -67,7 +88,15 @@ fn Listing.reject_orphans(self) {
 const replacement_char = '\u{fffd}'
 
 fn parse(text: Str) -> Listing {
-  claim if succeeds { wording.lists(text, result.state) }
+  claim if succeeds {
+    wording.lists(text, result.state) and wording.has_good_names(result.state)
+  }
+
+  claim every state: State {
+    if wording.lists(text, state) and wording.has_good_names(state) {
+      succeeds and result.state == state
+    }
+  }
 
   var listing = Listing {}
   lines = text.lines()
@@ -75,22 +104,16 @@ fn parse(text: Str) -> Listing {
     invariant wording.rows(lines[..index])
       == listing.state.entry_list().map(entry => wording.mount_row(entry.key, entry.value))
 
+    invariant wording.has_good_names(listing.state)
+    invariant every state: State {
+      if wording.lists(text, state) { listing.state.entry_list().is_prefix_of(state.entry_list()) }
+    }
+
     number = index + 1
     words = words_before_comment(line)
     mount = words.first() else continue
-    if words.any(word => word.char_list().any(c => c.is_unsafe_to_print())) {
-      fail Problem.unprintable(number)
-    }
-
-    if words.any(word => word.char_list().has(replacement_char)) { fail Problem.garbled(number) }
-
-    propagation: Propagation = match words {
-      [_, "shared", group] => :shared(group)
-      [_, "slave", group] => :slave(group)
-      [_, "private"] => :private
-      else => fail Problem.malformed(number)
-    }
-
+    proof wording.next_row(lines, index)
+    propagation = parse_row(words, number)
     if listing.state.has(mount) { fail Problem.repeated(number, mount) }
     listing.state[mount] = propagation
     listing.lines[mount] = number
@@ -99,8 +122,37 @@ fn parse(text: Str) -> Listing {
   listing
 }
 
+fn parse_row(words: [Str], line: Int) -> Propagation {
+  proved require every word in words { wording.is_word(word) }
+  claim if succeeds {
+    words.size > 0
+      and words == wording.mount_row(words[0], result)
+      and wording.is_good_entry(words[0], result)
+  }
+
+  claim every mount: Text, propagation: Propagation {
+    if words == wording.mount_row(mount, propagation)
+        and wording.is_good_entry(mount, propagation) {
+      succeeds and result == propagation and words[0] == mount
+    }
+  }
+
+  if words.any(word => word.chars.any(c => c.is_unsafe_to_print())) {
+    fail Problem.unprintable(line)
+  }
+
+  if words.any(word => word.chars.any(c => c == replacement_char)) { fail Problem.garbled(line) }
+  match words {
+    [_, "shared", group] => :shared(group)
+    [_, "slave", group] => :slave(group)
+    [_, "private"] => :private
+    else => fail Problem.malformed(line)
+  }
+}
+
 fn words_before_comment(line: Str) -> List<Str> {
   claim result == wording.row(line)
+  claim every word in result { wording.is_word(word) }
 
   var words = List<Str>()
   for word in line.words() {
