@@ -192,14 +192,37 @@ table format_propagation(propagation: Propagation) -> Text {
 }
 
 pub fn format_steps(steps: [Step]) -> Text {
+  proved require every step in steps { wording.is_good_step(step) }
+  claim wording.spells(result, steps)
+
   var text = ""
-  for step in steps {
-    text.add(match step.action {
-      :share(group) => "share {step.mount} {group}\n"
-      :slave => "slave {step.mount}\n"
-      :private => "private {step.mount}\n"
-    })
+  for done, step in steps {
+    invariant wording.is_whole_lines(text), wording.spells(text, steps[..done])
+
+    line = format_step(step)
+    proof wording.add_row(text, line, wording.step_row(step))
+    text.add("{line}\n")
   }
 
   text
+}
+
+fn format_step(step: Step) -> Text {
+  proved require wording.is_good_step(step)
+  claim wording.is_line_of(result, wording.step_row(step)), result[0] < 128
+
+  match step.action {
+    :share(group) => {
+      proof wording.three_words("share", " ", step.mount, group)
+      "share {step.mount} {group}"
+    }
+    :slave => {
+      proof wording.two_words("slave", " ", step.mount)
+      "slave {step.mount}"
+    }
+    :private => {
+      proof wording.two_words("private", " ", step.mount)
+      "private {step.mount}"
+    }
+  }
 }

@@ -72,3 +72,13 @@ pub spec fn spares_bystanders(start: State, goal: State, steps: [Step]) -> Bool 
     }
   }
 }
+
+// True if the step names a mount of the goal, and no group but one of the goal's.
+pub spec fn has_known_names(step: Step, goal: State) -> Bool {
+  goal.has(step.mount)
+    and if step.action is :share(group) {
+      any peer: Text { goal.get(peer) == :shared(group) }
+    } else {
+      true
+    }
+}

@@ -12,6 +12,7 @@ pub fn plan(start: State, goal: State) -> List<Step> {
   claim model.takes_at_least(start, goal, result.size)
   claim if start == goal { result.is_empty() }
   claim model.spares_bystanders(start, goal, result)
+  claim every step in result { model.has_known_names(step, goal) }
   claim never panics
   claim terminates
 

@@ -26,6 +26,7 @@ pub fn propose(start: State, goal: State) -> Proposal {
   claim result.steps.size == bound.steps_left(SpecMap.of(start), SpecMap.of(goal), result.rings)
   claim model.takes_at_least(start, goal, result.steps.size)
   claim model.spares_bystanders(start, goal, result.steps)
+  claim every step in result.steps { model.has_known_names(step, goal) }
 
   moves = Moves.of(start, goal)
   var schedule = Schedule.new(moves)
@@ -245,7 +246,8 @@ fn demote(edit route: Route, moves: Moves) {
   claim identical(route.start, (old route).start)
   claim route.steps.size == (old route).steps.size + demotion_count(moves)
   claim every step in route.steps {
-    (old route).steps.has(step) or moves.start.get(step.mount) != moves.goal.get(step.mount)
+    (old route).steps.has(step)
+      or (step.action is :slave and moves.start.get(step.mount) != moves.goal.get(step.mount))
   }
 
   for mount, current in moves.start {
@@ -317,6 +319,7 @@ spec fn Schedule.is_valid(self, moves: Moves) -> Bool {
     and are_placed
     and are_awaited
     and last_step_is_first
+    and (every step in @route.steps { model.has_known_names(step, moves.goal) })
     and (every group: Text { not @waiting.has(group) or moves.held_peers.has(group) })
     and every step in @route.steps {
       @stand_in == step.mount

@@ -14,6 +14,23 @@ pub spec fn mount_row(mount: Text, propagation: Propagation) -> [[u8]] {
   }
 }
 
+// True if the text has a row for each step, in order, and no other row.
+pub spec fn spells(text: [u8], steps: [Step]) -> Bool {
+  rows(lines_of(text)) == steps.map(step => step_row(step))
+}
+
+pub spec fn step_row(step: Step) -> [[u8]] {
+  match step.action {
+    :share(group) => ["share".bytes, step.mount.bytes, group.bytes]
+    :slave => ["slave".bytes, step.mount.bytes]
+    :private => ["private".bytes, step.mount.bytes]
+  }
+}
+
+pub spec fn is_good_step(step: Step) -> Bool {
+  is_word(step.mount) and if step.action is :share(group) { is_word(group) } else { true }
+}
+
 // True if each name could be written in a list.
 pub spec fn has_good_names(state: State) -> Bool {
   every mount, propagation in state { is_good_entry(mount, propagation) }
@@ -50,9 +67,96 @@ pub spec fn row(line: [u8]) -> [[u8]] {
   words[..words.find_where(word => word.starts_with("#")) else words.size]
 }
 
+// The rest is the proof.
+
 pub proof fn next_row(lines: [[u8]], at: Int) {
   require 0 <= at < lines.size, not row(lines[at]).is_empty()
   claim rows(lines).get(rows(lines[..at]).size) == row(lines[at])
 
   prove rows(lines) == rows(lines[..at]) + [row(lines[at])] + rows(lines[at + 1..])
+}
+
+// True if a line can be added to the text, and it has no byte-order mark.
+pub spec fn is_whole_lines(text: [u8]) -> Bool {
+  text.size == 0 or (text[0] < 128 and text[text.size - 1] == '\n')
+}
+
+// True if the line has just these words, with nothing but spaces between them.
+pub spec fn is_line_of(line: [u8], words: [[u8]]) -> Bool {
+  line.word_list() == words
+    and words.size > 0
+    and (every word in words { is_word(word) })
+    and every byte in line { byte != '\n' and byte != '\r' }
+}
+
+pub proof fn two_words(first: [u8], gap: [u8], second: [u8]) {
+  require is_word(first), is_gap(gap), is_word(second)
+  claim is_line_of(first + gap + second, [first, second])
+
+  word_then(second, [])
+  word_before(first, gap, second, [second])
+}
+
+pub proof fn three_words(first: [u8], gap: [u8], second: [u8], third: [u8]) {
+  require is_word(first), is_gap(gap), is_word(second), is_word(third)
+  claim is_line_of(first + gap + second + " " + third, [first, second, third])
+
+  two_words(second, " ", third)
+  word_before(first, gap, second + " " + third, [second, third])
+}
+
+pub spec fn is_gap(gap: [u8]) -> Bool {
+  gap.size > 0 and every byte in gap { byte == ' ' }
+}
+
+proof fn word_before(word: [u8], gap: [u8], line: [u8], words: [[u8]]) {
+  require is_word(word), is_gap(gap), is_line_of(line, words)
+  claim is_line_of(word + gap + line, [word] + words)
+
+  word_then(word, gap + line)
+  spaces_then(gap, line)
+}
+
+pub proof fn add_row(text: [u8], line: [u8], words: [[u8]]) {
+  require is_whole_lines(text), is_line_of(line, words), text.size > 0 or line[0] < 128
+  claim rows(lines_of(text + line + "\n")) == rows(lines_of(text)) + [words]
+
+  add_line(text, line)
+  prove lines_of(text) == text.line_list()
+  prove lines_of(text + line + "\n") == (text + line + "\n").line_list()
+  prove row(line) == words
+}
+
+proof fn add_line(text: [u8], line: [u8]) {
+  require text.size == 0 or text[text.size - 1] == '\n'
+  require every byte in line { byte != '\n' and byte != '\r' }
+  decreases text.size
+  claim (text + line + "\n").line_list() == text.line_list() + [line]
+
+  if text.size > 0 {
+    end = text.find_or_end('\n')
+    prove (text + line + "\n").find_or_end('\n') == end
+    prove (text + line + "\n")[end + 1..] == text[end + 1..] + line + "\n"
+    add_line(text[end + 1..], line)
+  }
+}
+
+proof fn word_then(word: [u8], rest: [u8]) {
+  require is_word(word), rest.size == 0 or rest[0] == ' '
+  claim (word + rest).word_list() == [word] + rest.word_list()
+
+  prove (word + rest).word_start(0) == 0, (word + rest).word_end(1) == word.size
+}
+
+proof fn spaces_then(gap: [u8], rest: [u8]) {
+  require is_gap(gap)
+  claim (gap + rest).word_list() == rest.word_list()
+
+  start = rest.word_start(0)
+  prove (gap + rest).word_start(0) == gap.size + start
+  if start < rest.size {
+    end = rest.word_end(start + 1)
+    prove (gap + rest).word_end(gap.size + start + 1) == gap.size + end
+    prove (gap + rest)[gap.size + end..] == rest[end..]
+  }
 }
