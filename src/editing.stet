@@ -6,6 +6,7 @@ import terminal
 import user
 import ./listing
 import ./model { State }
+import ./wording
 
 pub type Failure = no_editor | editor_failed(draft: Path?) | io_failed(io.Error) | gave_up
 
@@ -22,8 +23,23 @@ pub fn Failure.message(self) -> Text {
 
 // Opens the editor until the list has no mistake, or the administrator gives up.
 pub fn ask_for_desired(snapshot: State) -> State {
+  proved require wording.has_good_names(snapshot)
+
+  // The editor starts with the snapshot's mounts as they are.
+  claim before user.any_editor(opened, _, _) {
+    user.any_editor called or wording.lists(opened, snapshot)
+  }
+
+  // The result is what it saved last, and a good list is never turned down.
+  claim every state: State {
+    if last user.any_editor returned :saved(saved)
+        and listing.is_good_edit(saved, snapshot, state) {
+      succeeds and result == state
+    }
+  }
+
   claim if succeeds {
-    model.is_sound(SpecMap.of(result)) and model.have_same_mounts(snapshot, result)
+    last user.any_editor returned :saved(saved) and listing.is_good_edit(saved, snapshot, result)
   }
 
   editable = listing.format_editable(snapshot)
@@ -31,6 +47,8 @@ pub fn ask_for_desired(snapshot: State) -> State {
 
   var text = run_editor(editable)
   loop {
+    invariant last user.any_editor returned :saved(saved) and saved == text
+
     return listing.parse_desired(text, snapshot) catch problem {
       text = offer_another_try(text, problem)
       continue

@@ -25,19 +25,22 @@ pub fn Problem.message(self) -> Text {
   }
 }
 
+// True if the text lists this state, which could be a real mount table.
+pub spec fn is_good_list(text: [u8], state: State) -> Bool {
+  wording.lists(text, state) and wording.has_good_names(state) and model.is_sound(SpecMap.of(state))
+}
+
+pub spec fn is_good_edit(text: [u8], snapshot: State, state: State) -> Bool {
+  is_good_list(text, state) and model.have_same_mounts(snapshot, state)
+}
+
 pub fn parse_snapshot(text: Str) -> State {
-  claim if succeeds {
-    wording.lists(text, result) and wording.has_good_names(result)
-  }
-
-  claim if succeeds { model.is_sound(SpecMap.of(result)) }
-
-  // No good list is refused.
+  claim if succeeds { is_good_list(text, result) }
   claim every state: State {
-    if wording.lists(text, state) and wording.has_good_names(state) {
-      if model.is_sound(SpecMap.of(state)) { succeeds and result == state }
-    }
+    if is_good_list(text, state) { succeeds and result == state }
   }
+
+  claim never panics
 
   listing = parse(text)
   listing.reject_orphans()
@@ -46,22 +49,12 @@ pub fn parse_snapshot(text: Str) -> State {
 
 // Reads the edited list, which has to have the snapshot's mounts and no others, in any order.
 pub fn parse_desired(text: Str, snapshot: State) -> State {
-  claim if succeeds {
-    wording.lists(text, result) and wording.has_good_names(result)
-  }
-
-  claim if succeeds {
-    model.is_sound(SpecMap.of(result)) and model.have_same_mounts(snapshot, result)
-  }
-
-  // No good list is refused.
+  claim if succeeds { is_good_edit(text, snapshot, result) }
   claim every state: State {
-    if wording.lists(text, state) and wording.has_good_names(state) {
-      if model.is_sound(SpecMap.of(state)) and model.have_same_mounts(snapshot, state) {
-        succeeds and result == state
-      }
-    }
+    if is_good_edit(text, snapshot, state) { succeeds and result == state }
   }
+
+  claim never panics
 
   listing = parse(text)
   for mount, _ in listing.state {
@@ -78,6 +71,7 @@ pub fn parse_desired(text: Str, snapshot: State) -> State {
 
 // `lines` has the line number of each mount in `state`.
 type Listing { state: State = State(), lines: Map<Text, Int> = Map() }
+  claim every mount: Text { @state.has(mount) == @lines.has(mount) }
 
 fn Listing.reject_orphans(self) {
   if mounts.find_orphan(@state) is some(mount) { fail Problem.orphan(@lines[mount], mount) }
@@ -175,20 +169,48 @@ const instructions = """
 const widest_aligned_name = 40
 
 pub fn format_editable(state: State) -> Text {
+  proved require wording.has_good_names(state)
+  claim wording.lists(result, state)
+
   widths = state.map((mount, _) => mount.char_count())
   width = widths.filter(each => each <= widest_aligned_name).max() else 0
   var text = "{instructions}\n"
-  for mount, propagation in state {
-    text.add("{mount.pad_end(width)}  {format_propagation(propagation)}\n")
+  proof wording.only_comments(text)
+  for done in 0..state.size {
+    invariant wording.is_whole_lines(text), text.size > 0
+    invariant wording.rows(wording.lines_of(text))
+      == state.entry_list()[..done].map(entry => wording.mount_row(entry.key, entry.value))
+
+    (mount, propagation) = (state.key_at(done), state.value_at(done))
+    line = format_mount(mount, propagation, width)
+    proof wording.add_row(text, line, wording.mount_row(mount, propagation))
+    text.add("{line}\n")
   }
 
   text
 }
 
-table format_propagation(propagation: Propagation) -> Text {
-  :shared(group) => "shared {group}"
-  :slave(group)  => "slave {group}"
-  :private       => "private"
+fn format_mount(mount: Text, propagation: Propagation, width: Int) -> Text {
+  proved require wording.is_good_entry(mount, propagation)
+  claim wording.is_line_of(result, wording.mount_row(mount, propagation))
+
+  padded = "{mount.pad_end(width)}  "
+  spec gap = padded.bytes[mount.size..]
+  prove padded == mount.bytes + gap, wording.is_gap(gap)
+  match propagation {
+    :shared(group) => {
+      proof wording.three_words(mount, gap, "shared", group)
+      "{padded}shared {group}"
+    }
+    :slave(group) => {
+      proof wording.three_words(mount, gap, "slave", group)
+      "{padded}slave {group}"
+    }
+    :private => {
+      proof wording.two_words(mount, gap, "private")
+      "{padded}private"
+    }
+  }
 }
 
 pub fn format_steps(steps: [Step]) -> Text {

@@ -7,7 +7,9 @@ import system
 import user
 import ./editing
 import ./listing
+import ./model { State, Step }
 import ./planner
+import ./wording
 
 // It runs nothing but the editor.
 claim never uses programs except [user.any_editor]
@@ -27,7 +29,50 @@ fn report(exit_code: u8, message: Str) -> u8 {
 
 fn main() -> u8 {
   options = cli.read<Options>("propagation-planner") catch e { return cli.report(e) }
-  text = io.read_text(options.snapshot.path()) catch e { return report(2, "{e}") }
+  run(options.snapshot.path())
+}
+
+// True if the printed lines are a shortest way from the snapshot's lines to the saved ones.
+spec fn is_plan(snapshot: [u8], saved: [u8], printed: [u8]) -> Bool {
+  any start: State, goal: State, steps: List<Step> {
+    wording.lists(snapshot, start)
+      and wording.lists(saved, goal)
+      and wording.spells(printed, steps)
+      and model.leads_to(SpecMap.of(start), steps, SpecMap.of(goal))
+      and model.takes_at_least(start, goal, steps.size)
+  }
+}
+
+fn run(path: Path) -> u8 {
+  // All that's printed is a plan from the file's text to the last text that the editor saved.
+  claim if result == 0 {
+    last io.read_text(from, _) returned text
+      and from == path
+      and last user.any_editor returned :saved(saved)
+      and io.printed() is some(printed)
+      and is_plan(text, saved, printed)
+  }
+
+  // A good edit of a good snapshot gets its plan, unless that can't be written.
+  claim every start: State, goal: State {
+    result == 0
+      or io.write_stdout failed _
+      or not (last io.read_text returned text and listing.is_good_list(text, start))
+      or not (last user.any_editor returned :saved(saved)
+        and listing.is_good_edit(saved, start, goal))
+  }
+
+  // Lines that say what the snapshot's do get no steps.
+  claim if last io.read_text returned text and last user.any_editor returned :saved(saved) {
+    if wording.rows(wording.lines_of(saved)) == wording.rows(wording.lines_of(text)) {
+      result == 0 and io.printed() == ""
+    }
+  }
+
+  // Nor does a run that's refused.
+  claim result == 0 or io.write_stdout failed _ or io.printed() == ""
+
+  text = io.read_text(path) catch e { return report(2, "{e}") }
   snapshot = listing.parse_snapshot(text) catch e {
     return report(2, "the snapshot: {e.message()}")
   }

@@ -130,6 +130,7 @@ fn Table.set(edit self, name: Text, to: Propagation) {
 // Returns the first slave whose group has no peer.
 pub fn find_orphan(state: State) -> Text? {
   claim (result is none) == model.is_sound(SpecMap.of(state))
+  claim if result is some(mount) { state.has(mount) }
 
   table = Table.of(state)
   for mount, propagation in state {

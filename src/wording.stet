@@ -160,3 +160,13 @@ proof fn spaces_then(gap: [u8], rest: [u8]) {
     prove (gap + rest)[gap.size + end..] == rest[end..]
   }
 }
+
+// A text whose every line starts with # has no rows.
+pub proof fn only_comments(text: [u8]) {
+  require every i in 0..text.size { text[i] == '#' or (i > 0 and text[i - 1] != '\n') }
+  decreases text.size
+  claim rows(text.line_list()).is_empty(), lines_of(text) == text.line_list()
+
+  end = text.find_or_end('\n')
+  if end < text.size { only_comments(text[end + 1..]) }
+}
