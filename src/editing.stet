@@ -80,7 +80,7 @@ fn offer_another_try(rejected: Str, problem: listing.Problem) -> Text {
 fn save_draft(text: Str) -> Path {
   folder = io.temp_folder()
   (name, file) = file_changes.create_temp(folder)
-  path: Path = "{folder}/{name}"
+  path = draft_path(folder, name)
   {
     file.add(text)
     file.sync()
@@ -92,6 +92,8 @@ fn save_draft(text: Str) -> Path {
 
   path
 }
+
+pub fn draft_path(folder: Path, name: Str) -> Path { "{folder}/{name}" }
 
 // The end of the input counts as no, so a run with nobody at the keyboard ends.
 fn wants_another_try() -> Bool {

@@ -2,6 +2,7 @@
 //
 // Only the steps go to standard output, so that they can be saved or piped.
 import cli
+import file_changes
 import io
 import system
 import user
@@ -13,6 +14,24 @@ import ./wording
 
 // It runs nothing but the editor.
 claim never uses programs except [user.any_editor]
+
+// It writes no file but the editor's and new temporary ones, and removes only those. So the
+// snapshot is left alone even in /tmp, where the limits in package.stet would allow a write.
+claim never uses files except [
+  files.read,
+  user.any_editor,
+  file_changes.create_temp,
+  io.File.add,
+  io.File.sync,
+  io.sync_parent,
+  io.remove,
+]
+
+claim before io.remove(path, _) {
+  any file_changes.create_temp(folder) returned created {
+    path == editing.draft_path(folder, created.0)
+  }
+}
 
 // Opens the propagation of each mount in your editor ($VISUAL or $EDITOR), and then prints the
 // shortest list of share, slave and private steps that gets there. It runs none of them.
