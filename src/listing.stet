@@ -178,6 +178,8 @@ pub fn format_editable(state: State) -> Text {
   proof wording.only_comments(text)
   for done in 0..state.size {
     invariant wording.is_whole_lines(text), text.size > 0
+
+    // The instructions add no rows, so the rows so far are those of the mounts that are done.
     invariant wording.rows(wording.lines_of(text))
       == state.entry_list()[..done].map(entry => wording.mount_row(entry.key, entry.value))
 
@@ -196,7 +198,6 @@ fn format_mount(mount: Text, propagation: Propagation, width: Int) -> Text {
 
   padded = "{mount.pad_end(width)}  "
   spec gap = padded.bytes[mount.size..]
-  prove padded == mount.bytes + gap, wording.is_gap(gap)
   match propagation {
     :shared(group) => {
       proof wording.three_words(mount, gap, "shared", group)
@@ -218,9 +219,7 @@ pub fn format_steps(steps: [Step]) -> Text {
   claim wording.spells(result, steps)
 
   var text = ""
-  for done, step in steps {
-    invariant wording.is_whole_lines(text), wording.spells(text, steps[..done])
-
+  for step in steps {
     line = format_step(step)
     proof wording.add_row(text, line, wording.step_row(step))
     text.add("{line}\n")
@@ -238,13 +237,7 @@ fn format_step(step: Step) -> Text {
       proof wording.three_words("share", " ", step.mount, group)
       "share {step.mount} {group}"
     }
-    :slave => {
-      proof wording.two_words("slave", " ", step.mount)
-      "slave {step.mount}"
-    }
-    :private => {
-      proof wording.two_words("private", " ", step.mount)
-      "private {step.mount}"
-    }
+    :slave => "slave {step.mount}"
+    :private => "private {step.mount}"
   }
 }

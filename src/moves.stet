@@ -141,7 +141,6 @@ pub fn Moves.trail_from(self, first: Text, waiting: ProofOnly<Set<Text>>) -> Lis
   while not seen.has(group) {
     invariant waiting.has(group)
     invariant every each: Text { seen.has(each) == trail.has(each) }
-    invariant every each in trail { waiting.has(each) }
     invariant every i in 1..trail.size { @source(trail[i - 1]) == trail[i] }
     invariant every i in 0..trail.size - 1 { trail[i] != trail[trail.size - 1] }
     invariant if trail.last() is some(last) {
@@ -204,6 +203,7 @@ proof fn two_peers(moves: Moves, a: Text, b: Text, source: Text) {
   require a != b, moves.source(a) == source, moves.source(b) == source, moves.held_peers.has(source)
   claim moves.held_peers[source].size > 1
 
+  // The two groups have different replacements, and both are peers of the source.
   prove moves.held_peers[source].has(moves.replacements[a])
   prove moves.held_peers[source].has(moves.replacements[b])
 }

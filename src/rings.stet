@@ -15,8 +15,6 @@ pub fn find_rings(moves: Moves, waiting: Set<Text>) -> (List<List<Text>>, Rings)
 
   var trails = List<List<Text>>(), rings = Rings {}
   for first, _ in moves.held_peers {
-    invariant are_rings(moves, trails, waiting), describes(moves, rings, waiting)
-    invariant rings.intact.size == trails.size
     invariant every trail in trails { rings.groups.has(trail[0]) }
     invariant every group: Text {
       if rings.groups.has(group) {

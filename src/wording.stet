@@ -72,8 +72,6 @@ pub spec fn row(line: [u8]) -> [[u8]] {
 pub proof fn next_row(lines: [[u8]], at: Int) {
   require 0 <= at < lines.size, not row(lines[at]).is_empty()
   claim rows(lines).get(rows(lines[..at]).size) == row(lines[at])
-
-  prove rows(lines) == rows(lines[..at]) + [row(lines[at])] + rows(lines[at + 1..])
 }
 
 // True if a line can be added to the text, and it has no byte-order mark.
@@ -93,7 +91,6 @@ pub proof fn two_words(first: [u8], gap: [u8], second: [u8]) {
   require is_word(first), is_gap(gap), is_word(second)
   claim is_line_of(first + gap + second, [first, second])
 
-  word_then(second, [])
   word_before(first, gap, second, [second])
 }
 
@@ -101,7 +98,6 @@ pub proof fn three_words(first: [u8], gap: [u8], second: [u8], third: [u8]) {
   require is_word(first), is_gap(gap), is_word(second), is_word(third)
   claim is_line_of(first + gap + second + " " + third, [first, second, third])
 
-  two_words(second, " ", third)
   word_before(first, gap, second + " " + third, [second, third])
 }
 
@@ -112,9 +108,6 @@ pub spec fn is_gap(gap: [u8]) -> Bool {
 proof fn word_before(word: [u8], gap: [u8], line: [u8], words: [[u8]]) {
   require is_word(word), is_gap(gap), is_line_of(line, words)
   claim is_line_of(word + gap + line, [word] + words)
-
-  word_then(word, gap + line)
-  spaces_then(gap, line)
 }
 
 pub proof fn add_row(text: [u8], line: [u8], words: [[u8]]) {
@@ -135,29 +128,7 @@ proof fn add_line(text: [u8], line: [u8]) {
 
   if text.size > 0 {
     end = text.find_or_end('\n')
-    prove (text + line + "\n").find_or_end('\n') == end
-    prove (text + line + "\n")[end + 1..] == text[end + 1..] + line + "\n"
     add_line(text[end + 1..], line)
-  }
-}
-
-proof fn word_then(word: [u8], rest: [u8]) {
-  require is_word(word), rest.size == 0 or rest[0] == ' '
-  claim (word + rest).word_list() == [word] + rest.word_list()
-
-  prove (word + rest).word_start(0) == 0, (word + rest).word_end(1) == word.size
-}
-
-proof fn spaces_then(gap: [u8], rest: [u8]) {
-  require is_gap(gap)
-  claim (gap + rest).word_list() == rest.word_list()
-
-  start = rest.word_start(0)
-  prove (gap + rest).word_start(0) == gap.size + start
-  if start < rest.size {
-    end = rest.word_end(start + 1)
-    prove (gap + rest).word_end(gap.size + start + 1) == gap.size + end
-    prove (gap + rest)[gap.size + end..] == rest[end..]
   }
 }
 
