@@ -72,6 +72,13 @@ fn run(path: Path) -> u8 {
       and is_plan(text, saved, printed)
   }
 
+  // The file is read, and a good snapshot is opened in the editor.
+  claim io.read_text(path, _) called
+  claim every start: State {
+    user.any_editor called
+      or not (last io.read_text returned text and listing.is_good_list(text, start))
+  }
+
   // A good edit of a good snapshot gets its plan, unless that can't be written.
   claim every start: State, goal: State {
     result == 0
