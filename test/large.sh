@@ -31,3 +31,11 @@ expect_steps 'everything into one group' $((mounts * 2 - 1))
 cp desired snapshot
 awk '{ print $1, "private" }' snapshot > desired
 expect_steps 'one group dissolved' "$mounts"
+
+# One long cycle in which every group has a spare peer, so that it needs no stand-in.
+groups i | awk '{ sub(/^g/, "", $3); print $1, $2, "g" int($3 / 2) }' > snapshot
+awk -v n=$((mounts / 4)) '
+  /^.peer.*[02468] shared/ { print $1, "shared", "g" (substr($3, 2) + 1) % n; next }
+  /^.peer/ { print $1, "private"; next }
+  { print }' snapshot > desired
+expect_steps 'a long cycle with spare peers' $((mounts / 2))
