@@ -171,6 +171,7 @@ const widest_aligned_name = 40
 pub fn format_editable(state: State) -> Text {
   proved require wording.has_good_names(state)
   claim wording.lists(result, state)
+  claim never panics
 
   widths = state.map((mount, _) => mount.char_count())
   width = widths.filter(each => each <= widest_aligned_name).max() else 0
@@ -217,6 +218,7 @@ fn format_mount(mount: Text, propagation: Propagation, width: Int) -> Text {
 pub fn format_steps(steps: [Step]) -> Text {
   proved require every step in steps { wording.is_good_step(step) }
   claim wording.spells(result, steps)
+  claim never panics
 
   var text = ""
   for step in steps {

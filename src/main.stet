@@ -59,6 +59,7 @@ spec fn is_plan(snapshot: [u8], saved: [u8], printed: [u8]) -> Bool {
       and wording.spells(printed, steps)
       and model.leads_to(SpecMap.of(start), steps, SpecMap.of(goal))
       and model.takes_at_least(start, goal, steps.size)
+      and model.spares_bystanders(start, goal, steps)
   }
 }
 
