@@ -36,21 +36,29 @@ The exit code is 0 for a plan, even an empty one, 1 if the editing failed or was
 
 ## How sure it is
 
-The model of propagation is src/model.stet.
+The proofs rest on two definitions: src/model.stet says what a step does, and src/wording.stet says what a line of text means. The claims about a whole run are in src/main.stet.
 
-**Proved**
+**Proved,** from the snapshot's text and the text that your editor saved last, to the text that's printed
+- If a run ends with a plan, following the printed lines in order turns the snapshot into exactly what you saved.
+- No shorter list of legal steps does.
+- A valid snapshot is opened in the editor as it is, and every valid edit of it gets a plan, unless the editor, its file or the output fails. Reading the lists, planning and wording the steps can't crash, and planning always ends.
+- A list that's saved unchanged gets no steps, and nor does one with a mistake.
 - A step changes only the mount that it names, and never leaves a slave without a group.
 - A demoted mount receives from its former group, whose other peers all stay in it.
-- A desired state that equals the snapshot gets no steps.
+- At most one mount that you didn't edit takes a step, and it's a slave.
+- The program starts nothing but your editor, and removes no file but the temporary ones that it made. The compiler also checks that it opens no other file for writing, so it leaves the snapshot alone.
 
-**Checked on every run,** before any step is printed. The checks are proved right, and the program stops if one fails.
-- Following the steps gives exactly the desired state.
-- No shorter list of legal steps does.
+Each run also follows its own steps and checks their number before it prints them. Both checks are proved to pass.
 
-The compiler checks that the program starts nothing but your editor.
+**Where the proofs stop**
+- They take Stet's standard library on trust, which reads the snapshot, runs the editor and hands back what it saved. They suppose that memory doesn't run out.
+- They don't cover what the editor itself does or prints.
+- They're about the model. Nothing compares it with a real kernel.
 
 **Only tested**
-- That the planner always finds a plan that passes those checks. It's compared with a full search on small tables, and run on generated ones and on 100,000 mounts, which take under a second.
-- That at most one mount that you didn't edit takes a step, and that it's a slave.
-- Reading the lists and writing the steps as text.
-- Working with the editor, keeping a rejected list, and leaving the snapshot alone.
+- That a rejected list is kept, or printed if it can't be saved. The tests fail each disk call in turn, and press Ctrl-C or cut the power once the draft is saved. If the program is killed in the moment between the editor's exit and that save, the list is lost.
+- The messages, their line numbers, the question, and which failure gets which exit code.
+- The command line, and keeping the editor on the terminal.
+- Speed: 100,000 mounts take under a second.
+
+The tests also compare plans with a full search on small tables, and read the printed lines back and follow them, using a model of their own.

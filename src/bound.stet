@@ -1,6 +1,6 @@
 // Works out how many steps any plan must take, so that a plan of that length is the shortest.
 //
-// Each mount needs its own steps. Each ring (see schedule.stet) needs one more, from the stand-in
+// Each mount needs its own steps. Each ring (see rings.stet) needs one more, from the stand-in
 // that breaks it. And if every mount that has to move is in a ring, the stand-in needs one more to
 // get back. The proof shows that no legal step lowers that total by more than one.
 import ./model { Propagation, SpecState, State, Step }
