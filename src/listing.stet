@@ -178,8 +178,6 @@ pub fn format_editable(state: State) -> Text {
   var text = "{instructions}\n"
   proof wording.only_comments(text)
   for done in 0..state.size {
-    invariant wording.is_whole_lines(text), text.size > 0
-
     // The instructions add no rows, so the rows so far are those of the mounts that are done.
     invariant wording.rows(wording.lines_of(text))
       == state.entry_list()[..done].map(entry => wording.mount_row(entry.key, entry.value))

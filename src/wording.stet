@@ -90,8 +90,6 @@ pub spec fn is_line_of(line: [u8], words: [[u8]]) -> Bool {
 pub proof fn two_words(first: [u8], gap: [u8], second: [u8]) {
   require is_word(first), is_gap(gap), is_word(second)
   claim is_line_of(first + gap + second, [first, second])
-
-  word_before(first, gap, second, [second])
 }
 
 pub proof fn three_words(first: [u8], gap: [u8], second: [u8], third: [u8]) {
