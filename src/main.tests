@@ -204,6 +204,16 @@ test "the rejected list is kept after Ctrl-C at the question" with scenarios {
   })
 }
 
+test "a good list is kept if its steps can't be written" with scenarios {
+  with_tool(() => {
+    write_file("edits", corrected)
+    process = start_command("snapshot")
+    process.close_output()
+    expect process.wait_for_exit(1m) == 3
+    expect draft_of(CommandResult { stderr: process.stderr() }) == corrected
+  })
+}
+
 // Harms the disk after the editor's first save, just before it exits.
 fn run_on_bad_disk(edits: [Str], input: Str, harm: nonblocking fn(edit FakeDisk)) -> CommandResult {
   write_file("edits", edits.join("---\n"))
