@@ -278,3 +278,45 @@ test "whichever disk call fails, the user is told where the list is" with scenar
     expect outcome.stderr.contains(mistaken) or named.any(name => read_file(name) == mistaken)
   })
 }
+
+// The ways for a run to end without a plan, once the editor has saved a list.
+type Ending = given_up | editor_fails_next | output_closed
+
+fn Ending.list(self) -> Str {
+  if self is :output_closed { corrected } else { mistaken }
+}
+
+// Harms the disk just after the last list is saved. With `is_retry`, another was rejected first.
+fn run_to(ending: Ending, is_retry: Bool, harm: nonblocking fn(edit FakeDisk)) -> CommandResult {
+  write_file("edits", if is_retry { "oops\n---\n{ending.list()}" } else { ending.list() })
+  process = start_command("snapshot")
+  if ending is :output_closed { process.close_output() }
+  process.type_text("y\n".repeat(Int(is_retry) + Int(ending is :editor_fails_next)))
+  process.close_input()
+  _ = tasks.sleep(if is_retry { 3s } else { 1s })
+  main_host().edit_disk(harm)
+  exit_code = process.wait_for_exit(1m) else panic("the tool didn't end")
+  CommandResult { exit_code, stdout: process.stdout(), stderr: process.stderr() }
+}
+
+// True if the messages have the list, or name a file that has it.
+fn can_get_back(list: Str, stderr: Str) -> Bool {
+  stderr.contains(list) or drafts().any(name => stderr.contains(name) and read_file(name) == list)
+}
+
+test "a run that ends without a plan gives back the last list, whichever disk call fails"
+    with scenarios {
+  set_time_limit(120s)
+  with_tool(() => {
+    ending = each(Ending.all)
+    good_calls = each(0..=most_disk_calls)
+    outcome = run_to(ending, each(false, true), disk => { disk.failing_calls = [good_calls] })
+
+    // The last run has no call left to fail, which shows that the others covered them all.
+    unused = main_host().edit_disk(disk => replace(edit disk.failing_calls, []))
+    expect good_calls < most_disk_calls or not unused.is_empty()
+
+    expect outcome.exit_code != 0 and outcome.stdout == ""
+    expect can_get_back(ending.list(), outcome.stderr)
+  })
+}
