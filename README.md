@@ -22,7 +22,7 @@ prints the same list and opens it in `$VISUAL` or `$EDITOR`. Change `host:/srv` 
     share box2:/srv data
     slave host:/srv
 
-Only the steps go to standard output, so you can add `> plan.txt`. If your list has a mistake, it's kept in a file, and you're asked whether to edit it again.
+Only the steps go to standard output, so you can add `> plan.txt`. If your list has a mistake, it's kept in a file, and you're asked whether to edit it again. It's kept too if the steps can't be written. To plan from a kept list, run again with `VISUAL='cp FILE'`.
 
 | Step | What it does |
 |-|-|
@@ -56,7 +56,7 @@ Each run also follows its own steps and checks their number before it prints the
 - They're about the model. Nothing compares it with a real kernel.
 
 **Only tested**
-- That a rejected list is kept, or printed if it can't be saved. The tests fail each disk call in turn, and press Ctrl-C or cut the power once the draft is saved. If the program is killed in the moment between the editor's exit and that save, the list is lost.
+- That a list that got no plan is kept, or printed if it can't be saved. The tests fail each disk call in turn, and press Ctrl-C or cut the power once the draft is saved. If the program is killed in the moment between the editor's exit and that save, the list is lost.
 - The messages, their line numbers, the question, and which failure gets which exit code.
 - The command line, and keeping the editor on the terminal.
 - Speed: 100,000 mounts take under a second.

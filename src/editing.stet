@@ -1,9 +1,9 @@
 // Gets the desired state from the administrator, by way of their editor.
-import file_changes
 import io
 import system
 import terminal
 import user
+import ./drafts { Draft }
 import ./listing
 import ./model { State }
 import ./wording
@@ -21,8 +21,9 @@ pub fn Failure.message(self) -> Text {
   }
 }
 
-// Opens the editor until the list has no mistake, or the administrator gives up.
-pub fn ask_for_desired(snapshot: State) -> State {
+// Opens the editor until the list has no mistake, or the administrator gives up. The caller
+// discards the draft once the steps are written.
+pub fn ask_for_desired(snapshot: State) -> (State, Draft) {
   proved require wording.has_good_names(snapshot)
 
   // The editor starts with the snapshot's mounts as they are.
@@ -34,66 +35,40 @@ pub fn ask_for_desired(snapshot: State) -> State {
   claim every state: State {
     if last user.any_editor returned :saved(saved)
         and listing.is_good_edit(saved, snapshot, state) {
-      succeeds and result == state
+      succeeds and result.0 == state
     }
   }
 
   claim if succeeds {
-    last user.any_editor returned :saved(saved) and listing.is_good_edit(saved, snapshot, result)
+    last user.any_editor returned :saved(saved) and listing.is_good_edit(saved, snapshot, result.0)
   }
 
   editable = listing.format_editable(snapshot)
   io.print_error(editable.trim_end())
 
-  var text = run_editor(editable)
+  var draft = Draft.save(run_editor(editable))
   loop {
-    invariant last user.any_editor returned :saved(saved) and saved == text
+    invariant last user.any_editor returned :saved(saved) and saved == draft.text
 
-    return listing.parse_desired(text, snapshot) catch problem {
-      text = offer_another_try(text, problem)
+    desired = listing.parse_desired(draft.text, snapshot) catch problem {
+      draft = offer_another_try(draft, problem)
       continue
     }
+
+    return (desired, draft)
   }
 }
 
 // The rejected list stays on disk until the editor has returned a newer one, so that it survives a
 // Ctrl-C at the question or a failure of the editor.
-fn offer_another_try(rejected: Str, problem: listing.Problem) -> Text {
-  draft: Path? = save_draft(rejected) catch e {
-    io.print_error("Your list couldn't be saved ({e}), so here it is:\n{rejected}")
-    none
-  }
-
-  io.print_error("Mistake: {problem.message()}")
-  if draft is some(path) { io.print_error("Your list is in {path}") }
+fn offer_another_try(rejected: Draft, problem: listing.Problem) -> Draft {
+  rejected.hand_back(mistake: problem.message())
   if not wants_another_try() { fail Failure.gave_up }
 
-  edited = run_editor(rejected)
-  if draft is some(path) {
-    io.remove(path) catch e { io.print_error("The earlier list couldn't be removed: {e}") }
-  }
-
+  edited = Draft.save(run_editor(rejected.text))
+  rejected.discard()
   edited
 }
-
-// The user will be told that their list is in this file, so it has to be on the disk, and whole.
-fn save_draft(text: Str) -> Path {
-  folder = io.temp_folder()
-  (name, file) = file_changes.create_temp(folder)
-  path = draft_path(folder, name)
-  {
-    file.add(text)
-    file.sync()
-    io.sync_parent(path)
-  } catch e {
-    io.remove(path) catch _ {}  // The first failure is the one to report.
-    fail e
-  }
-
-  path
-}
-
-pub fn draft_path(folder: Path, name: Str) -> Path { "{folder}/{name}" }
 
 // The end of the input counts as no, so a run with nobody at the keyboard ends.
 fn wants_another_try() -> Bool {

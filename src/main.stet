@@ -6,6 +6,7 @@ import file_changes
 import io
 import system
 import user
+import ./drafts
 import ./editing
 import ./listing
 import ./model { State, Step }
@@ -29,7 +30,7 @@ claim never uses files except [
 
 claim before io.remove(path, _) {
   any file_changes.create_temp(folder) returned created {
-    path == editing.draft_path(folder, created.0)
+    path == drafts.path_in(folder, created.0)
   }
 }
 
@@ -104,13 +105,19 @@ fn run(path: Path) -> u8 {
     return report(2, "the snapshot: {e.message()}")
   }
 
-  desired = editing.ask_for_desired(snapshot) catch e { return report(1, e.message()) }
+  (desired, draft) = editing.ask_for_desired(snapshot) catch e { return report(1, e.message()) }
 
   steps = planner.plan(snapshot, desired)
-  if steps.is_empty() { return report(0, "nothing to change") }
+  if steps.is_empty() {
+    draft.discard()
+    return report(0, "nothing to change")
+  }
+
   io.write_stdout(listing.format_steps(steps)) catch e {
+    draft.hand_back()
     return report(3, "the steps are incomplete: {e.text()}")
   }
 
+  draft.discard()
   0
 }

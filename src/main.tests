@@ -52,6 +52,7 @@ test "the list is printed and opened, and the edit becomes steps" with scenarios
       == CommandResult { stdout: "share /c g\nslave /a\n", stderr: shown }
     expect read_file("opened") == shown
     expect read_file("snapshot") == snapshot
+    expect draft_names().is_empty()
   })
 }
 
@@ -59,6 +60,7 @@ test "an unchanged list prints no steps" with scenarios {
   with_tool(() => {
     expect run_with_edits([shown])
       == CommandResult { stderr: "{shown}propagation-planner: nothing to change\n" }
+    expect draft_names().is_empty()
   })
 }
 
@@ -156,7 +158,7 @@ test "what a failed editor saved is kept, but not planned" with scenarios {
 const mistaken = "/a private\n/b slave g\n/c private\n"
 const corrected = "/a private\n/b slave g\n/c shared g\n"
 
-fn drafts() -> List<Text> {
+fn draft_names() -> List<Text> {
   var names = List<Text>()
   main_host().edit_disk(disk => { names = disk.files.keys() })
   names.filter(name => name.contains("drafts/") and not name.ends_with("/other"))
@@ -168,7 +170,7 @@ test "a mistake in the list gives no steps, and the list is kept" with scenarios
     expect outcome == CommandResult {
       exit_code: 1,
       stderr: "{shown}Mistake: line 2: /b is a slave of a group that has no shared mount\n"
-        + "Your list is in {drafts()[0]}\nEdit it again? [Y/n]\n"
+        + "Your list is in {draft_names()[0]}\nEdit it again? [Y/n]\n"
         + "propagation-planner: the list has a mistake, so there are no steps\n",
     }
 
@@ -181,7 +183,7 @@ test "another try starts from the rejected list, and leaves no draft" with scena
     outcome = run_with_edits([mistaken, "oops\n", corrected], input: "\nwhat?\nY\n")
     expect outcome.exit_code == 0 and outcome.stdout == "share /c g\nprivate /a\n"
     expect read_file("opened") == "{shown}{mistaken}oops\n"
-    expect drafts().is_empty()
+    expect draft_names().is_empty()
   })
 }
 
@@ -200,7 +202,7 @@ test "the rejected list is kept after Ctrl-C at the question" with scenarios {
     expect becomes_true(1m, () => process.terminal_output().contains("[Y/n]"))
     process.signal(:int)
     expect process.wait_for_exit(1m) == 130
-    expect drafts().map(name => read_file(name)) == [some(mistaken)]
+    expect draft_names().map(name => read_file(name)) == [some(mistaken)]
   })
 }
 
@@ -232,7 +234,7 @@ test "a list that there's no room for is printed, and no part of it is left" wit
     expect outcome.exit_code == 1 and outcome.stdout == ""
     expect outcome.stderr.contains("so here it is:\n{mistaken}\nMistake: line 2: ")
     expect not outcome.stderr.contains("Your list is in")
-    expect drafts().is_empty()
+    expect draft_names().is_empty()
   })
 }
 
@@ -240,7 +242,7 @@ test "a draft that can't be synced isn't passed off as saved" with scenarios {
   with_tool(() => {
     outcome = run_on_bad_disk([mistaken], "", disk => { disk.failing_syncs = 1 })
     expect outcome.stderr.contains("so here it is:\n{mistaken}")
-    expect drafts().is_empty()
+    expect draft_names().is_empty()
   })
 }
 
@@ -274,7 +276,7 @@ test "whichever disk call fails, the user is told where the list is" with scenar
     expect good_calls < most_disk_calls or not unused.is_empty()
 
     expect outcome.exit_code == 1 and outcome.stdout == ""
-    named = drafts().filter(name => outcome.stderr.contains(name))
+    named = draft_names().filter(name => outcome.stderr.contains(name))
     expect outcome.stderr.contains(mistaken) or named.any(name => read_file(name) == mistaken)
   })
 }
@@ -301,7 +303,8 @@ fn run_to(ending: Ending, is_retry: Bool, harm: nonblocking fn(edit FakeDisk)) -
 
 // True if the messages have the list, or name a file that has it.
 fn can_get_back(list: Str, stderr: Str) -> Bool {
-  stderr.contains(list) or drafts().any(name => stderr.contains(name) and read_file(name) == list)
+  stderr.contains(list)
+    or draft_names().any(name => stderr.contains(name) and read_file(name) == list)
 }
 
 test "a run that ends without a plan gives back the last list, whichever disk call fails"
