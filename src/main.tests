@@ -25,8 +25,8 @@ fn edit_once() -> u8 {
   edits = io.read_text("edits")
   (edited, rest) = edits.cut_text("---\n")
   if rest is some(later) { io.save("edits", later) } else { io.remove("edits") }
-  io.save("{file}", edited)
-  _ = tasks.sleep(2s)  // A test can harm the disk in this time.
+  io.save("{file}", edited, durable: false)  // Many editors don't sync.
+  _ = tasks.sleep(2s)                        // A test can harm the disk in this time.
   if edited == "abort" { 1 } else { 0 }
 }
 
@@ -151,6 +151,14 @@ test "what a failed editor saved is kept, but not planned" with scenarios {
   with_tool(() => {
     outcome = run_with_edits(["abort"])
     expect outcome.exit_code == 1 and outcome.stdout == ""
+    expect draft_of(outcome) == "abort"
+  })
+}
+
+test "what a failed editor saved is kept through a power cut" with scenarios {
+  with_tool(() => {
+    outcome = run_with_edits(["abort"])
+    power_loss()
     expect draft_of(outcome) == "abort"
   })
 }
