@@ -290,10 +290,14 @@ test "whichever disk call fails, the user is told where the list is" with scenar
 }
 
 // The ways for a run to end without a plan, once the editor has saved a list.
-type Ending = given_up | editor_fails_next | output_closed
+type Ending = given_up | editor_fails | editor_fails_next | output_closed
 
 fn Ending.list(self) -> Str {
-  if self is :output_closed { corrected } else { mistaken }
+  match self {
+    :given_up | :editor_fails_next => mistaken
+    :editor_fails => "abort"
+    :output_closed => corrected
+  }
 }
 
 // Harms the disk just after the last list is saved. With `is_retry`, another was rejected first.
@@ -328,6 +332,16 @@ test "a run that ends without a plan gives back the last list, whichever disk ca
     expect good_calls < most_disk_calls or not unused.is_empty()
 
     expect outcome.exit_code != 0 and outcome.stdout == ""
+    expect can_get_back(ending.list(), outcome.stderr)
+  })
+}
+
+test "a list that was given back outlasts a power cut, even if a sync failed" with scenarios {
+  with_tool(() => {
+    ending = each(Ending.all)
+    good_syncs: Int? = each(none, 0, 1)
+    outcome = run_to(ending, each(false, true), disk => { disk.syncs_before_failure = good_syncs })
+    power_loss()
     expect can_get_back(ending.list(), outcome.stderr)
   })
 }
