@@ -14,6 +14,19 @@ pub fn Draft.save(text: Str) -> Draft {
   Draft { text, backup: :file(path) }
 }
 
+// Takes over the file that a failed editor left, and may not have synced.
+pub fn Draft.adopt(path: Path) -> Draft {
+  text = io.read(path).utf8_lossy()
+  {
+    io.sync(path)
+    io.sync_parent(path)
+  } catch e {
+    return Draft { text, backup: :failed(e) }
+  }
+
+  Draft { text, backup: :file(path) }
+}
+
 // Says where the list is, or else prints it. A mistake in it comes after that, to stay in sight.
 pub fn Draft.hand_back(self, mistake: Text? = none) {
   if @backup is :failed(e) {

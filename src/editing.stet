@@ -8,14 +8,12 @@ import ./listing
 import ./model { State }
 import ./wording
 
-pub type Failure = no_editor | editor_failed(draft: Path?) | io_failed(io.Error) | gave_up
+pub type Failure = no_editor | editor_failed | io_failed(io.Error) | gave_up
 
 pub fn Failure.message(self) -> Text {
   match self {
     :no_editor => "set VISUAL or EDITOR to your editor"
-    :editor_failed(none) => "the editor failed, so there are no steps"
-    :editor_failed(some(draft)) =>
-      "the editor failed, so there are no steps. Your list is in {draft}"
+    :editor_failed => "the editor failed, so there are no steps"
     :io_failed(error) => "the list couldn't be edited: {error}"
     :gave_up => "the list has a mistake, so there are no steps"
   }
@@ -92,8 +90,12 @@ fn run_editor(text: Str) -> Text {
   match outcome {
     :saved(edited) => edited
     :no_editor => fail Failure.no_editor
-    :failed(_) => fail Failure.editor_failed(none)
-    :draft_left(draft, _) => fail Failure.editor_failed(draft)
+    :failed(_) => fail Failure.editor_failed
+    :draft_left(path, _) => {
+      draft = Draft.adopt(path) catch e { fail Failure.io_failed(e) }
+      draft.hand_back()
+      fail Failure.editor_failed
+    }
   }
 }
 

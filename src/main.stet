@@ -24,6 +24,7 @@ claim never uses files except [
   file_changes.create_temp,
   io.File.add,
   io.File.sync,
+  io.sync,
   io.sync_parent,
   io.remove,
 ]
