@@ -2,6 +2,7 @@
 import io
 import system { FakeDisk }
 import tasks
+import unix
 import server/scenarios {
   CommandResult, becomes_true, main_host, power_loss, read_file, run_command, start_command,
   write_file,
@@ -343,5 +344,32 @@ test "a list that was given back outlasts a power cut, even if a sync failed" wi
     outcome = run_to(ending, each(false, true), disk => { disk.syncs_before_failure = good_syncs })
     power_loss()
     expect can_get_back(ending.list(), outcome.stderr)
+  })
+}
+
+type Stage = in_editor | reading_it_back | at_question
+
+// Ctrl-C belongs to the editor until its file has been read back.
+test "a signal ends the run and gives back the last list, whenever it comes" with scenarios {
+  with_tool(() => {
+    stage = each(Stage.all)
+    signal: unix.SignalKind = each(:int, :term, :hup, :quit)
+    is_retry = each(false, true)
+    write_file("edits", if is_retry { "oops\n---\n{mistaken}" } else { mistaken })
+    process = start_command("snapshot")
+    if is_retry { process.type_text("y\n") }
+    _ = tasks.sleep(if is_retry { 3s } else { 1s })
+    if stage is :reading_it_back { expect main_host().edit_disk(disk => disk.stall("drafts")) }
+    if stage is not :in_editor { _ = tasks.sleep(2s) }
+
+    process.signal(signal)
+    _ = tasks.sleep(100ms)
+    _ = main_host().edit_disk(disk => disk.stall(none))
+    _ = tasks.sleep(2s)
+    process.close_input()
+
+    is_for_editor = signal is :int | :quit and stage is not :at_question
+    expect process.wait_for_exit(1m) == if is_for_editor { 1 } else { Int(signal.exit_code()) }
+    expect process.stdout() == "" and can_get_back(mistaken, process.stderr())
   })
 }
