@@ -13,7 +13,7 @@
 4. No step changes a mount that it doesn't name, or leaves a slave with no group to receive from.
 5. If I change nothing, I get no steps.
 6. It runs nothing but my editor, and leaves my snapshot alone.
-7. A mistake in my edit gives me no steps, and doesn't cost me the edit. Nor does a failure to write the steps.
+7. A mistake in my edit gives me no steps, and doesn't cost me the edit. Nor does an interruption, or a failure to write the steps.
 
 ## Other rules
 - Names are compared exactly as written, so `/a` and `/a/` are two mounts, and stacked mounts need names of their own.
@@ -23,5 +23,6 @@
 - At "Edit it again?", Enter means yes, and the end of the input means no.
 - If the editor exits with an error there are no steps, and anything that it saved is kept in a file that the message names.
 - If a list that has to be kept can't be saved, it's printed on standard error instead. A rejected one can still be edited again.
+- While the editor is open, Ctrl-C is for the editor alone. A hang-up or SIGTERM hangs the editor up too, and what it had saved is kept.
 - With no editor set, the program says so, and doesn't guess one.
 - With no terminal at all, whatever the editor prints goes to standard output, ahead of the steps.

@@ -22,7 +22,7 @@ prints the same list and opens it in `$VISUAL` or `$EDITOR`. Change `host:/srv` 
     share box2:/srv data
     slave host:/srv
 
-Only the steps go to standard output, so you can add `> plan.txt`. If your list has a mistake, it's kept in a file, and you're asked whether to edit it again. It's kept too if the steps can't be written. To plan from a kept list, run again with `VISUAL='cp FILE'`.
+Only the steps go to standard output, so you can add `> plan.txt`. If your list has a mistake, it's kept in a file, and you're asked whether to edit it again. It's kept too if the steps can't be written, or the run is interrupted. To plan from a kept list, run again with `VISUAL='cp FILE'`.
 
 | Step | What it does |
 |-|-|
@@ -32,7 +32,7 @@ Only the steps go to standard output, so you can add `> plan.txt`. If your list 
 
 No step may leave a slave without a shared mount to receive from. So a group's last peer waits until its replacement has joined. When groups wait on each other in a ring, as when two swap their only peers, **another mount joins one of them for a moment** as a stand-in, and would share its events meanwhile. The stand-in is a mount that you're moving anyway, or else a slave of one of those groups.
 
-The exit code is 0 for a plan, even an empty one, 1 if the editing failed or was given up, 2 for a bad command line or snapshot, and 3 if the steps couldn't be written.
+The exit code is 0 for a plan, even an empty one, 1 if the editing failed or was given up, 2 for a bad command line or snapshot, and 3 if the steps couldn't be written. An interrupted run ends by its signal.
 
 ## How sure it is
 
@@ -56,7 +56,7 @@ Each run also follows its own steps and checks their number before it prints the
 - They're about the model. Nothing compares it with a real kernel.
 
 **Only tested**
-- That a list that got no plan is kept, or printed if it can't be saved. The tests fail each disk call in turn, and press Ctrl-C or cut the power once the draft is saved. If the program is killed in the moment between the editor's exit and that save, the list is lost.
+- That a list that got no plan is kept, or printed if it can't be saved. The tests end a run in each way, fail each disk call in turn, send signals at each stage and cut the power afterward. `kill -9` or a power cut can still lose the list between the editor's exit and the save that follows at once.
 - The messages, their line numbers, the question, and which failure gets which exit code.
 - The command line, and keeping the editor on the terminal.
 - Speed: 100,000 mounts take under a second.

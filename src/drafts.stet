@@ -1,4 +1,5 @@
-// Keeps what the administrator typed on the disk, until it has been turned into steps.
+// Keeps what the administrator typed on the disk, until it has been turned into steps. The file
+// calls run as cleanups, so that they still work after a signal has canceled the run.
 import file_changes
 import io
 
@@ -10,17 +11,20 @@ pub type Draft { pub readonly text: Text, backup: Backup }
 pub fn Draft.save(text: Str) -> Draft {
   claim result.text == text
 
-  path = write_new_file(text) catch e { return Draft { text, backup: :failed(e) } }
+  path = as_cleanup(() => write_new_file(text)) catch e {
+    return Draft { text, backup: :failed(e) }
+  }
+
   Draft { text, backup: :file(path) }
 }
 
 // Takes over the file that a failed editor left, and may not have synced.
 pub fn Draft.adopt(path: Path) -> Draft {
-  text = io.read(path).utf8_lossy()
-  {
+  text = as_cleanup(() => io.read(path)).utf8_lossy()
+  as_cleanup(() => {
     io.sync(path)
     io.sync_parent(path)
-  } catch e {
+  }) catch e {
     return Draft { text, backup: :failed(e) }
   }
 

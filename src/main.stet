@@ -4,7 +4,9 @@
 import cli
 import file_changes
 import io
+import sockets
 import system
+import tasks
 import user
 import ./drafts
 import ./editing
@@ -50,7 +52,12 @@ fn report(exit_code: u8, message: Str) -> u8 {
 
 fn main() -> u8 {
   options = cli.read<Options>("propagation-planner") catch e { return cli.report(e) }
-  run(options.snapshot.path())
+
+  // A signal cancels the run, which then has a moment to give back the administrator's list.
+  (exit_code, received) =
+    sockets.until_signal([:int, :term, :hup, :quit], 5s, () => run(options.snapshot.path()))
+  if received is some(signal) { Signals.exit_with_signal(signal) }
+  exit_code
 }
 
 // True if the printed lines are a shortest way from the snapshot's lines to the saved ones.
@@ -106,7 +113,10 @@ fn run(path: Path) -> u8 {
     return report(2, "the snapshot: {e.message()}")
   }
 
-  (desired, draft) = editing.ask_for_desired(snapshot) catch e { return report(1, e.message()) }
+  (desired, draft) = editing.ask_for_desired(snapshot) catch e {
+    if tasks.is_canceled() { return report(1, "interrupted, so there are no steps") }
+    return report(1, e.message())
+  }
 
   steps = planner.plan(snapshot, desired)
   if steps.is_empty() {

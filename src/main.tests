@@ -349,7 +349,6 @@ test "a list that was given back outlasts a power cut, even if a sync failed" wi
 
 type Stage = in_editor | reading_it_back | at_question
 
-// Ctrl-C belongs to the editor until its file has been read back.
 test "a signal ends the run and gives back the last list, whenever it comes" with scenarios {
   with_tool(() => {
     stage = each(Stage.all)
@@ -368,8 +367,10 @@ test "a signal ends the run and gives back the last list, whenever it comes" wit
     _ = tasks.sleep(2s)
     process.close_input()
 
-    is_for_editor = signal is :int | :quit and stage is not :at_question
+    // While the editor is open, Ctrl-C and Ctrl-\ are for it alone.
+    is_for_editor = signal is :int | :quit and stage is :in_editor
     expect process.wait_for_exit(1m) == if is_for_editor { 1 } else { Int(signal.exit_code()) }
     expect process.stdout() == "" and can_get_back(mistaken, process.stderr())
+    expect is_for_editor or process.stderr().ends_with(": interrupted, so there are no steps\n")
   })
 }

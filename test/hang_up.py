@@ -12,6 +12,7 @@ Path("snapshot").write_text(snapshot)
 Path("edited").write_text(edited)
 Path("editor").write_text('cp edited "$1" && echo "$1"\n')
 os.environ.update(VISUAL="sh editor", TMPDIR=os.getcwd())
+signal.signal(signal.SIGHUP, signal.SIG_DFL)  # The tests may be running under nohup.
 
 # With no terminal, what the editor prints comes out on standard output.
 with open("err", "w") as err:
