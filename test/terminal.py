@@ -1,24 +1,42 @@
 #!/usr/bin/env python3
-# At a terminal, with the steps sent to a file, the editor draws on the screen and not in the file.
+# At a terminal, the editor and the question use it, even if the steps go to a file or the snapshot
+# comes from standard input.
 import os
 import pty
 from pathlib import Path
 
 Path("snapshot").write_text("/a shared g\n/b slave g\n")
-Path("editor").write_text("[ -t 1 ] && echo drawing && sed -i 's/slave g$/private/' \"$1\"\n")
+Path("editor").write_text("""
+[ -t 1 ] && echo drawing || exit 1
+read -r setting || exit 0
+sed -i "s|^/b .*|/b $setting|" "$1"
+""")
 os.environ.update(VISUAL="sh editor", TMPDIR=os.getcwd())
 
-child, terminal = pty.fork()
-if child == 0:
-    os.execvp("sh", ["sh", "-c", '"$PROGRAM" snapshot > plan'])
 
-screen = b""
-try:
-    while chunk := os.read(terminal, 4096):
-        screen += chunk
-except OSError:  # This is how Linux reports that the other side has closed.
-    pass
+def expect_plan(command, typed):
+    child, terminal = pty.fork()
+    if child == 0:
+        os.execvp("sh", ["sh", "-c", command + " > plan"])
 
-assert os.waitpid(child, 0)[1] == 0, screen
-assert b"drawing" in screen, screen
-assert Path("plan").read_text() == "private /b\n"
+    os.write(terminal, typed)
+    screen = b""
+    try:
+        while chunk := os.read(terminal, 4096):
+            screen += chunk
+    except OSError:  # This is how Linux reports that the other side has closed.
+        pass
+
+    assert os.waitpid(child, 0)[1] == 0, (command, screen)
+    assert b"drawing" in screen, (command, screen)
+    assert Path("plan").read_text() == "private /b\n", (command, screen)
+
+
+keys = b"mistake\ny\nprivate\n"
+expect_plan('"$PROGRAM" snapshot', keys)
+expect_plan('cat snapshot | "$PROGRAM" /dev/stdin', keys)
+expect_plan('"$PROGRAM" /dev/stdin < snapshot', keys)
+
+# Any other input is a script's way of typing.
+Path("keys").write_bytes(keys)
+expect_plan('cat keys | "$PROGRAM" snapshot', b"")
