@@ -23,6 +23,7 @@
 - At "Edit it again?", Enter means yes, and the end of the input means no.
 - If the editor exits with an error there are no steps, and anything that it saved is kept in a file that the message names.
 - If a list that has to be kept can't be saved, it's printed on standard error instead. A rejected one can still be edited again.
+- The editor and the question read standard input, so a script can answer them, and `xargs` needs `-o`. Only if the snapshot came from there do they read the terminal instead.
 - While the editor is open, Ctrl-C is for the editor alone. A hang-up or SIGTERM hangs the editor up too, and what it had saved is kept.
 - With no editor set, the program says so, and doesn't guess one.
 - With no terminal at all, whatever the editor prints goes to standard output, ahead of the steps.

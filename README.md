@@ -22,7 +22,7 @@ prints the same list and opens it in `$VISUAL` or `$EDITOR`. Change `host:/srv` 
     share box2:/srv data
     slave host:/srv
 
-Only the steps go to standard output, so you can add `> plan.txt`. If your list has a mistake, it's kept in a file, and you're asked whether to edit it again. It's kept too if the steps can't be written, or the run is interrupted. To plan from a kept list, run again with `VISUAL='cp FILE'`.
+Only the steps go to standard output, so you can add `> plan.txt`. To pipe a snapshot in, name it `/dev/stdin`. If your list has a mistake, it's kept in a file, and you're asked whether to edit it again. It's kept too if the steps can't be written, or the run is interrupted. To plan from a kept list, run again with `VISUAL='cp FILE'`.
 
 | Step | What it does |
 |-|-|

@@ -103,3 +103,13 @@ fn run_editor(text: Str) -> Text {
 fn on_terminal(run: fn() -> user.EditResult fails io.Error) -> user.EditResult {
   terminal.take_over_output(run) catch terminal.NoTerminal(_) { run() }
 }
+
+// A snapshot that came from standard input has used it up, so the keys have to come from the
+// terminal. Any other input is left alone, for scripts to type with, and so is one that can't
+// be looked at.
+pub fn find_keyboard(snapshot: Path) {
+  was_input = io.is_same_file(snapshot, "/dev/stdin") catch _ { false }
+  if was_input {
+    _ = terminal.take_over_input() catch terminal.NoTerminal(_) { return }
+  }
+}

@@ -2,11 +2,13 @@
 //
 // Only the steps go to standard output, so that they can be saved or piped.
 import cli
+import exec { Exec }
 import file_changes
 import io
 import sockets
 import system
 import tasks
+import terminal
 import user
 import ./drafts
 import ./editing
@@ -16,7 +18,9 @@ import ./planner
 import ./wording
 
 // It runs nothing but the editor.
-claim never uses programs except [user.any_editor]
+claim never uses programs except [user.any_editor, terminal.take_over_input]
+claim never uses Exec.spawn except [user.any_editor]
+claim never uses Exec.replace
 
 // It writes no file but the editor's and new temporary ones, and removes only those. So the
 // snapshot is left alone even in /tmp, where the limits in package.stet would allow a write.
@@ -113,6 +117,7 @@ fn run(path: Path) -> u8 {
     return report(2, "the snapshot: {e.message()}")
   }
 
+  editing.find_keyboard(path) catch e { return report(1, "the terminal can't be read: {e}") }
   (desired, draft) = editing.ask_for_desired(snapshot) catch e {
     if tasks.is_canceled() { return report(1, "interrupted, so there are no steps") }
     return report(1, e.message())
