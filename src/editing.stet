@@ -109,7 +109,11 @@ fn on_terminal(run: fn() -> user.EditResult fails io.Error) -> user.EditResult {
 // be looked at.
 pub fn find_keyboard(snapshot: Path) {
   was_input = io.is_same_file(snapshot, "/dev/stdin") catch _ { false }
-  if was_input {
-    _ = terminal.take_over_input() catch terminal.NoTerminal(_) { return }
+  if not was_input { return }
+
+  // Not every editor needs keys, so the run goes on without them.
+  _ = terminal.take_over_input() catch e {
+    if e is not terminal.NoTerminal(_) { io.print_error("The terminal can't be read: {e}") }
+    return
   }
 }

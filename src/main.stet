@@ -117,7 +117,7 @@ fn run(path: Path) -> u8 {
     return report(2, "the snapshot: {e.message()}")
   }
 
-  editing.find_keyboard(path) catch e { return report(1, "the terminal can't be read: {e}") }
+  editing.find_keyboard(path)
   (desired, draft) = editing.ask_for_desired(snapshot) catch e {
     if tasks.is_canceled() { return report(1, "interrupted, so there are no steps") }
     return report(1, e.message())
