@@ -52,7 +52,7 @@ pub fn Draft.discard(self) {
 fn write_new_file(text: Str) -> Path {
   folder = io.temp_folder()
   (name, file) = file_changes.create_temp(folder)
-  path = path_in(folder, name)
+  path: Path = "{folder}/{name}"
   {
     file.add(text)
     file.sync()
@@ -64,5 +64,3 @@ fn write_new_file(text: Str) -> Path {
 
   path
 }
-
-pub fn path_in(folder: Path, name: Str) -> Path { "{folder}/{name}" }

@@ -10,7 +10,6 @@ import system
 import tasks
 import terminal
 import user
-import ./drafts
 import ./editing
 import ./listing
 import ./model { State, Step }
@@ -36,10 +35,11 @@ claim never uses files except [
 ]
 
 claim before io.remove(path, _) {
-  any file_changes.create_temp(folder) returned created {
-    path == drafts.path_in(folder, created.0)
-  }
+  any file_changes.create_temp(folder) returned created { path == path_in(folder, created.0) }
 }
+
+// Only the claim calls this, so that a slip in the code's own path can't change both.
+fn path_in(folder: Path, name: Str) -> Path { "{folder}/{name}" }
 
 // Opens the propagation of each mount in your editor ($VISUAL or $EDITOR), and then prints the
 // shortest list of share, slave and private steps that gets there. It runs none of them.
@@ -64,11 +64,12 @@ fn main() -> u8 {
   exit_code
 }
 
-// True if the printed lines are a shortest way from the snapshot's lines to the saved ones.
+// True if neither list has a mistake, and the printed lines are a shortest way from the snapshot's
+// lines to the saved ones.
 spec fn is_plan(snapshot: [u8], saved: [u8], printed: [u8]) -> Bool {
   any start: State, goal: State, steps: List<Step> {
-    wording.lists(snapshot, start)
-      and wording.lists(saved, goal)
+    listing.is_good_list(snapshot, start)
+      and listing.is_good_edit(saved, start, goal)
       and wording.spells(printed, steps)
       and model.leads_to(SpecMap.of(start), steps, SpecMap.of(goal))
       and model.takes_at_least(start, goal, steps.size)
@@ -91,6 +92,13 @@ fn run(path: Path) -> u8 {
   claim every start: State {
     user.any_editor called
       or not (last io.read_text returned text and listing.is_good_list(text, start))
+  }
+
+  // The editor starts with what the file says.
+  claim before user.any_editor(opened, _, _) {
+    user.any_editor called
+      or (last io.read_text returned text
+        and wording.rows(wording.lines_of(opened)) == wording.rows(wording.lines_of(text)))
   }
 
   // A good edit of a good snapshot gets its plan, unless that can't be written.
