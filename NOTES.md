@@ -5,6 +5,8 @@
 - **May a step take away the last peer of a group that has slaves?** Linux allows it, and quietly makes the slaves private. Here it isn't a legal step, so a step only ever changes the mount that it names. "Shortest" means among legal steps.
 - **Does a group's name matter?** We take "exactly the edited state" to include it, so renaming a group moves each of its mounts.
 - **Is a shorter plan worth a stand-in?** We take "no shorter list" strictly, so one stand-in visits every ring, even those whose groups it has nothing to do with. A slave of each ring would keep the groups apart, for up to one more step a ring.
+- **Should a name that only looks like another be refused?** `data` with a no-break or zero-width space after it is a new group, so the mount leaves `data` by a step that looks right. The alternative is to refuse invisible characters, and have users escape them in real paths.
+- **With no terminal at all, where should the editor's output go?** Today it goes to standard output, so under cron `ed` puts its byte counts ahead of the steps, and the exit code is still 0. `EDITOR='ed >&2'` avoids that. std/user has no option for it, so the alternatives are to rewrite the user's editor command, or to refuse to run without a terminal.
 
 ## Rules that must always hold
 1. Following the steps in order gives exactly the state that I saved in the editor.
@@ -18,6 +20,7 @@
 ## Other rules
 - Names are compared exactly as written, so `/a` and `/a/` are two mounts, and stacked mounts need names of their own.
 - A list is refused if it names a mount twice, or has a control character in a name. So is a name with bytes that aren't UTF-8, or with U+FFFD, which stands for them in the editor's text and in a kept list.
+- A snapshot has to be UTF-8 throughout, even in its comments. A line ends with LF or CR LF, and a CR alone is a space.
 - The edited list may be in any order, but needs every mount of the snapshot and no other. Deleting a line is a mistake, and doesn't mean "unchanged".
 - Only the first mistake in a list is reported.
 - At "Edit it again?", Enter means yes, and the end of the input means no.
@@ -26,4 +29,3 @@
 - The editor and the question read standard input, so a script can answer them, and `xargs` needs `-o`. Only if the snapshot came from there do they read the terminal instead.
 - While the editor is open, Ctrl-C is for the editor alone. A hang-up or SIGTERM hangs the editor up too, and what it had saved is kept.
 - With no editor set, the program says so, and doesn't guess one.
-- With no terminal at all, whatever the editor prints goes to standard output, ahead of the steps.

@@ -22,7 +22,9 @@ prints the same list and opens it in `$VISUAL` or `$EDITOR`. Change `host:/srv` 
     share box2:/srv data
     slave host:/srv
 
-Only the steps go to standard output, so you can add `> plan.txt`. To pipe a snapshot in, name it `/dev/stdin`. If your list has a mistake, it's kept in a file, and you're asked whether to edit it again. It's kept too if the steps can't be written, or the run is interrupted. To plan from a kept list, run again with `VISUAL='cp FILE'`.
+Only the steps go to standard output, so you can add `> plan.txt`. The exception is a run with no terminal, where your editor prints there too unless you redirect it, as in `EDITOR='ed >&2'`. To pipe a snapshot in, name it `/dev/stdin`.
+
+If your list has a mistake, it's kept in a file, and you're asked whether to edit it again. It's kept too if the steps can't be written, or the run is interrupted. To plan from a kept list, run again with `VISUAL='cp FILE'`.
 
 | Step | What it does |
 |-|-|
@@ -41,7 +43,7 @@ The proofs rest on two definitions: src/model.stet says what a step does, and sr
 **Proved,** from the snapshot's text and the text that your editor saved last, to the text that's printed
 - If a run ends with a plan, following the printed lines in order turns the snapshot into exactly what you saved.
 - No shorter list of legal steps does.
-- A valid snapshot is opened in the editor as it is, and every valid edit of it gets a plan, unless the editor, its file or the output fails. Reading the lists, planning and wording the steps can't crash, and planning always ends.
+- A valid snapshot is opened in the editor as it is, and every valid edit of it gets a plan, unless the editor, its file or the output fails, or the run is interrupted. Reading the lists, planning and wording the steps can't crash, and planning always ends.
 - A list that's saved unchanged gets no steps, and nor does one with a mistake.
 - A step changes only the mount that it names, and never leaves a slave without a group.
 - A demoted mount receives from its former group, whose other peers all stay in it.

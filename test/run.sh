@@ -30,6 +30,10 @@ END
 expect_exit 0 'cp desired' < /dev/null
 printf 'share box2:/srv data\nslave host:/srv\n' | diff - out
 
+# With no terminal, an editor that's redirected as README.md says stays out of the plan.
+EDITOR='cp -v desired >&2' setsid -w "$PROGRAM" snapshot < /dev/null > out 2> err
+printf 'share box2:/srv data\nslave host:/srv\n' | diff - out
+
 expect_exit 0 true < /dev/null
 diff /dev/null out
 
@@ -44,6 +48,10 @@ diff original snapshot
 code=0
 EDITOR='cp desired' "$PROGRAM" snapshot < /dev/null > /dev/full 2> err || code=$?
 [ "$code" = 3 ]
+
+# The list is kept, and gives its plan later.
+expect_exit 0 "cp $(sed -n 's/^Your list is in //p' err)" < /dev/null
+printf 'share box2:/srv data\nslave host:/srv\n' | diff - out
 
 # Two groups whose names differ only in bytes that aren't UTF-8 don't become one.
 printf 'host:/srv shared caf\351\nbox1:/srv shared caf\350\nbox2:/srv private\n' > latin1
