@@ -264,29 +264,19 @@ test "a list that couldn't be saved can still be edited again" with scenarios {
   })
 }
 
+test "a good list that couldn't be saved still gets its plan" with scenarios {
+  with_tool(() => {
+    expect run_on_bad_disk([corrected], "", disk => { disk.failing_syncs = 1 })
+      == CommandResult { stdout: "share /c g\nprivate /a\n", stderr: shown }
+    expect draft_names().is_empty()
+  })
+}
+
 test "the rejected list is kept through a power cut" with scenarios {
   with_tool(() => {
     outcome = run_with_edits([mistaken])
     power_loss()
     expect draft_of(outcome) == mistaken
-  })
-}
-
-const most_disk_calls = 80
-
-test "whichever disk call fails, the user is told where the list is" with scenarios {
-  with_tool(() => {
-    good_calls = each(0..=most_disk_calls)
-    outcome =
-      run_on_bad_disk([mistaken], each("", "y\n"), disk => { disk.failing_calls = [good_calls] })
-
-    // The last run has no call left to fail, which shows that the others covered them all.
-    unused = main_host().edit_disk(disk => replace(edit disk.failing_calls, []))
-    expect good_calls < most_disk_calls or not unused.is_empty()
-
-    expect outcome.exit_code == 1 and outcome.stdout == ""
-    named = draft_names().filter(name => outcome.stderr.contains(name))
-    expect outcome.stderr.contains(mistaken) or named.any(name => read_file(name) == mistaken)
   })
 }
 
@@ -320,6 +310,8 @@ fn can_get_back(list: Str, stderr: Str) -> Bool {
     or draft_names().any(name => stderr.contains(name) and read_file(name) == list)
 }
 
+const most_disk_calls = 80
+
 test "a run that ends without a plan gives back the last list, whichever disk call fails"
     with scenarios {
   set_time_limit(120s)
@@ -332,7 +324,8 @@ test "a run that ends without a plan gives back the last list, whichever disk ca
     unused = main_host().edit_disk(disk => replace(edit disk.failing_calls, []))
     expect good_calls < most_disk_calls or not unused.is_empty()
 
-    expect outcome.exit_code != 0 and outcome.stdout == ""
+    was_planned = ending is :output_closed and not outcome.stderr.contains("couldn't be edited")
+    expect outcome.exit_code == (if was_planned { 3 } else { 1 }) and outcome.stdout == ""
     expect can_get_back(ending.list(), outcome.stderr)
   })
 }
