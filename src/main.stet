@@ -1,4 +1,4 @@
-// propagation-planner SNAPSHOT
+// propagation-planner SNAPSHOT [--to FILE]
 //
 // Only the steps go to standard output, so that they can be saved or piped.
 import cli
@@ -14,6 +14,7 @@ import ./editing
 import ./listing
 import ./model { State, Step }
 import ./planner
+import ./snapshots
 import ./wording
 
 // It runs nothing but the editor.
@@ -46,9 +47,10 @@ fn path_in(folder: Path, name: Str) -> Path { "{folder}/{name}" }
 data Options {
   // a file with a line for each mount: MOUNT shared GROUP, MOUNT slave GROUP or MOUNT private
   snapshot: cli.File,
+  to: cli.File?,  // take this file as the saved list, and open no editor
 }
 
-Options is cli.Cli { snapshot as "SNAPSHOT" }
+Options is cli.Cli { snapshot as "SNAPSHOT", to as "--to FILE" }
 
 fn report(exit_code: u8, message: Str) -> u8 {
   io.report(exit_code, "propagation-planner: {system.unquoted_line(message)}")
@@ -58,8 +60,14 @@ fn main() -> u8 {
   options = cli.read<Options>("propagation-planner") catch e { return cli.report(e) }
 
   // A signal cancels the run, which then has a moment to give back the administrator's list.
-  (exit_code, received) =
-    sockets.until_signal([:int, :term, :hup, :quit], 5s, () => run(options.snapshot.path()))
+  (exit_code, received) = sockets.until_signal([:int, :term, :hup, :quit], 5s, () => {
+    if options.to is some(list) {
+      run_prepared(options.snapshot.path(), list.path())
+    } else {
+      run(options.snapshot.path())
+    }
+  })
+
   if received is some(signal) { Signals.exit_with_signal(signal) }
   exit_code
 }
@@ -120,11 +128,7 @@ fn run(path: Path) -> u8 {
   // Nor does a run that's refused.
   claim result == 0 or io.write_stdout failed _ or io.printed() == ""
 
-  text = io.read_text(path) catch e { return report(2, "{e}") }
-  snapshot = listing.parse_snapshot(text) catch e {
-    return report(2, "the snapshot: {e.message()}")
-  }
-
+  snapshot = snapshots.read(path) catch e { return report(2, e.message()) }
   editing.find_keyboard(path)
   (desired, draft) = editing.ask_for_desired(snapshot) catch e {
     if tasks.is_canceled() { return report(1, "interrupted, so there are no steps") }
@@ -143,5 +147,28 @@ fn run(path: Path) -> u8 {
   }
 
   draft.discard()
+  0
+}
+
+fn run_prepared(path: Path, list: Path) -> u8 {
+  // No editor opens, nothing is asked, and no file is written.
+  claim never uses programs
+  claim never uses Stdin
+  claim never uses files except [files.read]
+
+  snapshot = snapshots.read(path) catch e { return report(2, e.message()) }
+  saved = io.read(list) catch e { return report(2, "{e}") }
+
+  // The editor's list is decoded in the same way, so a list that was kept means what it did then.
+  desired = listing.parse_desired(saved.utf8_lossy(), snapshot) catch e {
+    return report(1, "the prepared list: {e.message()}")
+  }
+
+  steps = planner.plan(snapshot, desired)
+  if steps.is_empty() { return report(0, "nothing to change") }
+  io.write_stdout(listing.format_steps(steps)) catch e {
+    return report(3, "the steps are incomplete: {e.text()}")
+  }
+
   0
 }

@@ -367,3 +367,64 @@ test "a signal ends the run and gives back the last list, whenever it comes" wit
     expect is_for_editor or process.stderr().ends_with(": interrupted, so there are no steps\n")
   })
 }
+
+fn run_with_list(list: [u8]) -> CommandResult {
+  write_file("want.txt", list)
+  run_command("snapshot --to want.txt", input: "y\n")
+}
+
+test "a prepared list is planned with no editor, and is only read" with scenarios {
+  with_tool(() => {
+    expect run_with_list(corrected) == CommandResult { stdout: "share /c g\nprivate /a\n" }
+    expect read_file("opened") is none and draft_names().is_empty()
+    expect read_file("snapshot") == snapshot and read_file("want.txt") == corrected
+    expect run_with_list(shown)
+      == CommandResult { stderr: "propagation-planner: nothing to change\n" }
+  })
+}
+
+test "a mistake in a prepared list gives no steps, no question and no draft" with scenarios {
+  with_tool(() => {
+    expect run_with_list(mistaken) == CommandResult {
+      exit_code: 1,
+      stderr: "propagation-planner: the prepared list: "
+        + "line 2: /b is a slave of a group that has no shared mount\n",
+    }
+
+    expect read_file("opened") is none and draft_names().is_empty()
+  })
+}
+
+test "in a prepared list, bytes that aren't UTF-8 are a mistake only in a name" with scenarios {
+  with_tool(() => {
+    latin1: List<u8> = ['c', 'a', 'f', 0xe9]
+    expect run_with_list(concat([corrected, "# ", latin1])).stdout == "share /c g\nprivate /a\n"
+    expect run_with_list(concat(["/a shared ", latin1])) == CommandResult {
+      exit_code: 1,
+      stderr: "propagation-planner: the prepared list: line 1: a name isn't valid UTF-8\n",
+    }
+  })
+}
+
+test "a prepared list that can't be read gives no steps" with scenarios {
+  with_tool(() => {
+    expect run_command("snapshot --to x") == CommandResult {
+      exit_code: 2,
+      stderr: "propagation-planner: \"x\": no such file or folder\n",
+    }
+  })
+}
+
+test "a list that was kept can be resumed, and stays where it is" with scenarios {
+  with_tool(() => {
+    write_file("edits", corrected)
+    process = start_command("snapshot")
+    process.close_output()
+    expect process.wait_for_exit(1m) == 3
+
+    kept = draft_names()[0]
+    expect run_command("snapshot --to {kept}")
+      == CommandResult { stdout: "share /c g\nprivate /a\n" }
+    expect read_file(kept) == corrected
+  })
+}

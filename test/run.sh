@@ -53,6 +53,13 @@ EDITOR='cp desired' "$PROGRAM" snapshot < /dev/null > /dev/full 2> err || code=$
 expect_exit 0 "cp $(sed -n 's/^Your list is in //p' err)" < /dev/null
 printf 'share box2:/srv data\nslave host:/srv\n' | diff - out
 
+# A script can pipe in a prepared list, and hears of steps that couldn't be written.
+cat desired | "$PROGRAM" snapshot --to /dev/stdin > out
+printf 'share box2:/srv data\nslave host:/srv\n' | diff - out
+code=0
+"$PROGRAM" snapshot --to desired > /dev/full 2> err || code=$?
+[ "$code" = 3 ]
+
 # Two groups whose names differ only in bytes that aren't UTF-8 don't become one.
 printf 'host:/srv shared caf\351\nbox1:/srv shared caf\350\nbox2:/srv private\n' > latin1
 expect_exit 1 'cp latin1' < /dev/null
