@@ -4,6 +4,7 @@
 // that breaks it. And if every mount that has to move is in a ring, the stand-in needs one more to
 // get back. The proof shows that no legal step lowers that total by more than one.
 import ./model { Propagation, SpecState, State, Step }
+import ./ties { Ties }
 
 // A group in a ring, with its only peer, and one slave that stays.
 pub data RingGroup { ring: Text, peer: Text, slave: Text }
@@ -12,22 +13,23 @@ pub data RingGroup { ring: Text, peer: Text, slave: Text }
 pub data Rings { groups: Map<Text, RingGroup> = Map(), intact: Set<Text> = Set() }
 
 // Returns a number of steps that no plan can beat, or none if `rings` aren't really stuck.
-pub fn fewest_steps(start: State, goal: State, rings: Rings) -> Int? {
+pub fn fewest_steps(start: State, goal: State, rings: Rings, ties: Ties) -> Int? {
   proved require model.have_same_mounts(start, goal)
-  claim if result is some(fewest) { model.takes_at_least(start, goal, fewest) }
-  claim if rings.are_real(start, goal) {
+  claim if result is some(fewest) { model.takes_at_least(start, goal, fewest, ties) }
+  claim if rings.are_real(start, goal, ties) {
     result is some(fewest) and fewest == steps_left(SpecMap.of(start), SpecMap.of(goal), rings)
   }
 
   are_stuck = rings.intact.all(ring => rings.ring_of(ring) == ring)
     and rings.groups.all((group, entry) => {
-      is_held(
-        group,
-        start.get(entry.peer),
-        goal.get(entry.peer),
-        start.get(entry.slave),
-        goal.get(entry.slave),
-      )
+      not ties.outside.has(group)
+        and is_held(
+          group,
+          start.get(entry.peer),
+          goal.get(entry.peer),
+          start.get(entry.slave),
+          goal.get(entry.slave),
+        )
     })
     and start.all((mount, current) => rings.gets_no_help(mount, current, goal.get(mount)))
   if not are_stuck { return none }
@@ -39,8 +41,8 @@ pub fn fewest_steps(start: State, goal: State, rings: Rings) -> Int? {
 
   spec from = SpecMap.of(start)
   spec to = SpecMap.of(goal)
-  prove rings.are_stuck(from, to), fewest == steps_left(from, to, rings)
-  proof is_lower_bound(start, goal, rings)
+  prove rings.are_stuck(from, to, ties), fewest == steps_left(from, to, rings)
+  proof is_lower_bound(start, goal, rings, ties)
 
   fewest
 }
@@ -99,25 +101,26 @@ fn Rings.can_stand_in(self, current: Propagation?, wanted: Propagation?) -> Bool
 // The rest is the proof.
 
 // True if every group is in a ring that's stuck at the start.
-pub spec fn Rings.are_real(self, start: State, goal: State) -> Bool {
-  @are_stuck(SpecMap.of(start), SpecMap.of(goal))
+pub spec fn Rings.are_real(self, start: State, goal: State, ties: Ties) -> Bool {
+  @are_stuck(SpecMap.of(start), SpecMap.of(goal), ties)
     and every _, entry in @groups { @intact.has(entry.ring) }
 }
 
-spec fn Rings.are_stuck(self, state: SpecState, goal: SpecState) -> Bool {
+spec fn Rings.are_stuck(self, state: SpecState, goal: SpecState, ties: Ties) -> Bool {
   are_named = every ring: Text {
     if @intact.has(ring) { @ring_of(ring) == ring }
   }
 
   are_held = every group: Text {
     if @groups.get(group) is some(entry) and @intact.has(entry.ring) {
-      is_held(
-        group,
-        state.get(entry.peer),
-        goal.get(entry.peer),
-        state.get(entry.slave),
-        goal.get(entry.slave),
-      )
+      not ties.outside.has(group)
+        and is_held(
+          group,
+          state.get(entry.peer),
+          goal.get(entry.peer),
+          state.get(entry.slave),
+          goal.get(entry.slave),
+        )
     }
   }
 
@@ -158,15 +161,15 @@ spec fn Rings.after(
     .without(if current == wanted { @ring_of_slave(current) } else { none })
 }
 
-pub proof fn is_lower_bound(start: State, goal: State, rings: Rings) {
-  require rings.are_stuck(SpecMap.of(start), SpecMap.of(goal))
+pub proof fn is_lower_bound(start: State, goal: State, rings: Rings, ties: Ties) {
+  require rings.are_stuck(SpecMap.of(start), SpecMap.of(goal), ties)
 
   spec from = SpecMap.of(start)
   spec to = SpecMap.of(goal)
   claim every steps: [Step] {
-    if model.leads_to(from, steps, to) { steps.size >= steps_left(from, to, rings) }
+    if model.leads_to(from, steps, to, ties) { steps.size >= steps_left(from, to, rings) }
   } by {
-    all_steps(from, to, rings, steps)
+    all_steps(from, to, rings, steps, ties)
   }
 }
 
@@ -178,14 +181,21 @@ proof fn own_steps_after(state: SpecState, goal: SpecState, mount: Text, next: P
       - own_steps(state.get(mount), goal.get(mount))
 }
 
-proof fn one_step(state: SpecState, goal: SpecState, rings: Rings, step: Step, next: SpecState) {
-  require rings.are_stuck(state, goal), identical(model.after(state, step), some(next))
+proof fn one_step(
+  state: SpecState,
+  goal: SpecState,
+  rings: Rings,
+  step: Step,
+  next: SpecState,
+  ties: Ties,
+) {
+  require rings.are_stuck(state, goal, ties), identical(model.after(state, step, ties), some(next))
 
   spec current = state.get(step.mount)
   spec changed = next.get(step.mount)
   spec wanted = goal.get(step.mount)
   spec left = rings.after(current, changed, wanted)
-  claim left.are_stuck(next, goal)
+  claim left.are_stuck(next, goal, ties)
   claim steps_left(state, goal, rings) <= steps_left(next, goal, left) + 1
 
   own_steps_after(state, goal, step.mount, next[step.mount])
@@ -203,14 +213,14 @@ proof fn one_step(state: SpecState, goal: SpecState, rings: Rings, step: Step, n
   }
 }
 
-proof fn all_steps(state: SpecState, goal: SpecState, rings: Rings, steps: [Step]) {
-  require rings.are_stuck(state, goal)
+proof fn all_steps(state: SpecState, goal: SpecState, rings: Rings, steps: [Step], ties: Ties) {
+  require rings.are_stuck(state, goal, ties)
   decreases steps.size
-  claim if model.leads_to(state, steps, goal) { steps_left(state, goal, rings) <= steps.size }
+  claim if model.leads_to(state, steps, goal, ties) { steps_left(state, goal, rings) <= steps.size }
 
-  if steps.first() is some(step) and model.after(state, step) is some(next) {
-    one_step(state, goal, rings, step, next)
+  if steps.first() is some(step) and model.after(state, step, ties) is some(next) {
+    one_step(state, goal, rings, step, next, ties)
     left = rings.after(state.get(step.mount), next.get(step.mount), goal.get(step.mount))
-    all_steps(next, goal, left, steps[1..])
+    all_steps(next, goal, left, steps[1..], ties)
   }
 }

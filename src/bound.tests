@@ -12,11 +12,17 @@ fn one_ring() -> Rings {
 
 // Two groups swap their peers, and a fifth mount does as it's told.
 fn bound_with(start: Str, goal: Str) -> Int? {
-  fewest_steps(state_of("a=g s<g b=h t<h {start}"), state_of("a=h s<g b=g t<h {goal}"), one_ring())
+  fewest_steps(
+    state_of("a=g s<g b=h t<h {start}"),
+    state_of("a=h s<g b=g t<h {goal}"),
+    one_ring(),
+    Ties.empty(),
+  )
 }
 
 test "without rings, each mount counts for itself" {
-  expect fewest_steps(state_of("a=g b=g c d"), state_of("a=g b<g c<g d=h"), Rings {}) == 4
+  expect fewest_steps(state_of("a=g b=g c d"), state_of("a=g b<g c<g d=h"), Rings {}, Ties.empty())
+    == 4
 }
 
 test "a ring costs one step more, or two if nothing else moves" {
@@ -27,5 +33,15 @@ test "a ring costs one step more, or two if nothing else moves" {
 test "a ring that isn't stuck is refused" {
   expect bound_with("x=g", "x=g") is none
   expect bound_with("x", each("x=g", "x<h")) is none
-  expect fewest_steps(state_of("a=g s<g b=h t<h"), state_of("a=h s b=g t<h"), one_ring()) is none
+  expect fewest_steps(
+    state_of("a=g s<g b=h t<h"),
+    state_of("a=h s b=g t<h"),
+    one_ring(),
+    Ties.empty(),
+  ) is none
+}
+
+test "a ring isn't stuck if one of its groups has a peer outside" {
+  (start, goal) = (state_of("a=g s<g b=h t<h"), state_of("a=h s<g b=g t<h"))
+  expect fewest_steps(start, goal, one_ring(), Ties.of(Set.of(["h"]))) is none
 }

@@ -5,7 +5,7 @@ import terminal
 import user
 import ./drafts { Draft }
 import ./listing
-import ./model { State }
+import ./model { Snapshot, State }
 import ./wording
 
 pub type Failure = no_editor | editor_failed | io_failed(io.Error) | gave_up
@@ -21,12 +21,12 @@ pub fn Failure.message(self) -> Text {
 
 // Opens the editor until the list has no mistake, or the administrator gives up. The caller
 // discards the draft once the steps are written.
-pub fn ask_for_desired(snapshot: State) -> (State, Draft) {
-  proved require wording.has_good_names(snapshot)
+pub fn ask_for_desired(snapshot: Snapshot) -> (State, Draft) {
+  proved require wording.has_good_names(snapshot.state)
 
   // The editor starts with the snapshot's mounts as they are.
   claim before user.any_editor(opened, _, _) {
-    user.any_editor called or wording.lists(opened, snapshot)
+    user.any_editor called or wording.lists(opened, snapshot.state)
   }
 
   // The result is what it saved last, and a good list is never turned down.
@@ -41,7 +41,7 @@ pub fn ask_for_desired(snapshot: State) -> (State, Draft) {
     last user.any_editor returned :saved(saved) and listing.is_good_edit(saved, snapshot, result.0)
   }
 
-  editable = listing.format_editable(snapshot)
+  editable = listing.format_editable(snapshot.state)
   io.print_error(editable.trim_end())
 
   var draft = Draft.save(run_editor(editable))

@@ -1,6 +1,7 @@
 // The text formats: the list of mounts, which the snapshot and the editor share, and the steps.
-import ./model { Propagation, State, Step }
+import ./model { Propagation, Snapshot, State, Step }
 import ./mounts
+import ./ties { Ties }
 import ./wording
 
 pub type Problem =
@@ -26,29 +27,31 @@ pub fn Problem.message(self) -> Text {
 }
 
 // True if the text lists this state, which could be a real mount table.
-pub spec fn is_good_list(text: [u8], state: State) -> Bool {
-  wording.lists(text, state) and wording.has_good_names(state) and model.is_sound(SpecMap.of(state))
+pub spec fn is_good_list(text: [u8], state: State, ties: Ties) -> Bool {
+  wording.lists(text, state)
+    and wording.has_good_names(state)
+    and model.is_sound(SpecMap.of(state), ties)
 }
 
-pub spec fn is_good_edit(text: [u8], snapshot: State, state: State) -> Bool {
-  is_good_list(text, state) and model.have_same_mounts(snapshot, state)
+pub spec fn is_good_edit(text: [u8], snapshot: Snapshot, state: State) -> Bool {
+  is_good_list(text, state, snapshot.ties) and model.have_same_mounts(snapshot.state, state)
 }
 
 pub fn parse_snapshot(text: Str) -> State {
-  claim if succeeds { is_good_list(text, result) }
+  claim if succeeds { is_good_list(text, result, Ties.empty()) }
   claim every state: State {
-    if is_good_list(text, state) { succeeds and result == state }
+    if is_good_list(text, state, Ties.empty()) { succeeds and result == state }
   }
 
   claim never panics
 
   listing = parse(text)
-  listing.reject_orphans()
+  listing.reject_orphans(Ties.empty())
   listing.state
 }
 
 // Reads the edited list, which has to have the snapshot's mounts and no others, in any order.
-pub fn parse_desired(text: Str, snapshot: State) -> State {
+pub fn parse_desired(text: Str, snapshot: Snapshot) -> State {
   claim if succeeds { is_good_edit(text, snapshot, result) }
   claim every state: State {
     if is_good_edit(text, snapshot, state) { succeeds and result == state }
@@ -58,14 +61,14 @@ pub fn parse_desired(text: Str, snapshot: State) -> State {
 
   listing = parse(text)
   for mount, _ in listing.state {
-    if not snapshot.has(mount) { fail Problem.unknown(listing.lines[mount], mount) }
+    if not snapshot.state.has(mount) { fail Problem.unknown(listing.lines[mount], mount) }
   }
 
-  for mount, _ in snapshot {
+  for mount, _ in snapshot.state {
     if not listing.state.has(mount) { fail Problem.missing(mount) }
   }
 
-  listing.reject_orphans()
+  listing.reject_orphans(snapshot.ties)
   listing.state
 }
 
@@ -73,8 +76,8 @@ pub fn parse_desired(text: Str, snapshot: State) -> State {
 type Listing { state: State = State(), lines: Map<Text, Int> = Map() }
   claim every mount: Text { @state.has(mount) == @lines.has(mount) }
 
-fn Listing.reject_orphans(self) {
-  if mounts.find_orphan(@state) is some(mount) { fail Problem.orphan(@lines[mount], mount) }
+fn Listing.reject_orphans(self, ties: Ties) {
+  if mounts.find_orphan(@state, ties) is some(mount) { fail Problem.orphan(@lines[mount], mount) }
 }
 
 // The editor's text has this in place of any bytes that aren't UTF-8, so two names that have it may

@@ -18,17 +18,27 @@ test "a snapshot can't repeat a mount, orphan a slave or hide a control characte
 }
 
 test "a name that wasn't UTF-8 is refused, but a comment may be anything" {
-  expect parse_desired("a shared caf\u{fffd}", state_of("a")) fails Problem.garbled(1)
-  expect parse_desired("a shared café # caf\u{fffd}", state_of("a")) == state_of("a=café")
+  expect parse_desired("a shared caf\u{fffd}", Snapshot {
+    state: state_of("a"),
+  }) fails Problem.garbled(1)
+
+  expect parse_desired("a shared café # caf\u{fffd}", Snapshot { state: state_of("a") })
+    == state_of("a=café")
 }
 
 test "an edited list has the snapshot's mounts, in any order" {
-  snapshot = state_of("a=g b<g")
+  snapshot = Snapshot { state: state_of("a=g b<g") }
   expect parse_desired("b shared h\na private", snapshot) == state_of("a b=h")
   expect parse_desired("a shared g", snapshot) fails Problem.missing("b")
   expect parse_desired("", snapshot) fails Problem.missing("a")
   expect parse_desired("a shared g\nB private", snapshot) fails Problem.unknown(2, "B")
   expect parse_desired("a private\nb slave g", snapshot) fails Problem.orphan(2, "b")
+}
+
+test "a slave of an outside group needs no shared mount" {
+  snapshot = Snapshot { state: state_of("a<g b"), ties: Ties.of(Set.of(["g"])) }
+  expect parse_desired("a private\nb slave g", snapshot) == state_of("a b<g")
+  expect parse_desired("a slave g\nb slave h", snapshot) fails Problem.orphan(2, "b")
 }
 
 test "the editable list lines up all but very long names" {
@@ -39,7 +49,7 @@ test "the editable list lines up all but very long names" {
 
 test "the editable list reads back as it was, even if names look like keywords" {
   for state in plain.every_state(["private", `/my\040disk`, "é#"], ["shared", "slave"]) {
-    expect parse_desired(format_editable(state), state) == state
+    expect parse_desired(format_editable(state), Snapshot { state }) == state
   }
 }
 
@@ -48,7 +58,7 @@ test "a damaged snapshot is refused, or else survives the editor" (position: u16
   index = Int(position) % chars.size
   if damage is some(c) { chars[index] = c } else { chars.truncate(index) }
   state = parse_snapshot(chars.map(c => "{c}").join("")) catch _ { return }
-  expect parse_desired(format_editable(state), state) == state
+  expect parse_desired(format_editable(state), Snapshot { state }) == state
 }
 
 test "each step is a line" {

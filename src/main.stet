@@ -12,9 +12,10 @@ import terminal
 import user
 import ./editing
 import ./listing
-import ./model { State, Step }
+import ./model { Snapshot, State, Step }
 import ./planner
 import ./snapshots
+import ./ties { Ties }
 import ./wording
 
 // It runs nothing but the editor.
@@ -76,11 +77,11 @@ fn main() -> u8 {
 // lines to the saved ones.
 spec fn is_plan(snapshot: [u8], saved: [u8], printed: [u8]) -> Bool {
   any start: State, goal: State, steps: List<Step> {
-    listing.is_good_list(snapshot, start)
-      and listing.is_good_edit(saved, start, goal)
+    listing.is_good_list(snapshot, start, Ties.empty())
+      and listing.is_good_edit(saved, Snapshot { state: start }, goal)
       and wording.spells(printed, steps)
-      and model.leads_to(SpecMap.of(start), steps, SpecMap.of(goal))
-      and model.takes_at_least(start, goal, steps.size)
+      and model.leads_to(SpecMap.of(start), steps, SpecMap.of(goal), Ties.empty())
+      and model.takes_at_least(start, goal, steps.size, Ties.empty())
       and model.spares_bystanders(start, goal, steps)
   }
 }
@@ -99,7 +100,7 @@ fn run(path: Path) -> u8 {
   claim io.read_text(path, _) called
   claim every start: State {
     user.any_editor called
-      or not (last io.read_text returned text and listing.is_good_list(text, start))
+      or not (last io.read_text returned text and listing.is_good_list(text, start, Ties.empty()))
   }
 
   // The editor starts with what the file says.
@@ -113,9 +114,9 @@ fn run(path: Path) -> u8 {
   claim every start: State, goal: State {
     result == 0
       or io.write_stdout failed _
-      or not (last io.read_text returned text and listing.is_good_list(text, start))
+      or not (last io.read_text returned text and listing.is_good_list(text, start, Ties.empty()))
       or not (last user.any_editor returned :saved(saved)
-        and listing.is_good_edit(saved, start, goal))
+        and listing.is_good_edit(saved, Snapshot { state: start }, goal))
   }
 
   // Lines that say what the snapshot's do get no steps.
@@ -135,7 +136,7 @@ fn run(path: Path) -> u8 {
     return report(1, e.message())
   }
 
-  steps = planner.plan(snapshot, desired)
+  steps = planner.plan(snapshot.state, desired, snapshot.ties)
   if steps.is_empty() {
     draft.discard()
     return report(0, "nothing to change")
@@ -164,7 +165,7 @@ fn run_prepared(path: Path, list: Path) -> u8 {
     return report(1, "the prepared list: {e.message()}")
   }
 
-  steps = planner.plan(snapshot, desired)
+  steps = planner.plan(snapshot.state, desired, snapshot.ties)
   if steps.is_empty() { return report(0, "nothing to change") }
   io.write_stdout(listing.format_steps(steps)) catch e {
     return report(3, "the steps are incomplete: {e.text()}")

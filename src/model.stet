@@ -1,4 +1,5 @@
 // The model of propagation: what a step means, and when it's legal.
+import ./ties { Ties }
 
 pub type Propagation =
   | shared(Text)  // a peer in this group
@@ -7,6 +8,8 @@ pub type Propagation =
 
 // Each mount's propagation, by the mount's name.
 pub type State = Map<Text, Propagation>
+
+pub data Snapshot { state: State, ties: Ties = Ties.empty() }
 
 pub type Action =
   | share(Text)  // joins this group, or starts it
@@ -26,29 +29,31 @@ pub spec fn outcome(current: Propagation, action: Action) -> Propagation? {
   }
 }
 
+pub spec fn has_peer(state: SpecState, group: Text, ties: Ties) -> Bool {
+  ties.outside.has(group) or any peer: Text { state.get(peer) == :shared(group) }
+}
+
 // True if every slave has a peer to receive from.
-pub spec fn is_sound(state: SpecState) -> Bool {
+pub spec fn is_sound(state: SpecState, ties: Ties) -> Bool {
   every mount: Text {
-    if state.get(mount) is some(:slave(group)) {
-      any peer: Text { state.get(peer) == :shared(group) }
-    }
+    if state.get(mount) is some(:slave(group)) { has_peer(state, group, ties) }
   }
 }
 
 // Returns the state after a step, or none if the step isn't legal.
-pub spec fn after(state: SpecState, step: Step) -> SpecState? {
+pub spec fn after(state: SpecState, step: Step, ties: Ties) -> SpecState? {
   current = try state.get(step.mount)
   next = state.with_entry(step.mount, try outcome(current, step.action))
-  if is_sound(next) { next } else { none }
+  if is_sound(next, ties) { next } else { none }
 }
 
 // True if each step is legal in its turn, and the last one leaves exactly the goal.
-pub spec fn leads_to(state: SpecState, steps: [Step], goal: SpecState) -> Bool {
+pub spec fn leads_to(state: SpecState, steps: [Step], goal: SpecState, ties: Ties) -> Bool {
   if steps.is_empty() {
     return every mount: Text { state.get(mount) == goal.get(mount) }
   }
 
-  after(state, steps[0]) is some(next) and leads_to(next, steps[1..], goal)
+  after(state, steps[0], ties) is some(next) and leads_to(next, steps[1..], goal, ties)
 }
 
 pub spec fn have_same_mounts(a: State, b: State) -> Bool {
@@ -56,9 +61,9 @@ pub spec fn have_same_mounts(a: State, b: State) -> Bool {
 }
 
 // True if no list of legal steps from `start` to `goal` is shorter than `count`.
-pub spec fn takes_at_least(start: State, goal: State, count: Int) -> Bool {
+pub spec fn takes_at_least(start: State, goal: State, count: Int, ties: Ties) -> Bool {
   every steps: [Step] {
-    if leads_to(SpecMap.of(start), steps, SpecMap.of(goal)) { steps.size >= count }
+    if leads_to(SpecMap.of(start), steps, SpecMap.of(goal), ties) { steps.size >= count }
   }
 }
 
@@ -77,7 +82,9 @@ pub spec fn spares_bystanders(start: State, goal: State, steps: [Step]) -> Bool 
 pub spec fn has_known_names(step: Step, goal: State) -> Bool {
   goal.has(step.mount)
     and if step.action is :share(group) {
-      any peer: Text { goal.get(peer) == :shared(group) }
+      any mount: Text {
+        goal.get(mount) == :shared(group) or goal.get(mount) == :slave(group)
+      }
     } else {
       true
     }

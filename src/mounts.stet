@@ -1,11 +1,13 @@
 // A mount table that takes steps one at a time, and refuses those that aren't legal.
 import idmap { Groups, Id, NamedIdMap }
 import ./model { Propagation, SpecState, State, Step }
+import ./ties { Ties }
 
 type Mount { name: Text }
 type Group { name: Text }
 
 pub type Table {
+  pub readonly ties: read Ties,
   mounts: NamedIdMap<Text, Mount> = NamedIdMap.new(),
   groups: NamedIdMap<Text, Group> = NamedIdMap.new(),
   peers: Groups<Group, Mount> = Groups.new(),
@@ -31,10 +33,10 @@ pub type Table {
     if @mounts.has(id) { @mounts.find(@mounts.at(id).name) == id }
   }
 
-pub fn Table.of(state: State) -> Table {
-  claim result.holds(SpecMap.of(state))
+pub fn Table.of(state: State, ties: Ties) -> Table {
+  claim result.holds(SpecMap.of(state)), identical(result.ties, ties)
 
-  var table = Table {}
+  var table = Table { ties }
   for name, propagation in state {
     invariant every mount: Text {
       table.propagation(mount) == if _rest.has(mount) { none } else { state.get(mount) }
@@ -61,11 +63,16 @@ pub fn Table.propagation(self, name: Text) -> Propagation? {
 // Takes a step. If it isn't legal, this returns false and changes nothing.
 pub fn Table.apply(edit self, step: Step) -> Bool {
   claim if not result { identical(self, old self) }
+  claim identical(@ties, old @ties)
 
   // It takes just the steps that the model allows, and does what the model says.
   claim every state: SpecState {
-    if (old self).holds(state) and model.is_sound(state) {
-      if model.after(state, step) is some(next) { result and @holds(next) } else { not result }
+    if (old self).holds(state) and model.is_sound(state, @ties) {
+      if model.after(state, step, @ties) is some(next) {
+        result and @holds(next)
+      } else {
+        not result
+      }
     }
   }
 
@@ -78,7 +85,7 @@ pub fn Table.apply(edit self, step: Step) -> Bool {
   claim if result and step.action is :slave {
     (old self).propagation(step.mount) is some(:shared(group))
       and @propagation(step.mount) == :slave(group)
-      and any peer: Text { @propagation(peer) == :shared(group) }
+      and (@ties.outside.has(group) or any peer: Text { @propagation(peer) == :shared(group) })
   }
 
   current = @propagation(step.mount) else return false
@@ -98,8 +105,11 @@ pub fn Table.apply(edit self, step: Step) -> Bool {
 }
 
 fn Table.has_other_peer(self, group: Text, mount: Text) -> Bool {
-  claim result == any peer: Text { peer != mount and @propagation(peer) == :shared(group) }
+  claim result
+    == (@ties.outside.has(group)
+      or any peer: Text { peer != mount and @propagation(peer) == :shared(group) })
 
+  if @ties.outside.has(group) { return true }
   id = @groups.find(group) else return false
   @peers.members_of(id).any(peer => @mounts.at(peer).name != mount)
 }
@@ -112,7 +122,7 @@ fn Table.has_slaves(self, group: Text) -> Bool {
 }
 
 fn Table.set(edit self, name: Text, to: Propagation) {
-  claim @propagation(name) == to
+  claim @propagation(name) == to, identical(@ties, old @ties)
   claim every other: Text {
     other == name or @propagation(other) == (old self).propagation(other)
   }
@@ -128,11 +138,11 @@ fn Table.set(edit self, name: Text, to: Propagation) {
 }
 
 // Returns the first slave whose group has no peer.
-pub fn find_orphan(state: State) -> Text? {
-  claim (result is none) == model.is_sound(SpecMap.of(state))
+pub fn find_orphan(state: State, ties: Ties) -> Text? {
+  claim (result is none) == model.is_sound(SpecMap.of(state), ties)
   claim if result is some(mount) { state.has(mount) }
 
-  table = Table.of(state)
+  table = Table.of(state, ties)
   for mount, propagation in state {
     if propagation is :slave(group) and not table.has_other_peer(group, mount) { return mount }
   }
@@ -141,20 +151,20 @@ pub fn find_orphan(state: State) -> Text? {
 }
 
 // Follows the steps, and returns true if all are legal and they end at exactly `goal`.
-pub fn reaches(start: State, steps: [Step], goal: State) -> Bool {
-  proved require model.is_sound(SpecMap.of(start))
-  claim result == model.leads_to(SpecMap.of(start), steps, SpecMap.of(goal))
+pub fn reaches(start: State, steps: [Step], goal: State, ties: Ties) -> Bool {
+  proved require model.is_sound(SpecMap.of(start), ties)
+  claim result == model.leads_to(SpecMap.of(start), steps, SpecMap.of(goal), ties)
 
-  var table = Table.of(start)
+  var table = Table.of(start, ties)
   spec var state = SpecMap.of(start)
   for done, step in steps {
-    invariant table.holds(state), model.is_sound(state)
+    invariant table.holds(state), model.is_sound(state, ties)
     invariant every mount: Text { state.has(mount) == start.has(mount) }
-    invariant model.leads_to(SpecMap.of(start), steps, SpecMap.of(goal))
-      == model.leads_to(state, steps[done..], SpecMap.of(goal))
+    invariant model.leads_to(SpecMap.of(start), steps, SpecMap.of(goal), ties)
+      == model.leads_to(state, steps[done..], SpecMap.of(goal), ties)
 
     if not table.apply(step) { return false }
-    spec state = model.after(state, step) else state
+    spec state = model.after(state, step, ties) else state
   }
 
   start.all((mount, _) => goal.has(mount))

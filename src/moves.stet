@@ -2,18 +2,20 @@
 //
 // A mount that changes first *moves*: it becomes private, or a peer in the group that it's to share
 // with or receive from. A group is *held* if all its peers move and one of its slaves doesn't,
-// since its last peer can't leave until a *replacement* has come.
+// since its last peer can't leave until a *replacement* has come. An outside group is never held.
 import ./model { Action, Propagation, State }
+import ./ties { Ties }
 
 pub type Moves {
   pub readonly start: read State,
   pub readonly goal: read State,
+  pub readonly ties: read Ties,
   // These go by the group's name.
   pub readonly kept_slaves: Map<Text, Text>,
   pub readonly replacements: Map<Text, Text>,
   pub readonly held_peers: Map<Text, List<Text>>,
 }
-  claim model.is_sound(SpecMap.of(@start)), model.is_sound(SpecMap.of(@goal))
+  claim model.is_sound(SpecMap.of(@start), @ties), model.is_sound(SpecMap.of(@goal), @ties)
   claim model.have_same_mounts(@start, @goal)
   claim every group: Text {
     if @kept_slaves.get(group) is some(slave) { is_kept_slave(@start, @goal, slave, group) }
@@ -26,6 +28,7 @@ pub type Moves {
   claim every group: Text {
     if @held_peers.get(group) is some(peers) {
       @kept_slaves.has(group)
+        and not @ties.outside.has(group)
         and @replacements.has(group)
         and are_peers(@start, group, peers)
         and every peer in peers { move_of(@start, @goal, peer) is not none }
@@ -40,14 +43,16 @@ pub type Moves {
   // Any other group that keeps a slave keeps a peer too.
   claim every slave: Text {
     if @start.get(slave) is some(:slave(group)) and is_kept_slave(@start, @goal, slave, group) {
-      @held_peers.has(group) or any peer: Text { is_kept_peer(@start, @goal, peer, group) }
+      @held_peers.has(group)
+        or @ties.outside.has(group)
+        or any peer: Text { is_kept_peer(@start, @goal, peer, group) }
     }
   }
 
-pub fn Moves.of(start: State, goal: State) -> Moves {
-  proved require model.is_sound(SpecMap.of(start)), model.is_sound(SpecMap.of(goal))
+pub fn Moves.of(start: State, goal: State, ties: Ties) -> Moves {
+  proved require model.is_sound(SpecMap.of(start), ties), model.is_sound(SpecMap.of(goal), ties)
   proved require model.have_same_mounts(start, goal)
-  claim identical(result.start, start), identical(result.goal, goal)
+  claim identical(result.start, start), identical(result.goal, goal), identical(result.ties, ties)
 
   var kept_peers = Map<Text, Text>(), kept_slaves = Map<Text, Text>()
   var replacements = Map<Text, Text>()
@@ -89,6 +94,7 @@ pub fn Moves.of(start: State, goal: State) -> Moves {
       if held_peers.get(group) is some(peers) {
         kept_slaves.has(group)
           and not kept_peers.has(group)
+          and not ties.outside.has(group)
           and are_peers(start, group, peers)
           and not _rest.has(peers[0])
       }
@@ -96,18 +102,21 @@ pub fn Moves.of(start: State, goal: State) -> Moves {
 
     invariant every done: Text {
       if not _rest.has(done) and start.get(done) is some(:shared(group)) {
-        if kept_slaves.has(group) and not kept_peers.has(group) {
+        if kept_slaves.has(group) and not kept_peers.has(group) and not ties.outside.has(group) {
           held_peers.get(group) is some(peers) and peers.has(done)
         }
       }
     }
 
-    if current is :shared(group) and kept_slaves.has(group) and not kept_peers.has(group) {
+    if current is :shared(group)
+        and kept_slaves.has(group)
+        and not kept_peers.has(group)
+        and not ties.outside.has(group) {
       held_peers.get_or_insert(group, []).push(mount)
     }
   }
 
-  Moves { start, goal, kept_slaves, replacements, held_peers }
+  Moves { start, goal, ties, kept_slaves, replacements, held_peers }
 }
 
 // Returns none if the mount is already as it should be, or only has to be demoted.

@@ -1,5 +1,6 @@
 // A slow and obvious model for the tests, which shares only its types with the program.
 import ./model { Action, Propagation, State, Step }
+import ./ties { Ties }
 
 // Reads a state such as "a=g b<g c", in which a is a peer in g, b is its slave and c is private.
 pub fn state_of(text: Str) -> State {
@@ -32,12 +33,16 @@ pub fn steps_of(printed: Str) -> List<Step>? {
   steps
 }
 
-pub fn has_orphan(state: State) -> Bool {
-  state.any((_, each) => each is :slave(group) and not state.values().has(:shared(group)))
+fn has_peer(state: State, group: Text, ties: Ties) -> Bool {
+  ties.outside.has(group) or state.values().has(:shared(group))
+}
+
+pub fn has_orphan(state: State, ties: Ties) -> Bool {
+  state.any((_, each) => each is :slave(group) and not has_peer(state, group, ties))
 }
 
 // Returns none if the step isn't legal.
-pub fn after(state: State, step: Step) -> State? {
+pub fn after(state: State, step: Step, ties: Ties = Ties.empty()) -> State? {
   var next = copy state
   next[step.mount] = match (try state.get(step.mount), step.action) {
     (_, :share(group)) => :shared(group)
@@ -46,11 +51,11 @@ pub fn after(state: State, step: Step) -> State? {
     (_, :private) => :private
   }
 
-  if has_orphan(next) { none } else { next }
+  if has_orphan(next, ties) { none } else { next }
 }
 
 // Returns every way to arrange the mounts in these groups that leaves no slave without a peer.
-pub fn every_state(mounts: [Text], groups: [Text]) -> List<State> {
+pub fn every_state(mounts: [Text], groups: [Text], ties: Ties = Ties.empty()) -> List<State> {
   var choices: List<Propagation> = [:private]
   for group in groups { choices.append([:shared(group), :slave(group)]) }
 
@@ -63,7 +68,7 @@ pub fn every_state(mounts: [Text], groups: [Text]) -> List<State> {
     }))
   }
 
-  states.filter(state => not has_orphan(state))
+  states.filter(state => not has_orphan(state, ties))
 }
 
 // Returns every step for these mounts and groups, legal or not.
@@ -74,18 +79,20 @@ pub fn every_step(mounts: [Text], groups: [Text]) -> List<Step> {
 }
 
 // Returns none if any step isn't legal.
-pub fn after_all(start: State, steps: [Step]) -> State? {
+pub fn after_all(start: State, steps: [Step], ties: Ties = Ties.empty()) -> State? {
   var state = copy start
-  for step in steps { state = try after(state, step) }
+  for step in steps { state = try after(state, step, ties) }
   state
 }
 
 // For each state, returns the positions of the states that one step can turn it into.
-pub fn neighbors(states: [State], steps: [Step]) -> List<List<Int>> {
+pub fn neighbors(states: [State], steps: [Step], ties: Ties = Ties.empty()) -> List<List<Int>> {
   var positions = Map<List<Propagation>, Int>()
   for position, state in states { positions[state.values()] = position }
   states.map(
-    state => steps.filter_map(step => after(state, step)).map(next => positions[next.values()])
+    state => steps
+      .filter_map(step => after(state, step, ties))
+      .map(next => positions[next.values()])
   )
 }
 

@@ -1,8 +1,8 @@
 import ./listing
 import ./plain { state_of }
 
-fn steps_between(start: Str, goal: Str) -> Text {
-  listing.format_steps(plan(state_of(start), state_of(goal))).lines().join(", ")
+fn steps_between(start: Str, goal: Str, ties: Ties = Ties.empty()) -> Text {
+  listing.format_steps(plan(state_of(start), state_of(goal), ties)).lines().join(", ")
 }
 
 test "an unchanged state takes no steps, in whatever order it's listed" {
@@ -57,6 +57,12 @@ test "one stand-in visits every ring" {
     == "share u g, share a h, share b g, share u i, share c j, share d i, slave u"
 }
 
+test "mounts join, receive from and leave an outside group freely" {
+  ties = Ties.of(Set.of(["o"]))
+  expect steps_between("a s<o", "a<o s<o", ties) == "share a o, slave a"
+  expect steps_between("a=o s<o b=h t<h", "a=h s<o b=o t<h", ties) == "share a h, share b o"
+}
+
 // Of the mounts that weren't edited, at most one takes a step, and it's a slave. So a mount that
 // was to stay private is never exposed, even for a moment.
 fn expect_bystanders_left_alone(start: State, goal: State, steps: [Step]) {
@@ -65,15 +71,15 @@ fn expect_bystanders_left_alone(start: State, goal: State, steps: [Step]) {
 }
 
 // Compares the plans from each of `starts` to every state with a search of all lists of steps.
-fn expect_shortest(mount_names: [Text], groups: [Text], starts: fn(State) -> Bool) {
-  states = plain.every_state(mount_names, groups)
-  neighbors = plain.neighbors(states, plain.every_step(mount_names, groups))
+fn expect_shortest(mount_names: [Text], groups: [Text], ties: Ties, starts: fn(State) -> Bool) {
+  states = plain.every_state(mount_names, groups, ties)
+  neighbors = plain.neighbors(states, plain.every_step(mount_names, groups), ties)
   for from, start in states {
     if not starts(start) { continue }
     distances = plain.distances(neighbors, from)
     for to, goal in states {
-      steps = plan(start, goal)
-      expect plain.after_all(start, steps) == goal
+      steps = plan(start, goal, ties)
+      expect plain.after_all(start, steps, ties) == goal
       expect steps.size == distances[to]
       expect_bystanders_left_alone(start, goal, steps)
     }
@@ -82,21 +88,26 @@ fn expect_shortest(mount_names: [Text], groups: [Text], starts: fn(State) -> Boo
 
 test "every plan for four mounts in two groups is as short as a search finds" {
   set_time_limit(120s)
-  expect_shortest(["a", "b", "c", "d"], ["g", "h"], _ => true)
+  expect_shortest(["a", "b", "c", "d"], ["g", "h"], Ties.empty(), _ => true)
 }
 
 test "so is every plan from two groups with slaves and any fifth mount, given a third group" {
   set_time_limit(120s)
   core = state_of("a=g b<g c=h d<h")
-  expect_shortest(["a", "b", "c", "d", "e"], ["g", "h", "i"], start => {
+  expect_shortest(["a", "b", "c", "d", "e"], ["g", "h", "i"], Ties.empty(), start => {
     core.all((mount, propagation) => start[mount] == propagation)
   })
 }
 
-fn expect_good_plan(start: State, goal: State) {
-  steps = plan(start, goal)
+test "so is every plan for four mounts if one of the groups is outside" {
+  set_time_limit(120s)
+  expect_shortest(["a", "b", "c", "d"], ["g", "o"], Ties.of(Set.of(["o"])), _ => true)
+}
+
+fn expect_good_plan(start: State, goal: State, ties: Ties = Ties.empty()) {
+  steps = plan(start, goal, ties)
   expect plain.steps_of(listing.format_steps(steps)) == steps
-  expect plain.after_all(start, steps) == goal
+  expect plain.after_all(start, steps, ties) == goal
   expect_bystanders_left_alone(start, goal, steps)
 }
 

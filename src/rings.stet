@@ -9,7 +9,8 @@ import ./moves { Moves, move_of, passes_along }
 pub fn find_rings(moves: Moves, waiting: Set<Text>) -> (List<List<Text>>, Rings) {
   proved require are_all_in_rings(moves, waiting)
   claim are_rings(moves, result.0, waiting), covers(result.0, waiting)
-  claim result.1.are_real(moves.start, moves.goal), result.1.intact.size == result.0.size
+  claim result.1.are_real(moves.start, moves.goal, moves.ties),
+    result.1.intact.size == result.0.size
   claim result.1.need_volunteer(SpecMap.of(moves.start), SpecMap.of(moves.goal))
     == (result.0.size > 0 and only_rings_move(moves, waiting))
 
@@ -155,7 +156,7 @@ spec fn describes(moves: Moves, rings: Rings, waiting: Set<Text>) -> Bool {
 proof fn are_stuck(moves: Moves, rings: Rings, waiting: Set<Text>) {
   require are_all_in_rings(moves, waiting), describes(moves, rings, waiting)
   require every group: Text { rings.groups.has(group) == waiting.has(group) }
-  claim rings.are_real(moves.start, moves.goal)
+  claim rings.are_real(moves.start, moves.goal, moves.ties)
   claim rings.need_volunteer(SpecMap.of(moves.start), SpecMap.of(moves.goal))
     == (rings.intact.size > 0 and only_rings_move(moves, waiting))
 }

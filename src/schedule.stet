@@ -7,6 +7,7 @@ import ./model { Action, Propagation, State, Step }
 import ./moves { Moves, move, move_of, passes_along }
 import ./rings { are_rings, covers, find_rings, only_rings_move }
 import ./route { Route, can_leave, has_other_peer }
+import ./ties { Ties }
 
 type Schedule {
   route: Route,
@@ -18,17 +19,17 @@ type Schedule {
 // `rings` is the reason why there are more steps than the mounts would each need alone.
 pub data Proposal { steps: List<Step>, rings: Rings }
 
-pub fn propose(start: State, goal: State) -> Proposal {
-  proved require model.is_sound(SpecMap.of(start)), model.is_sound(SpecMap.of(goal))
+pub fn propose(start: State, goal: State, ties: Ties) -> Proposal {
+  proved require model.is_sound(SpecMap.of(start), ties), model.is_sound(SpecMap.of(goal), ties)
   proved require model.have_same_mounts(start, goal)
-  claim model.leads_to(SpecMap.of(start), result.steps, SpecMap.of(goal))
-  claim result.rings.are_real(start, goal)
+  claim model.leads_to(SpecMap.of(start), result.steps, SpecMap.of(goal), ties)
+  claim result.rings.are_real(start, goal, ties)
   claim result.steps.size == bound.steps_left(SpecMap.of(start), SpecMap.of(goal), result.rings)
-  claim model.takes_at_least(start, goal, result.steps.size)
+  claim model.takes_at_least(start, goal, result.steps.size, ties)
   claim model.spares_bystanders(start, goal, result.steps)
   claim every step in result.steps { model.has_known_names(step, goal) }
 
-  moves = Moves.of(start, goal)
+  moves = Moves.of(start, goal, ties)
   var schedule = Schedule.new(moves)
   schedule.send_free_mounts(moves)
   schedule.send_spare_peers(moves)
@@ -36,7 +37,7 @@ pub fn propose(start: State, goal: State) -> Proposal {
   prove schedule.route.steps.is_empty() == only_rings_move(moves, schedule.waiting)
   schedule.break_rings(moves, trails)
   demote(edit schedule.route, moves)
-  proof bound.is_lower_bound(start, goal, evidence)
+  proof bound.is_lower_bound(start, goal, evidence, ties)
   proof own_steps_add_up(moves)
   proof route.leads_to(schedule.route, SpecMap.of(goal))
   Proposal { steps: schedule.route.steps, rings: evidence }
@@ -56,13 +57,17 @@ fn Schedule.new(moves: Moves) -> Schedule {
     if move(current, moves.goal[mount]) is some(action) { pending[mount] = action }
   }
 
-  Schedule { route: Route.new(moves.start), pending, waiting: Set.of(moves.held_peers.keys()) }
+  Schedule {
+    route: Route.new(moves.start, moves.ties),
+    pending,
+    waiting: Set.of(moves.held_peers.keys()),
+  }
 }
 
 // Makes the mount's move, if it's pending, and then all that were waiting for it, directly or not.
 fn Schedule.send(edit self, moves: Moves, first: Text) {
   proved require @is_valid(moves), @holds_back_peers(moves)
-  proved require not @pending.has(first) or can_leave(@route.state, first)
+  proved require not @pending.has(first) or can_leave(@route.state, first, moves.ties)
   claim @is_valid(moves), @follows(old self), not @pending.has(first)
   claim every mount: Text {
     if moves.start.get(mount) is some(:shared(group)) and moves.held_peers.has(group) {
@@ -160,7 +165,12 @@ fn Schedule.free_trail(edit self, moves: Moves, trail: [Text]) {
   proved require @is_stuck(moves), moves.is_trail(trail)
   proved require moves.source(trail[trail.size - 1]) is some(closing)
     and (not @waiting.has(closing)
-      or has_other_peer(@route.state, closing, moves.replacements[trail[trail.size - 1]]))
+      or has_other_peer(
+        @route.state,
+        closing,
+        moves.replacements[trail[trail.size - 1]],
+        moves.ties,
+      ))
   claim @is_stuck(moves), @follows(old self)
   claim every group in trail { not @waiting.has(group) }
 
@@ -206,10 +216,10 @@ fn Schedule.break_rings(edit self, moves: Moves, trails: [List<Text>]) {
     }
 
     invariant if done == 0 {
-      @route.state.get(stand_in) == first_state and can_leave(@route.state, stand_in)
+      @route.state.get(stand_in) == first_state and can_leave(@route.state, stand_in, moves.ties)
     } else {
       @route.state.get(stand_in) == :shared(trails[done - 1][0])
-        and has_other_peer(@route.state, trails[done - 1][0], stand_in)
+        and has_other_peer(@route.state, trails[done - 1][0], stand_in, moves.ties)
     }
 
     @visit(moves, stand_in, ring)
@@ -223,7 +233,7 @@ fn Schedule.break_rings(edit self, moves: Moves, trails: [List<Text>]) {
 fn Schedule.visit(edit self, moves: Moves, stand_in: Text, ring: [Text]) {
   proved require @is_stuck(moves), @stand_in == stand_in, moves.start.has(stand_in)
   proved require moves.is_trail(ring), moves.source(ring[ring.size - 1]) == ring[0]
-  proved require moves.held_peers.has(ring[0]), can_leave(@route.state, stand_in)
+  proved require moves.held_peers.has(ring[0]), can_leave(@route.state, stand_in, moves.ties)
   proved require @route.state.get(stand_in) is some(now) and now != :shared(ring[0])
   proved require moves.replacements[ring[0]] != stand_in,
     moves.replacements[ring[ring.size - 1]] != stand_in
@@ -232,7 +242,7 @@ fn Schedule.visit(edit self, moves: Moves, stand_in: Text, ring: [Text]) {
   claim @route.steps.size + @pending.size == old @route.steps.size + old @pending.size + 1
   claim every group in ring { not @waiting.has(group) }
   claim @route.state.get(stand_in) == :shared(ring[0]),
-    has_other_peer(@route.state, ring[0], stand_in)
+    has_other_peer(@route.state, ring[0], stand_in, moves.ties)
 
   @route.push(Step { mount: stand_in, action: :share(ring[0]) })
   @free_trail(moves, ring)
@@ -241,9 +251,10 @@ fn Schedule.visit(edit self, moves: Moves, stand_in: Text, ring: [Text]) {
 }
 
 fn demote(edit route: Route, moves: Moves) {
+  proved require identical(route.ties, moves.ties)
   proved require every mount: Text { route.state.get(mount) == moved(moves, mount) }
   claim every mount: Text { route.state.get(mount) == moves.goal.get(mount) }
-  claim identical(route.start, (old route).start)
+  claim identical(route.start, (old route).start), identical(route.ties, (old route).ties)
   claim route.steps.size == (old route).steps.size + demotion_count(moves)
   claim every step in route.steps {
     (old route).steps.has(step)
@@ -251,7 +262,7 @@ fn demote(edit route: Route, moves: Moves) {
   }
 
   for mount, current in moves.start {
-    invariant identical(route.start, (old route).start)
+    invariant identical(route.start, (old route).start), identical(route.ties, (old route).ties)
     invariant every each: Text {
       route.state.get(each)
         == if _rest.has(each) { moved(moves, each) } else { moves.goal.get(each) }
@@ -316,6 +327,7 @@ spec fn Schedule.is_valid(self, moves: Moves) -> Bool {
   }
 
   identical(@route.start, SpecMap.of(moves.start))
+    and identical(@route.ties, moves.ties)
     and are_placed
     and are_awaited
     and last_step_is_first

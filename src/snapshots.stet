@@ -1,7 +1,7 @@
 // Reads the snapshot that the command line names.
 import io
 import ./listing
-import ./model { State }
+import ./model { Snapshot }
 
 pub type Failure = unreadable(io.Error) | bad_list(listing.Problem)
 
@@ -12,7 +12,8 @@ pub fn Failure.message(self) -> Text {
   }
 }
 
-pub fn read(path: Path) -> State {
+pub fn read(path: Path) -> Snapshot {
   text = io.read_text(path) catch e { fail Failure.unreadable(e) }
-  listing.parse_snapshot(text) catch e { fail Failure.bad_list(e) }
+  state = listing.parse_snapshot(text) catch e { fail Failure.bad_list(e) }
+  Snapshot { state }
 }
