@@ -167,9 +167,11 @@ pub proof fn is_lower_bound(start: State, goal: State, rings: Rings, ties: Ties)
   spec from = SpecMap.of(start)
   spec to = SpecMap.of(goal)
   claim every steps: [Step] {
-    if model.leads_to(from, steps, to, ties) { steps.size >= steps_left(from, to, rings) }
+    if model.leads_to(from, steps, to, ties.without_feeds()) {
+      steps.size >= steps_left(from, to, rings)
+    }
   } by {
-    all_steps(from, to, rings, steps, ties)
+    all_steps(from, to, rings, steps, ties.without_feeds())
   }
 }
 

@@ -1,4 +1,4 @@
-import ./plain { state_of }
+import ./plain { state_of, ties_of }
 
 fn one_ring() -> Rings {
   Rings {
@@ -43,5 +43,5 @@ test "a ring that isn't stuck is refused" {
 
 test "a ring isn't stuck if one of its groups has a peer outside" {
   (start, goal) = (state_of("a=g s<g b=h t<h"), state_of("a=h s<g b=g t<h"))
-  expect fewest_steps(start, goal, one_ring(), Ties.of(Set.of(["h"]))) is none
+  expect fewest_steps(start, goal, one_ring(), ties_of("h")) is none
 }

@@ -1,4 +1,4 @@
-import ./plain { state_of }
+import ./plain { state_of, ties_of }
 
 test "a snapshot may have comments, blank lines, tabs, CR LF and a byte-order mark" {
   text = "\u{feff}# host\r\n\r\n  a\tshared g # root\r\nb#1 slave g\nc private"
@@ -36,7 +36,7 @@ test "an edited list has the snapshot's mounts, in any order" {
 }
 
 test "a slave of an outside group needs no shared mount" {
-  snapshot = Snapshot { state: state_of("a<g b"), ties: Ties.of(Set.of(["g"])) }
+  snapshot = Snapshot { state: state_of("a<g b"), ties: ties_of("g") }
   expect parse_desired("a private\nb slave g", snapshot) == state_of("a b<g")
   expect parse_desired("a slave g\nb slave h", snapshot) fails Problem.orphan(2, "b")
 }

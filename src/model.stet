@@ -11,6 +11,13 @@ pub type State = Map<Text, Propagation>
 
 pub data Snapshot { state: State, ties: Ties = Ties.empty() }
 
+pub fn Propagation.group(self) -> read Text? {
+  match self {
+    :shared(group) | :slave(group) => group
+    :private => none
+  }
+}
+
 pub type Action =
   | share(Text)  // joins this group, or starts it
   | slave        // demotes a peer to a slave of its own group
@@ -33,8 +40,22 @@ pub spec fn has_peer(state: SpecState, group: Text, ties: Ties) -> Bool {
   ties.outside.has(group) or any peer: Text { state.get(peer) == :shared(group) }
 }
 
-// True if every slave has a peer to receive from.
 pub spec fn is_sound(state: SpecState, ties: Ties) -> Bool {
+  has_no_orphans(state, ties) and has_no_cut_feeds(state, ties)
+}
+
+// True if every fed group that has a peer has a feeder with one. So the feeder's last peer can only
+// leave after the fed group's.
+pub spec fn has_no_cut_feeds(state: SpecState, ties: Ties) -> Bool {
+  every mount: Text {
+    if state.get(mount) is some(:shared(group)) and ties.feeders.get(group) is some(feeder) {
+      has_peer(state, feeder, ties)
+    }
+  }
+}
+
+// True if every slave has a peer to receive from.
+pub spec fn has_no_orphans(state: SpecState, ties: Ties) -> Bool {
   every mount: Text {
     if state.get(mount) is some(:slave(group)) { has_peer(state, group, ties) }
   }
@@ -60,10 +81,46 @@ pub spec fn have_same_mounts(a: State, b: State) -> Bool {
   every mount: Text { a.has(mount) == b.has(mount) }
 }
 
-// True if no list of legal steps from `start` to `goal` is shorter than `count`.
+// True if each fed group that the goal names keeps a shared mount unedited, and so does its feeder.
+pub spec fn respects_feeds(start: State, goal: State, ties: Ties) -> Bool {
+  every mount: Text {
+    if goal.get(mount) is some(:shared(group) | :slave(group))
+        and ties.feeders.get(group) is some(feeder) {
+      has_unedited_peer(start, goal, group, ties) and has_unedited_peer(start, goal, feeder, ties)
+    }
+  }
+}
+
+pub spec fn has_unedited_peer(start: State, goal: State, group: Text, ties: Ties) -> Bool {
+  ties.outside.has(group) or any peer: Text {
+    start.get(peer) == :shared(group) and goal.get(peer) == :shared(group)
+  }
+}
+
+// True if each fed group that the goal names has a peer that takes no step, and so does its feeder.
+// Neither is then ever empty, so the feed is never lost.
+pub spec fn preserves_feeds(start: State, goal: State, steps: [Step], ties: Ties) -> Bool {
+  every mount: Text {
+    if goal.get(mount) is some(:shared(group) | :slave(group))
+        and ties.feeders.get(group) is some(feeder) {
+      has_resting_peer(start, steps, group, ties) and has_resting_peer(start, steps, feeder, ties)
+    }
+  }
+}
+
+pub spec fn has_resting_peer(start: State, steps: [Step], group: Text, ties: Ties) -> Bool {
+  ties.outside.has(group) or any peer: Text {
+    start.get(peer) == :shared(group) and every step in steps { step.mount != peer }
+  }
+}
+
+// True if no list of legal steps from `start` to `goal` is shorter than `count`. That includes the
+// lists that ignore feeds, and so any that reuse a group's name after its feed has ended.
 pub spec fn takes_at_least(start: State, goal: State, count: Int, ties: Ties) -> Bool {
   every steps: [Step] {
-    if leads_to(SpecMap.of(start), steps, SpecMap.of(goal), ties) { steps.size >= count }
+    if leads_to(SpecMap.of(start), steps, SpecMap.of(goal), ties.without_feeds()) {
+      steps.size >= count
+    }
   }
 }
 

@@ -95,9 +95,13 @@ pub fn Table.apply(edit self, step: Step) -> Bool {
     :private => :private
   }
 
-  // The last peer of a group can't leave any slave behind, itself included.
+  // The last peer of a group can't leave any slave or fed group behind, itself included.
   if current is :shared(group) and next != current and not @has_other_peer(group, step.mount) {
-    if next is :slave(_) or @has_slaves(group) { return false }
+    if next is :slave(_) or @has_slaves(group) or @is_feeding(group, step.mount) { return false }
+  }
+
+  if next is :shared(group) and @ties.feeders.get(group) is some(feeder) {
+    if not @has_other_peer(feeder, step.mount) { return false }
   }
 
   @set(step.mount, next)
@@ -121,6 +125,12 @@ fn Table.has_slaves(self, group: Text) -> Bool {
   not @slaves.members_of(id).is_empty()
 }
 
+// True if the group feeds one that has a peer besides the mount.
+fn Table.is_feeding(self, group: Text, mount: Text) -> Bool {
+  fed = @ties.fed.get(group) else return false
+  fed.any(each => @has_other_peer(each, mount))
+}
+
 fn Table.set(edit self, name: Text, to: Propagation) {
   claim @propagation(name) == to, identical(@ties, old @ties)
   claim every other: Text {
@@ -139,7 +149,7 @@ fn Table.set(edit self, name: Text, to: Propagation) {
 
 // Returns the first slave whose group has no peer.
 pub fn find_orphan(state: State, ties: Ties) -> Text? {
-  claim (result is none) == model.is_sound(SpecMap.of(state), ties)
+  claim (result is none) == model.has_no_orphans(SpecMap.of(state), ties)
   claim if result is some(mount) { state.has(mount) }
 
   table = Table.of(state, ties)

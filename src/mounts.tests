@@ -1,4 +1,4 @@
-import ./plain { state_of }
+import ./plain { state_of, ties_of }
 
 const no_ties = Ties.empty()
 
@@ -19,8 +19,16 @@ test "the last peer can't leave its slaves, or be demoted" {
   expect table.matches(state_of("a=g b<g c=h"))
 }
 
+test "a feeder's last peer can't leave until the fed group's has" {
+  ties = ties_of("f<g")
+  var table = Table.of(state_of("a=g b=f"), ties)
+  expect not table.apply(Step { mount: "a", action: each(:private, :share("f"), :share("h")) })
+  expect table.apply(Step { mount: "b", action: :private })
+  expect table.apply(Step { mount: "a", action: :private })
+}
+
 test "every step in every small table does what the plain model says" {
-  ties = each(no_ties, Ties.of(Set.of(["h"])))
+  ties = each(no_ties, ties_of("h"))
   for state in plain.every_state(["a", "b", "c", "d"], ["g", "h"], ties) {
     for step in plain.every_step(["a", "b", "c", "d", "missing"], ["g", "h", "new"]) {
       var table = Table.of(state, ties)

@@ -16,7 +16,7 @@ pub type Moves {
   pub readonly held_peers: Map<Text, List<Text>>,
 }
   claim model.is_sound(SpecMap.of(@start), @ties), model.is_sound(SpecMap.of(@goal), @ties)
-  claim model.have_same_mounts(@start, @goal)
+  claim model.have_same_mounts(@start, @goal), model.respects_feeds(@start, @goal, @ties)
   claim every group: Text {
     if @kept_slaves.get(group) is some(slave) { is_kept_slave(@start, @goal, slave, group) }
   }
@@ -51,7 +51,7 @@ pub type Moves {
 
 pub fn Moves.of(start: State, goal: State, ties: Ties) -> Moves {
   proved require model.is_sound(SpecMap.of(start), ties), model.is_sound(SpecMap.of(goal), ties)
-  proved require model.have_same_mounts(start, goal)
+  proved require model.have_same_mounts(start, goal), model.respects_feeds(start, goal, ties)
   claim identical(result.start, start), identical(result.goal, goal), identical(result.ties, ties)
 
   var kept_peers = Map<Text, Text>(), kept_slaves = Map<Text, Text>()
@@ -126,6 +126,22 @@ pub fn move(current: Propagation, wanted: Propagation) -> Action? {
     :shared(group) | :slave(group) => if current == :shared(group) { none } else { :share(group) }
     :private => :private
   }
+}
+
+// `depth` is that of the mount's group.
+pub data FreePeer { mount: Text, depth: Int }
+
+// Returns the peers of the groups that aren't held, deepest first, and otherwise as they're listed.
+pub fn Moves.free_peers(self) -> List<FreePeer> {
+  var peers = List<FreePeer>()
+  for mount, current in @start {
+    if current is :shared(group) and not @held_peers.has(group) {
+      peers.push(FreePeer { mount, depth: @ties.depth(group) })
+    }
+  }
+
+  peers.sort_by_int(peer => -peer.depth)
+  peers
 }
 
 // Returns the group that this one's replacement has to leave, if it has to leave one.

@@ -18,6 +18,16 @@ pub fn state_of(text: Str) -> State {
   state
 }
 
+// Reads ties such as "o f<g", in which o is an outside group and g feeds f.
+pub fn ties_of(text: Str) -> Ties {
+  var outside = Set<Text>(), feeders = Map<Text, Text>()
+  for word in text.words() {
+    if word.cut('<') is (group, some(feeder)) { feeders[group] = feeder } else { outside.add(word) }
+  }
+
+  Ties.of(outside, feeders) catch _ { panic("the feeds form a circle") }
+}
+
 // Reads printed steps as README.md's table describes them. Returns none if any line isn't a step.
 pub fn steps_of(printed: Str) -> List<Step>? {
   var steps = List<Step>()
@@ -78,11 +88,65 @@ pub fn every_step(mounts: [Text], groups: [Text]) -> List<Step> {
   mounts.flat_map(mount => actions.map(action => Step { mount, action }))
 }
 
-// Returns none if any step isn't legal.
+// A state, and the fed groups whose feeds haven't ended.
+pub data World { state: State, fed: List<Text> }
+
+pub fn World.of(state: State, ties: Ties) -> World {
+  World { state, fed: ties.feeders.keys().filter(group => has_peer(state, group, ties)) }
+}
+
+// A feed ends when its group's last peer leaves. Until then, the feeder's last peer has to stay.
+pub fn World.after(self, step: Step, ties: Ties) -> World? {
+  state = try after(@state, step, ties)
+  fed = @fed.filter(group => has_peer(state, group, ties))
+  if fed.all(group => has_peer(state, ties.feeders[group], ties)) {
+    World { state, fed }
+  } else {
+    none
+  }
+}
+
+// True if each fed group that the goal names keeps a shared mount unedited, as does its feeder.
+pub fn respects_feeds(start: State, goal: State, ties: Ties) -> Bool {
+  unedited = State.of_pairs(
+    start.map((mount, was) => (mount, was)).filter(((mount, was)) => goal[mount] == was)
+  )
+  ties.feeders.all((group, feeder) => {
+    is_named = goal.values().has(:shared(group)) or goal.values().has(:slave(group))
+    not is_named or (has_peer(unedited, group, ties) and has_peer(unedited, feeder, ties))
+  })
+}
+
+// Returns none if any step isn't legal, or if a fed group that's there at the end has lost its
+// feed.
 pub fn after_all(start: State, steps: [Step], ties: Ties = Ties.empty()) -> State? {
-  var state = copy start
-  for step in steps { state = try after(state, step, ties) }
-  state
+  var world = World.of(start, ties)
+  for step in steps { world = try world.after(step, ties) }
+  if world == World.of(world.state, ties) { world.state } else { none }
+}
+
+// Returns the fewest steps to each state that can be reached, by a breadth-first search that keeps
+// track of the feeds. A state goes by its mounts' propagation, in order.
+pub fn distances_with_feeds(
+  start: State,
+  steps: [Step],
+  ties: Ties,
+) -> Map<List<Propagation>, Int> {
+  var queue: List<(World, Int)> = [(World.of(start, ties), 0)], next = 0
+  var seen = Set<(List<Propagation>, List<Text>)>(), found = Map<List<Propagation>, Int>()
+  while next < queue.size {
+    (world, distance) = queue[next]
+    next += 1
+    _ = found.get_or_insert(world.state.values(), distance)
+    for reached in steps.filter_map(step => world.after(step, ties)) {
+      key = (reached.state.values(), reached.fed)
+      if seen.has(key) { continue }
+      seen.add(key)
+      queue.push((reached, distance + 1))
+    }
+  }
+
+  found
 }
 
 // For each state, returns the positions of the states that one step can turn it into.

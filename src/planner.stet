@@ -8,9 +8,10 @@ import ./ties { Ties }
 // Returns the shortest list of legal steps that turns `start` into `goal`.
 pub fn plan(start: State, goal: State, ties: Ties) -> List<Step> {
   proved require model.is_sound(SpecMap.of(start), ties), model.is_sound(SpecMap.of(goal), ties)
-  proved require model.have_same_mounts(start, goal)
+  proved require model.have_same_mounts(start, goal), model.respects_feeds(start, goal, ties)
   claim model.leads_to(SpecMap.of(start), result, SpecMap.of(goal), ties)
   claim model.takes_at_least(start, goal, result.size, ties)
+  claim model.preserves_feeds(start, goal, result, ties)
   claim if start == goal { result.is_empty() }
   claim model.spares_bystanders(start, goal, result)
   claim every step in result { model.has_known_names(step, goal) }

@@ -1,5 +1,5 @@
 import ./listing
-import ./plain { state_of }
+import ./plain { state_of, ties_of }
 
 fn steps_between(start: Str, goal: Str, ties: Ties = Ties.empty()) -> Text {
   listing.format_steps(plan(state_of(start), state_of(goal), ties)).lines().join(", ")
@@ -58,9 +58,23 @@ test "one stand-in visits every ring" {
 }
 
 test "mounts join, receive from and leave an outside group freely" {
-  ties = Ties.of(Set.of(["o"]))
+  ties = ties_of("o")
   expect steps_between("a s<o", "a<o s<o", ties) == "share a o, slave a"
   expect steps_between("a=o s<o b=h t<h", "a=h s<o b=o t<h", ties) == "share a h, share b o"
+}
+
+test "a feeder's last peer waits for the groups that it feeds to end" {
+  expect steps_between("a=g b=f c=e s<e", "a b c s", ties_of("f<g e<f"))
+    == "private s, private c, private b, private a"
+}
+
+test "the last peer of a fed group doesn't become its feeder's slave by a demotion" {
+  expect steps_between("a=f", "a<o", ties_of("o f<o")) == "share a o, slave a"
+}
+
+test "the last peer of a fed group can stand in for its feeder's ring" {
+  expect steps_between("a=g s<g b=h t<h x=f", "a=h s<g b=g t<h x", ties_of("f<g"))
+    == "share x g, share a h, share b g, private x"
 }
 
 // Of the mounts that weren't edited, at most one takes a step, and it's a slave. So a mount that
@@ -101,7 +115,31 @@ test "so is every plan from two groups with slaves and any fifth mount, given a 
 
 test "so is every plan for four mounts if one of the groups is outside" {
   set_time_limit(120s)
-  expect_shortest(["a", "b", "c", "d"], ["g", "o"], Ties.of(Set.of(["o"])), _ => true)
+  expect_shortest(["a", "b", "c", "d"], ["g", "o"], ties_of("o"), _ => true)
+}
+
+// Compares the plan for each edit that respects the feeds with a search of all lists of steps.
+fn expect_shortest_with_feeds(start: State, groups: [Text], ties: Ties) {
+  distances = plain.distances_with_feeds(start, plain.every_step(start.keys(), groups), ties)
+  for goal in plain.every_state(start.keys(), groups, ties) {
+    if not plain.respects_feeds(start, goal, ties) { continue }
+    steps = plan(start, goal, ties)
+    expect plain.after_all(start, steps, ties) == goal
+    expect steps.size == distances[goal.values()]
+    expect_bystanders_left_alone(start, goal, steps)
+  }
+}
+
+test "so is every plan from a chain or a fork of feeds and any fourth mount" {
+  set_time_limit(120s)
+  start = state_of("a=g b=f c=e {each("d", "d=g", "d<g", "d=f", "d<f", "d=e", "d<e")}")
+  expect_shortest_with_feeds(start, ["g", "f", "e"], ties_of(each("f<g e<f", "f<g e<g", "g<f f<e")))
+}
+
+test "so is every plan from groups that an outside one feeds" {
+  set_time_limit(120s)
+  start = state_of("a=f b=e c<e {each("d", "d<o", "d=f", "d<f")}")
+  expect_shortest_with_feeds(start, ["o", "f", "e"], ties_of("o f<o e<f"))
 }
 
 fn expect_good_plan(start: State, goal: State, ties: Ties = Ties.empty()) {
@@ -147,5 +185,32 @@ test "shuffled groups get a legal and shortest plan" (
     start["extra{index}"] = from.propagation()
     goal["extra{index}"] = to.propagation()
     expect_good_plan(start, goal)
+  }
+}
+
+// Each of the groups k and l ends or stays, while those that may feed them are shuffled.
+test "fed groups among shuffled ones get a legal and shortest plan" (
+  ranks: [u8; 4],
+  feeders: (GroupName, GroupName),
+  extras: Extras,
+) {
+  fed_by: Map<Text, Text> = Map.of_pairs([("k", feeders.0.name), ("l", feeders.1.name)])
+  ties = Ties.of(Set.of(["o"]), fed_by) catch _ { ties_of("o k<o l<k") }
+  groups = GroupName.all[..4]
+  shuffled = groups.sorted_by(group => ranks[Int(group)])
+  var start = state_of("x=k y=l"), goal = state_of("x y")
+  for index, group in groups {
+    start["peer{index}"] = :shared(group.name)
+    goal["peer{index}"] = :shared(shuffled[index].name)
+    start["slave{index}"] = :slave(group.name)
+    goal["slave{index}"] = :slave(group.name)
+  }
+
+  expect_good_plan(start, goal, ties)
+  for index, (from, to) in extras {
+    start["extra{index}"] = from.propagation()
+    goal["extra{index}"] = to.propagation()
+    if not plain.respects_feeds(start, goal, ties) { goal["extra{index}"] = :slave("o") }
+    expect_good_plan(start, goal, ties)
   }
 }

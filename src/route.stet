@@ -25,14 +25,19 @@ pub fn Route.new(start: State, ties: Ties) -> Route {
   }
 }
 
-// True if no slave, the mount itself aside, has only this mount to receive from.
+// True if no slave or fed group, the mount itself aside, has only this mount to receive from.
 pub spec fn can_leave(state: SpecState, mount: Text, ties: Ties) -> Bool {
   if state.get(mount) is some(:shared(group)) {
     has_other_peer(state, group, mount, ties)
-      or every slave: Text { state.get(slave) != :slave(group) }
+      or every other: Text { not receives_from(state.get(other), group, ties) }
   } else {
     true
   }
+}
+
+pub spec fn receives_from(propagation: Propagation?, group: Text, ties: Ties) -> Bool {
+  propagation == :slave(group)
+    or (propagation is some(:shared(fed)) and ties.feeders.get(fed) == group)
 }
 
 pub spec fn has_other_peer(state: SpecState, group: Text, mount: Text, ties: Ties) -> Bool {
@@ -47,9 +52,9 @@ pub spec fn outcome(state: SpecState, step: Step) -> Propagation? {
 // True if the step is legal, and changes its mount.
 pub spec fn can_take(state: SpecState, step: Step, ties: Ties) -> Bool {
   next = outcome(state, step) else return false
-  next != state.get(step.mount)
-    and can_leave(state, step.mount, ties)
-    and if next is :slave(group) { has_other_peer(state, group, step.mount, ties) } else { true }
+  next != state.get(step.mount) and can_leave(state, step.mount, ties) and every group: Text {
+    if receives_from(next, group, ties) { has_other_peer(state, group, step.mount, ties) }
+  }
 }
 
 // True if `after` is `before` with just this step's change.

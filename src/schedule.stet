@@ -21,7 +21,7 @@ pub data Proposal { steps: List<Step>, rings: Rings }
 
 pub fn propose(start: State, goal: State, ties: Ties) -> Proposal {
   proved require model.is_sound(SpecMap.of(start), ties), model.is_sound(SpecMap.of(goal), ties)
-  proved require model.have_same_mounts(start, goal)
+  proved require model.have_same_mounts(start, goal), model.respects_feeds(start, goal, ties)
   claim model.leads_to(SpecMap.of(start), result.steps, SpecMap.of(goal), ties)
   claim result.rings.are_real(start, goal, ties)
   claim result.steps.size == bound.steps_left(SpecMap.of(start), SpecMap.of(goal), result.rings)
@@ -109,7 +109,8 @@ fn Schedule.send(edit self, moves: Moves, first: Text) {
   }
 }
 
-// Peers move after the others, so that no slave that's about to leave is still in their way.
+// Peers move after the others, so that no slave that's about to leave is still in their way. For
+// the same reason, a fed group's peers move before its feeder's.
 fn Schedule.send_free_mounts(edit self, moves: Moves) {
   proved require @is_valid(moves), @holds_back_peers(moves), @stand_in is none
   claim @is_stuck(moves), @follows(old self)
@@ -123,16 +124,10 @@ fn Schedule.send_free_mounts(edit self, moves: Moves) {
     if current is not :shared(_) { @send(moves, mount) }
   }
 
-  for mount, current in moves.start {
+  for peer in moves.free_peers() {
     invariant @is_valid(moves), @holds_back_peers(moves), @follows(old self)
-    invariant every each: Text {
-      if @pending.has(each) {
-        moves.start.get(each) is some(:shared(group))
-          and (_rest.has(each) or moves.held_peers.has(group))
-      }
-    }
 
-    if current is :shared(group) and not moves.held_peers.has(group) { @send(moves, mount) }
+    @send(moves, peer.mount)
   }
 }
 
