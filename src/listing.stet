@@ -12,6 +12,7 @@ pub type Problem =
   | unknown(line: Int, mount: Text)
   | missing(mount: Text)
   | orphan(line: Int, mount: Text)
+  | cut_off(line: Int, group: Text, feeder: Text)
 
 pub fn Problem.message(self) -> Text {
   match self {
@@ -23,6 +24,9 @@ pub fn Problem.message(self) -> Text {
     :unknown(line, mount) => "line {line}: {mount} isn't in the snapshot"
     :missing(mount) => "{mount} is in the snapshot, but has no line"
     :orphan(line, mount) => "line {line}: {mount} is a slave of a group that has no shared mount"
+    :cut_off(line, group, feeder) =>
+      "line {line}: group {group} is still in the list and {feeder} feeds it, "
+        + "so each has to keep one of its shared mounts unedited"
   }
 }
 
@@ -34,7 +38,9 @@ pub spec fn is_good_list(text: [u8], state: State, ties: Ties) -> Bool {
 }
 
 pub spec fn is_good_edit(text: [u8], snapshot: Snapshot, state: State) -> Bool {
-  is_good_list(text, state, snapshot.ties) and model.have_same_mounts(snapshot.state, state)
+  is_good_list(text, state, snapshot.ties)
+    and model.have_same_mounts(snapshot.state, state)
+    and model.respects_feeds(snapshot.state, state, snapshot.ties)
 }
 
 pub fn parse_snapshot(text: Str) -> State {
@@ -68,6 +74,8 @@ pub fn parse_desired(text: Str, snapshot: Snapshot) -> State {
     if not listing.state.has(mount) { fail Problem.missing(mount) }
   }
 
+  // Feeds come first, since an orphan may be all that's left of a fed group or its feeder.
+  listing.reject_cut_feeds(snapshot)
   listing.reject_orphans(snapshot.ties)
   listing.state
 }
@@ -78,6 +86,33 @@ type Listing { state: State = State(), lines: Map<Text, Int> = Map() }
 
 fn Listing.reject_orphans(self, ties: Ties) {
   if mounts.find_orphan(@state, ties) is some(mount) { fail Problem.orphan(@lines[mount], mount) }
+}
+
+fn Listing.reject_cut_feeds(self, snapshot: Snapshot) {
+  claim succeeds == model.respects_feeds(snapshot.state, @state, snapshot.ties)
+
+  if snapshot.ties.feeders.is_empty() { return }
+  anchored = groups_with_unedited_peer(snapshot, @state)
+  for mount, propagation in @state {
+    group = propagation.group() else continue
+    feeder = snapshot.ties.feeders.get(group) else continue
+    if not anchored.has(group) or not anchored.has(feeder) {
+      fail Problem.cut_off(@lines[mount], group, feeder)
+    }
+  }
+}
+
+fn groups_with_unedited_peer(snapshot: Snapshot, desired: State) -> Set<Text> {
+  claim every group: Text {
+    result.has(group) == model.has_unedited_peer(snapshot.state, desired, group, snapshot.ties)
+  }
+
+  var groups = copy snapshot.ties.outside
+  for mount, current in snapshot.state {
+    if current is :shared(group) and desired.get(mount) == current { groups.add(group) }
+  }
+
+  groups
 }
 
 // The editor's text has this in place of any bytes that aren't UTF-8, so two names that have it may

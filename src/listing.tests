@@ -41,6 +41,41 @@ test "a slave of an outside group needs no shared mount" {
   expect parse_desired("a slave g\nb slave h", snapshot) fails Problem.orphan(2, "b")
 }
 
+fn parse_edit(start: Str, goal: Str, ties: Str) -> State {
+  snapshot = Snapshot { state: state_of(start), ties: ties_of(ties) }
+  parse_desired(
+    state_of(goal).map((mount, each) => format_mount(mount, each, 0)).join("\n"),
+    snapshot,
+  )
+}
+
+test "a fed group that stays keeps a peer unedited, and so does its feeder" {
+  expect parse_edit("a=g b=f c=f", "a=g b<f c=f", "f<g") == state_of("a=g b<f c=f")
+  expect parse_edit(
+    "a=g b=f c",
+    each("a b=f c", "a b=f c=g", "a=g b<f c=f"),
+    "f<g",
+  ) fails Problem.cut_off(2, "f", "g")
+}
+
+test "a fed group that goes asks nothing of its feeder, and an outside feeder always has a peer" {
+  expect parse_edit("a=g b=f", "a b=g", "f<g") == state_of("a b=g")
+  expect parse_edit("a=f b<o", "a=f b", "o f<o") == state_of("a=f b")
+}
+
+test "a broken feed is reported ahead of the orphans that it leaves" {
+  expect parse_edit("a=g b=f c<f", "a=g b c<f", "f<g") fails Problem.cut_off(3, "f", "g")
+  expect parse_edit("a=g b<g c=f", "a b<g c=f", "f<g") fails Problem.cut_off(3, "f", "g")
+}
+
+test "an edit is accepted just if the plain model says that it respects the feeds" {
+  snapshot = Snapshot { state: state_of("a=g b=f c=f d=e"), ties: ties_of("o g<o f<g e<f") }
+  for goal in plain.every_state(["a", "b", "c", "d"], ["o", "g", "f", "e"], snapshot.ties) {
+    parsed: State? = parse_desired(format_editable(goal), snapshot) catch _ { none }
+    expect (parsed == goal) == plain.respects_feeds(snapshot.state, goal, snapshot.ties)
+  }
+}
+
 test "the editable list lines up all but very long names" {
   long = "/x".repeat(30)
   expect format_editable(state_of("/=g /café<g {long}"))
