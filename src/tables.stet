@@ -1,0 +1,107 @@
+// Makes one snapshot of several of the kernel's mount tables.
+import ./model { Snapshot, State }
+import ./mountinfo { Entry }
+
+pub data File { path: Text, contents: List<u8> }
+
+pub data Place { path: Text, line: Int }
+
+pub type Problem =
+  | bad_label(path: Text)
+  | repeated_label(path: Text, earlier: Text)
+  | flawed(at: Place, flaw: mountinfo.Flaw)
+  | repeated_id(at: Place, earlier: Place)
+
+pub fn Problem.message(self) -> Text {
+  match self {
+    :bad_label(path) =>
+      "{path}: its label, \"{label_of(path)}\", may only have ASCII letters, digits, ., _ and -"
+    :repeated_label(path, earlier) =>
+      "{path}: its label, {label_of(path)}, is also that of {earlier}"
+    :flawed(at, flaw) => "{at.describe()}: {flaw.message}"
+    :repeated_id(at, earlier) =>
+      "{at.describe()}: the mount's ID was already seen ({earlier.describe()}), "
+        + "so one namespace may have been given twice"
+  }
+}
+
+fn Place.describe(self) -> Text { "{@path}: line {@line}" }
+
+type Mount { path: Str, line: Int, label: Str, entry: Entry }
+
+fn Mount.place(self) -> Place { Place { path: @path, line: @line } }
+
+pub fn combine(files: [File]) -> Snapshot {
+  reject_bad_labels(files)
+  mounts = files.flat_map(file => mounts_in(file))
+  reject_repeated_ids(mounts)
+  Snapshot { state: name_mounts(mounts) }
+}
+
+fn label_of(path: Str) -> Str {
+  (folders, name) = path.cut_last('/')
+  base = name else return path
+  if base != "mountinfo" { return base }
+  folders.split('/').list().last_where(folder => not folder.is_empty()) else base
+}
+
+fn is_label(label: Str) -> Bool {
+  not label.is_empty()
+    and label.bytes.all(byte => byte.is_letter() or byte.is_digit() or byte is '.' | '_' | '-')
+}
+
+fn reject_bad_labels(files: [File]) {
+  var paths = Map<Text, Text>()
+  for file in files {
+    label = label_of(file.path)
+    if not is_label(label) { fail Problem.bad_label(file.path) }
+    if paths.get(label) is some(earlier) { fail Problem.repeated_label(file.path, earlier) }
+    paths[label] = file.path
+  }
+}
+
+fn mounts_in(file: File) -> List<Mount> {
+  label = label_of(file.path)
+  var mounts = List<Mount>()
+  for index, line in file.contents.lines() {
+    if line.is_empty() { continue }
+    entry = mountinfo.parse_line(line) catch flaw {
+      fail Problem.flawed(Place { path: file.path, line: index + 1 }, flaw)
+    }
+
+    mounts.push(Mount { path: file.path, line: index + 1, label, entry })
+  }
+
+  mounts
+}
+
+fn reject_repeated_ids(mounts: [Mount]) {
+  var positions = Map<Text, Int>()
+  for position, mount in mounts {
+    if positions.get(mount.entry.id) is some(earlier) {
+      fail Problem.repeated_id(mount.place(), mounts[earlier].place())
+    }
+
+    positions[mount.entry.id] = position
+  }
+}
+
+// No two names are the same, since a label has no colon, a point starts with a slash, and each
+// mount has an ID of its own.
+fn name_mounts(mounts: [Mount]) -> State {
+  var counts = Map<Text, Int>()
+  for mount in mounts { counts.increment(mount.short_name()) }
+
+  var state = State()
+  for mount in mounts {
+    short = mount.short_name()
+    name = if counts[short] == 1 { short } else { mount.long_name() }
+    state[name] = mount.entry.propagation()
+  }
+
+  state
+}
+
+fn Mount.short_name(self) -> Text { "{@label}:{@entry.point}" }
+
+fn Mount.long_name(self) -> Text { "{@label}:{@entry.id}:{@entry.point}" }

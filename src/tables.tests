@@ -1,0 +1,67 @@
+import ./plain { state_of }
+
+// Makes a table from lines such as "31 /srv shared:5", which have just an ID, a point and any tags.
+fn file(path: Str, lines: [Str]) -> File {
+  full = lines.map(line => {
+    words = line.words().list()
+    tags = words[2..].map(tag => "{tag} ").join("")
+    "{words[0]} 1 8:1 / {words[1]} rw {tags}- ext4 /dev/sda1 rw\n"
+  })
+
+  File { path, contents: copy full.join("").bytes }
+}
+
+fn refusal(files: [File]) -> Text? {
+  _ = combine(files) catch problem { return problem.message() }
+  none
+}
+
+test "mounts are listed in the order read, and groups are common to all tables" {
+  snapshot = combine([
+    file("z", ["9 /b shared:5", "8 /a"]),
+    file("empty", []),
+    file("a", ["1 /b master:5", "2 /c shared:5"]),
+  ])
+
+  expect snapshot.state.entry_list() == state_of("z:/b=5 z:/a a:/b<5 a:/c=5").entry_list()
+}
+
+test "a label is the base name, or the folder of a file called mountinfo" {
+  expect label_of(each("host", "/tmp/host", "host/mountinfo", "/proc/host//mountinfo")) == "host"
+  expect label_of(each("mountinfo", "/mountinfo", "mountinfo/mountinfo")) == "mountinfo"
+  expect label_of("a/host.mountinfo") == "host.mountinfo"
+  expect label_of("./mountinfo") == "."
+}
+
+test "each of the mounts that would share a name has its ID in it" {
+  snapshot = combine([
+    file("a", ["1 /m", "2 /n", "3 /m", "4 /m", `5 /\033`, "6 /\u{1b}"]),
+    file("b", ["7 /m"]),
+  ])
+
+  expect snapshot.state.keys()
+    == ["a:1:/m", "a:/n", "a:3:/m", "a:4:/m", `a:5:/\033`, `a:6:/\033`, "b:/m"]
+}
+
+test "a label that's odd or repeated is refused, even if its table is empty" {
+  expect refusal([file("my tables/A-z_0.9", [])]) is none
+  label = each("a:b", "a b", "#a", "café")
+  expect refusal([file("{label}/mountinfo", [])])
+    == "{label}/mountinfo: its label, \"{label}\", may only have ASCII letters, digits, ., _ and -"
+  expect refusal([file("x/a", []), file("b", []), file("a/mountinfo", [])])
+    == "a/mountinfo: its label, a, is also that of x/a"
+}
+
+test "empty lines are skipped, but count toward a flawed line's number" {
+  contents = concat(["\n1 0 0:1 / / rw -\r\n\r\n", each("#", " ")])
+  expect refusal([file("a", ["2 /"]), File { path: "x/b", contents }])
+    == "x/b: line 4: expected six fields, any tags, and then a lone -"
+}
+
+test "an ID that's seen twice is refused, in one table or in two" {
+  advice = "so one namespace may have been given twice"
+  expect refusal([file("a", ["1 /", "2 /b", "1 /c"])])
+    == "a: line 3: the mount's ID was already seen (a: line 1), {advice}"
+  expect refusal([file("a", ["1 /", "2 /b"]), file("b", ["2 /b"])])
+    == "b: line 1: the mount's ID was already seen (a: line 2), {advice}"
+}
