@@ -1,6 +1,7 @@
 // Makes one snapshot of several of the kernel's mount tables.
 import ./model { Snapshot, State }
 import ./mountinfo { Entry }
+import ./ties { Ties }
 
 pub data File { path: Text, contents: List<u8> }
 
@@ -11,6 +12,8 @@ pub type Problem =
   | repeated_label(path: Text, earlier: Text)
   | flawed(at: Place, flaw: mountinfo.Flaw)
   | repeated_id(at: Place, earlier: Place)
+  | masters_differ(at: Place, earlier: Place, group: Text)
+  | circle(at: Place, group: Text)
 
 pub fn Problem.message(self) -> Text {
   match self {
@@ -22,6 +25,10 @@ pub fn Problem.message(self) -> Text {
     :repeated_id(at, earlier) =>
       "{at.describe()}: the mount's ID was already seen ({earlier.describe()}), "
         + "so one namespace may have been given twice"
+    :masters_differ(at, earlier, group) =>
+      "{at.describe()}: this peer of group {group} and an earlier one ({earlier.describe()}) "
+        + "disagree about their master"
+    :circle(at, group) => "{at.describe()}: the feeds of group {group} form a circle"
   }
 }
 
@@ -35,7 +42,7 @@ pub fn combine(files: [File]) -> Snapshot {
   reject_bad_labels(files)
   mounts = files.flat_map(file => mounts_in(file))
   reject_repeated_ids(mounts)
-  Snapshot { state: name_mounts(mounts) }
+  Snapshot { state: name_mounts(mounts), ties: find_ties(mounts) }
 }
 
 fn label_of(path: Str) -> Str {
@@ -105,3 +112,31 @@ fn name_mounts(mounts: [Mount]) -> State {
 fn Mount.short_name(self) -> Text { "{@label}:{@entry.point}" }
 
 fn Mount.long_name(self) -> Text { "{@label}:{@entry.id}:{@entry.point}" }
+
+fn find_ties(mounts: [Mount]) -> Ties {
+  first_peers = find_first_peers(mounts)
+  var outside = Set<Text>(), feeders = Map<Text, Text>()
+  for mount in mounts {
+    master = mount.entry.master else continue
+    if not first_peers.has(master) { outside.add(master) }
+    if mount.entry.shared is some(group) { feeders[group] = master }
+  }
+
+  Ties.of(outside, feeders) catch circle {
+    fail Problem.circle(mounts[first_peers[circle.group]].place(), circle.group)
+  }
+}
+
+// Returns the position of each group's first peer, with which the others have to agree.
+fn find_first_peers(mounts: [Mount]) -> Map<Text, Int> {
+  var first_peers = Map<Text, Int>()
+  for position, mount in mounts {
+    group = mount.entry.shared else continue
+    first = mounts[first_peers.get_or_insert(group, position)]
+    if first.entry.master != mount.entry.master {
+      fail Problem.masters_differ(mount.place(), first.place(), group)
+    }
+  }
+
+  first_peers
+}

@@ -65,3 +65,31 @@ test "an ID that's seen twice is refused, in one table or in two" {
   expect refusal([file("a", ["1 /", "2 /b"]), file("b", ["2 /b"])])
     == "b: line 1: the mount's ID was already seen (a: line 2), {advice}"
 }
+
+test "a master is outside unless some table has a peer of it, and feeds any shared mount's group" {
+  snapshot = combine([
+    file("a", ["1 /a master:1", "2 /b master:2 propagate_from:9", "3 /c shared:3 master:4"]),
+    file("b", ["4 /a shared:1 master:3", "5 /b shared:3 master:4", "6 /c shared:5"]),
+  ])
+
+  expect snapshot.state == state_of("a:/a<1 a:/b<2 a:/c=3 b:/a=1 b:/b=3 b:/c=5")
+  expect snapshot.ties.outside == Set.of(["2", "4"])
+  expect snapshot.ties.feeders == plain.ties_of("3<4 1<3").feeders
+}
+
+test "peers that disagree about their master are refused" {
+  (first, second) = each(("master:1", "master:2"), ("master:1", ""), ("", "master:1"))
+  expect refusal([
+    file("a", ["1 /", "2 /b shared:6 {first}"]),
+    file("b", ["3 / shared:6 {second}"]),
+  ]) == "b: line 1: this peer of group 6 and an earlier one (a: line 2) disagree about their master"
+}
+
+test "feeds that form a circle are refused at a line that's in it" {
+  expect refusal([file("a", ["1 / shared:1 master:1"])])
+    == "a: line 1: the feeds of group 1 form a circle"
+  expect refusal([
+    file("a", ["1 / shared:1 master:2"]),
+    file("b", ["2 / shared:2 master:3", "3 /c shared:3 master:2"]),
+  ]) == "b: line 1: the feeds of group 2 form a circle"
+}
