@@ -107,8 +107,8 @@ fn on_terminal(run: fn() -> user.EditResult fails io.Error) -> user.EditResult {
 // A snapshot that came from standard input has used it up, so the keys have to come from the
 // terminal. Any other input is left alone, for scripts to type with, and so is one that can't
 // be looked at.
-pub fn find_keyboard(snapshot: Path) {
-  was_input = io.is_same_file(snapshot, "/dev/stdin") catch _ { false }
+pub fn find_keyboard(sources: [Path]) {
+  was_input = sources.any(source => io.is_same_file(source, "/dev/stdin") catch _ { false })
   if not was_input { return }
 
   // Not every editor needs keys, so the run goes on without them.

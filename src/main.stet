@@ -1,4 +1,5 @@
 // propagation-planner SNAPSHOT [--to FILE]
+// propagation-planner --mountinfo FILE... [--to FILE]
 //
 // Only the steps go to standard output, so that they can be saved or piped.
 import cli
@@ -14,8 +15,7 @@ import ./editing
 import ./listing
 import ./model { Snapshot, State, Step }
 import ./planner
-import ./snapshots
-import ./ties { Ties }
+import ./snapshots { Source }
 import ./wording
 
 // It runs nothing but the editor.
@@ -24,7 +24,8 @@ claim never uses Exec.spawn except [user.any_editor]
 claim never uses Exec.replace
 
 // It writes no file but the editor's and new temporary ones, and removes only those. So the
-// snapshot is left alone even in /tmp, where the limits in package.stet would allow a write.
+// snapshot, the tables and a prepared list are left alone even in /tmp, where the limits in
+// package.stet would allow a write.
 claim never uses files except [
   files.read,
   user.any_editor,
@@ -48,10 +49,16 @@ fn path_in(folder: Path, name: Str) -> Path { "{folder}/{name}" }
 data Options {
   // a file with a line for each mount: MOUNT shared GROUP, MOUNT slave GROUP or MOUNT private
   snapshot: cli.File,
-  to: cli.File?,  // take this file as the saved list, and open no editor
-}
+  more: List<cli.File>,  // with --mountinfo, any further tables
+  mountinfo: Bool,       // take the snapshot from tables in the format of /proc/PID/mountinfo
+  to: cli.File?,         // take this file as the saved list, and open no editor
+} where mountinfo or more.is_empty(), "too many arguments for SNAPSHOT: expected 1"
 
-Options is cli.Cli { snapshot as "SNAPSHOT", to as "--to FILE" }
+Options is cli.Cli { snapshot as "SNAPSHOT", more as "TABLE", to as "--to FILE" }
+
+fn Options.source(self) -> Source {
+  if @mountinfo { :mountinfo([@snapshot] + @more) } else { :own_format(@snapshot.path()) }
+}
 
 fn report(exit_code: u8, message: Str) -> u8 {
   io.report(exit_code, "propagation-planner: {system.unquoted_line(message)}")
@@ -63,9 +70,9 @@ fn main() -> u8 {
   // A signal cancels the run, which then has a moment to give back the administrator's list.
   (exit_code, received) = sockets.until_signal([:int, :term, :hup, :quit], 5s, () => {
     if options.to is some(list) {
-      run_prepared(options.snapshot.path(), list.path())
+      run_prepared(options.source(), list.path())
     } else {
-      run(options.snapshot.path())
+      run(options.source())
     }
   })
 
@@ -73,64 +80,58 @@ fn main() -> u8 {
   exit_code
 }
 
-// True if neither list has a mistake, and the printed lines are a shortest way from the snapshot's
-// lines to the saved ones.
-spec fn is_plan(snapshot: [u8], saved: [u8], printed: [u8]) -> Bool {
-  any start: State, goal: State, steps: List<Step> {
-    listing.is_good_list(snapshot, start, Ties.empty())
-      and listing.is_good_edit(saved, Snapshot { state: start }, goal)
+// True if the saved list has no mistake, and the printed lines are a shortest way to it from the
+// snapshot. snapshots.stet says what the snapshot has to do with the files.
+spec fn is_plan(snapshot: Snapshot, saved: [u8], printed: [u8]) -> Bool {
+  any goal: State, steps: List<Step> {
+    listing.is_good_edit(saved, snapshot, goal)
       and wording.spells(printed, steps)
-      and model.leads_to(SpecMap.of(start), steps, SpecMap.of(goal), Ties.empty())
-      and model.takes_at_least(start, goal, steps.size, Ties.empty())
-      and model.spares_bystanders(start, goal, steps)
+      and model.leads_to(SpecMap.of(snapshot.state), steps, SpecMap.of(goal), snapshot.ties)
+      and model.takes_at_least(snapshot.state, goal, steps.size, snapshot.ties)
+      and model.spares_bystanders(snapshot.state, goal, steps)
+      and model.preserves_feeds(snapshot.state, goal, steps, snapshot.ties)
   }
 }
 
-fn run(path: Path) -> u8 {
-  // All that's printed is a plan from the file's text to the last text that the editor saved.
+fn run(source: Source) -> u8 {
+  // All that's printed is a plan from the snapshot to the last text that the editor saved.
   claim if result == 0 {
-    last io.read_text(from, _) returned text
-      and from == path
+    last snapshots.read returned snapshot
       and last user.any_editor returned :saved(saved)
       and io.printed() is some(printed)
-      and is_plan(text, saved, printed)
+      and is_plan(snapshot, saved, printed)
   }
 
-  // The file is read, and a good snapshot is opened in the editor.
-  claim io.read_text(path, _) called
-  claim every start: State {
-    user.any_editor called
-      or not (last io.read_text returned text and listing.is_good_list(text, start, Ties.empty()))
-  }
+  // The source is read, and a good snapshot is opened in the editor.
+  claim snapshots.read called
+  claim before snapshots.read(from) { identical(from, source) }
+  claim user.any_editor called or snapshots.read failed _
 
-  // The editor starts with what the file says.
+  // The editor starts with what the snapshot says.
   claim before user.any_editor(opened, _, _) {
     user.any_editor called
-      or (last io.read_text returned text
-        and wording.rows(wording.lines_of(opened)) == wording.rows(wording.lines_of(text)))
+      or (last snapshots.read returned snapshot and wording.lists(opened, snapshot.state))
   }
 
   // A good edit of a good snapshot gets its plan, unless that can't be written.
-  claim every start: State, goal: State {
+  claim every goal: State {
     result == 0
       or io.write_stdout failed _
-      or not (last io.read_text returned text and listing.is_good_list(text, start, Ties.empty()))
-      or not (last user.any_editor returned :saved(saved)
-        and listing.is_good_edit(saved, Snapshot { state: start }, goal))
+      or not (last snapshots.read returned snapshot
+        and last user.any_editor returned :saved(saved)
+        and listing.is_good_edit(saved, snapshot, goal))
   }
 
-  // Lines that say what the snapshot's do get no steps.
-  claim if last io.read_text returned text and last user.any_editor returned :saved(saved) {
-    if wording.rows(wording.lines_of(saved)) == wording.rows(wording.lines_of(text)) {
-      result == 0 and io.printed() == ""
-    }
+  // Lines that say what the snapshot does get no steps.
+  claim if last snapshots.read returned snapshot and last user.any_editor returned :saved(saved) {
+    if wording.lists(saved, snapshot.state) { result == 0 and io.printed() == "" }
   }
 
   // Nor does a run that's refused.
   claim result == 0 or io.write_stdout failed _ or io.printed() == ""
 
-  snapshot = snapshots.read(path) catch e { return report(2, e.message()) }
-  editing.find_keyboard(path)
+  snapshot = snapshots.read(source) catch e { return report(2, e.message()) }
+  editing.find_keyboard(source.paths())
   (desired, draft) = editing.ask_for_desired(snapshot) catch e {
     if tasks.is_canceled() { return report(1, "interrupted, so there are no steps") }
     return report(1, e.message())
@@ -151,13 +152,13 @@ fn run(path: Path) -> u8 {
   0
 }
 
-fn run_prepared(path: Path, list: Path) -> u8 {
+fn run_prepared(source: Source, list: Path) -> u8 {
   // No editor opens, nothing is asked, and no file is written.
   claim never uses programs
   claim never uses Stdin
   claim never uses files except [files.read]
 
-  snapshot = snapshots.read(path) catch e { return report(2, e.message()) }
+  snapshot = snapshots.read(source) catch e { return report(2, e.message()) }
   saved = io.read(list) catch e { return report(2, "{e}") }
 
   // The editor's list is decoded in the same way, so a list that was kept means what it did then.

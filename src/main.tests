@@ -428,3 +428,143 @@ test "a list that was kept can be resumed, and stays where it is" with scenarios
     expect read_file(kept) == corrected
   })
 }
+
+test "several files, or a kernel's table, need --mountinfo" with scenarios {
+  with_tool(() => {
+    expect run_command("snapshot snapshot") == CommandResult {
+      exit_code: 2,
+      stderr: "propagation-planner: too many arguments for SNAPSHOT: expected 1 (see --help)\n",
+    }
+
+    write_file("host", host_srv)
+    expect run_command("host").exit_code == 2
+    expect run_command("--mountinfo").exit_code == 2
+  })
+}
+
+const host_srv = "31 22 8:2 / /srv rw shared:5 - ext4 /dev/sda2 rw\n"
+const svc_srv = "211 200 8:2 / /srv rw shared:6 master:5 - ext4 /dev/sda2 rw\n"
+
+// Plans from tables, each a path and its contents, and checks that the files are only read.
+fn run_on_tables(files: [(Str, Str)], list: Str) -> CommandResult {
+  for (path, contents) in files { write_file(path, contents) }
+  write_file("want.txt", list)
+  outcome = run_command("--mountinfo {files.map(file => file.0).join(" ")} --to want.txt")
+  expect files.all(((path, contents)) => read_file(path) == contents)
+  expect read_file("want.txt") == list and draft_names().is_empty()
+  outcome
+}
+
+test "a container's mount becomes a slave of the host's" with scenarios {
+  host = """
+    22 1 8:1 / / rw,relatime shared:1 - ext4 /dev/sda1 rw
+    31 22 8:2 / /srv rw,relatime shared:5 - ext4 /dev/sda2 rw
+    32 22 8:3 / /vault rw unbindable - ext4 /dev/sda3 rw
+    """
+  box = """
+    410 400 0:52 / / rw,relatime - tmpfs shared:7 rw
+    411 410 8:2 / /data rw,relatime - ext4 /dev/sda2 rw
+    412 410 8:1 /var/log /log ro future:9 master:1 - ext4 /dev/sda1 rw
+    """
+  list = "host:/ shared 1\nhost:/srv shared 5\nhost:/vault private\n"
+    + "4312:/ private\n4312:/data slave 5\n4312:/log slave 1\n"
+  with_tool(() => {
+    expect run_on_tables([("host", host), ("proc/4312/mountinfo", box)], list)
+      == CommandResult { stdout: "share 4312:/data 5\nslave 4312:/data\n" }
+  })
+}
+
+test "a container's table can be planned without the host's" with scenarios {
+  box = """
+    410 400 0:52 / / rw - overlay overlay rw
+    411 410 8:2 / /data rw shared:200 master:5 - ext4 /dev/sda2 rw
+    412 410 8:1 /var/log /log ro master:1 - ext4 /dev/sda1 rw
+    """
+  with_tool(() => {
+    expect run_on_tables([("box", box)], "box:/ private\nbox:/data slave 5\nbox:/log slave 1\n")
+      == CommandResult { stdout: "share box:/data 5\nslave box:/data\n" }
+  })
+}
+
+test "stacked mounts and odd points can be named in the list" with scenarios {
+  host = """
+    22 1 8:1 / / rw shared:1 - ext4 /dev/sda1 rw
+    40 22 0:40 / /mnt/my\\040disk rw shared:8 - autofs systemd-1 rw
+    57 40 8:17 / /mnt/my\\040disk rw shared:9 - ext4 /dev/sdb1 rw
+
+    58 22 0:41 / /mnt/a\u{1b}#b rw - tmpfs # rw
+    """
+  list = """
+    host:/ shared 1
+    host:40:/mnt/my\\040disk shared 8
+    host:57:/mnt/my\\040disk private
+    host:/mnt/a\\033#b private
+    """
+  with_tool(() => {
+    expect run_on_tables([("host", host)], list)
+      == CommandResult { stdout: "private host:57:/mnt/my\\040disk\n" }
+  })
+}
+
+test "a chain of feeds is taken apart from its far end" with scenarios {
+  box = "411 400 8:2 / /srv rw master:6 - ext4 /dev/sda2 rw\n"
+  list = "host:/srv private\nsvc:/srv private\nbox:/srv private\n"
+  with_tool(() => {
+    expect run_on_tables([("host", host_srv), ("svc", svc_srv), ("box", box)], list)
+      == CommandResult { stdout: "private box:/srv\nprivate svc:/srv\nprivate host:/srv\n" }
+  })
+}
+
+test "a fed group's peer can be demoted while another stays" with scenarios {
+  svc = svc_srv + "212 200 8:2 / /export rw shared:6 master:5 - ext4 /dev/sda2 rw\n"
+  list = "host:/srv shared 5\nsvc:/srv slave 6\nsvc:/export shared 6\n"
+  with_tool(() => {
+    expect run_on_tables([("host", host_srv), ("svc", svc)], list)
+      == CommandResult { stdout: "slave svc:/srv\n" }
+  })
+}
+
+test "a list that cuts a feed is a mistake that names both groups" with scenarios {
+  host = "31 22 8:2 / /srv rw shared:517 - ext4 /dev/sda2 rw\n"
+  svc = "211 200 8:2 / /srv rw shared:640 master:517 - ext4 /dev/sda2 rw\n"
+  with_tool(() => {
+    expect run_on_tables([("host", host), ("svc", svc)], "host:/srv private\nsvc:/srv shared 640\n")
+      == CommandResult {
+        exit_code: 1,
+        stderr: "propagation-planner: the prepared list: line 2: group 640 is still in the list "
+          + "and 517 feeds it, so each has to keep one of its shared mounts unedited\n",
+      }
+  })
+}
+
+test "two processes of one namespace are refused" with scenarios {
+  root = "410 400 0:52 / / rw - overlay overlay rw\n"
+  files = [("proc/4312/mountinfo", root), ("proc/4377/mountinfo", root)]
+  with_tool(() => {
+    expect run_on_tables(files, "4312:/ private\n4377:/ private\n") == CommandResult {
+      exit_code: 2,
+      stderr: "propagation-planner: proc/4377/mountinfo: line 1: the mount's ID was already seen "
+        + "(proc/4312/mountinfo: line 1), so one namespace may have been given twice\n",
+    }
+  })
+}
+
+test "a table that can't be read is refused before the editor opens" with scenarios {
+  with_tool(() => {
+    write_file("host", host_srv)
+    expect run_command("--mountinfo host x") == CommandResult {
+      exit_code: 2,
+      stderr: "propagation-planner: \"x\": no such file or folder\n",
+    }
+
+    expect read_file("opened") is none
+  })
+}
+
+test "README.md's first snapshot can be planned from a prepared list" with scenarios {
+  with_tool(() => {
+    write_file("snapshot", "host:/srv shared data\nbox1:/srv slave data\nbox2:/srv private\n")
+    expect run_with_list("host:/srv slave data\nbox1:/srv slave data\nbox2:/srv shared data\n")
+      == CommandResult { stdout: "share box2:/srv data\nslave host:/srv\n" }
+  })
+}

@@ -9,12 +9,12 @@ Path("snapshot").write_text("/a shared g\n/b slave g\n")
 Path("editor").write_text("""
 [ -t 1 ] && echo drawing || exit 1
 read -r setting || exit 0
-sed -i "s|^/b .*|/b $setting|" "$1"
+sed -i "s|/b .*|/b $setting|" "$1"
 """)
 os.environ.update(VISUAL="sh editor", TMPDIR=os.getcwd())
 
 
-def expect_plan(command, typed):
+def expect_plan(command, typed, mount="/b"):
     child, terminal = pty.fork()
     if child == 0:
         os.execvp("sh", ["sh", "-c", command + " > plan"])
@@ -29,13 +29,18 @@ def expect_plan(command, typed):
 
     assert os.waitpid(child, 0)[1] == 0, (command, screen)
     assert b"drawing" in screen, (command, screen)
-    assert Path("plan").read_text() == "private /b\n", (command, screen)
+    assert Path("plan").read_text() == f"private {mount}\n", (command, screen)
 
 
 keys = b"mistake\ny\nprivate\n"
 expect_plan('"$PROGRAM" snapshot', keys)
 expect_plan('cat snapshot | "$PROGRAM" /dev/stdin', keys)
 expect_plan('"$PROGRAM" /dev/stdin < snapshot', keys)
+
+# So they do if any of the kernel's tables came from there.
+Path("empty").touch()
+Path("table").write_text("1 0 0:1 / /a rw shared:1 -\n2 0 0:1 / /b rw master:1 -\n")
+expect_plan('cat table | "$PROGRAM" --mountinfo empty /dev/stdin', keys, "stdin:/b")
 
 # Any other input is a script's way of typing.
 Path("keys").write_bytes(keys)
