@@ -41,7 +41,7 @@ pub fn ask_for_desired(snapshot: Snapshot) -> (State, Draft) {
     last user.any_editor returned :saved(saved) and listing.is_good_edit(saved, snapshot, result.0)
   }
 
-  editable = listing.format_editable(snapshot.state)
+  editable = listing.format_editable(snapshot)
   io.print_error(editable.trim_end())
 
   var draft = Draft.save(run_editor(editable))

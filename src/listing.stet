@@ -203,17 +203,24 @@ const instructions = """
   # Keep a line for every mount. Nothing will be run.
   """
 
+const instructions_for_ties = """
+  # An outside group has a peer that's in none of the tables, so it needs no shared mount here.
+  # While a fed group is in the list, it and its feeder each have to keep a shared mount unedited.
+  """
+
 // A longer name sticks out, so that one deep path doesn't push every line off the screen.
 const widest_aligned_name = 40
 
-pub fn format_editable(state: State) -> Text {
-  proved require wording.has_good_names(state)
-  claim wording.lists(result, state)
+pub fn format_editable(snapshot: Snapshot) -> Text {
+  proved require wording.has_good_names(snapshot.state)
+  claim wording.lists(result, snapshot.state)
   claim never panics
 
+  state = snapshot.state
   widths = state.map((mount, _) => mount.char_count())
   width = widths.filter(each => each <= widest_aligned_name).max() else 0
-  var text = "{instructions}\n"
+  has_ties = not snapshot.ties.outside.is_empty() or not snapshot.ties.feeders.is_empty()
+  var text = if has_ties { "{instructions}\n{instructions_for_ties}\n" } else { "{instructions}\n" }
   proof wording.only_comments(text)
   for done in 0..state.size {
     // The instructions add no rows, so the rows so far are those of the mounts that are done.
@@ -222,11 +229,42 @@ pub fn format_editable(state: State) -> Text {
 
     (mount, propagation) = (state.key_at(done), state.value_at(done))
     line = format_mount(mount, propagation, width)
+    comment = format_comment(snapshot, mount, propagation)
     proof wording.add_row(text, line, wording.mount_row(mount, propagation))
-    text.add("{line}\n")
+    text.add("{line}{comment}\n")
   }
 
   text
+}
+
+// Points out what the mount's own words leave out, or returns "" if there's nothing.
+fn format_comment(snapshot: Snapshot, mount: Text, propagation: Propagation) -> Text {
+  ties = snapshot.ties
+  var comment = ""
+  if snapshot.unbindable.has(mount) { comment.add("  # unbindable") }
+  match propagation {
+    :shared(group) => {
+      if ties.feeders.get(group) is some(feeder) {
+        kind = if ties.outside.has(feeder) { "outside group " } else { "" }
+        comment.add("  # {group} is fed by {kind}{feeder}")
+      }
+
+      // There may be thousands, and each of them has lines of its own.
+      if ties.fed.get(group) is some(fed) and fed.first() is some(first) {
+        others = if fed.size > 1 {
+          " and {(fed.size - 1).with_noun("other", "others")}"
+        } else {
+          ""
+        }
+
+        comment.add("  # {group} feeds {first}{others}")
+      }
+    }
+    :slave(group) => if ties.outside.has(group) { comment.add("  # {group} is an outside group") }
+    :private => {}
+  }
+
+  comment
 }
 
 fn format_mount(mount: Text, propagation: Propagation, width: Int) -> Text {

@@ -71,20 +71,49 @@ test "a broken feed is reported ahead of the orphans that it leaves" {
 test "an edit is accepted just if the plain model says that it respects the feeds" {
   snapshot = Snapshot { state: state_of("a=g b=f c=f d=e"), ties: ties_of("o g<o f<g e<f") }
   for goal in plain.every_state(["a", "b", "c", "d"], ["o", "g", "f", "e"], snapshot.ties) {
-    parsed: State? = parse_desired(format_editable(goal), snapshot) catch _ { none }
+    parsed: State? = parse_desired(
+      format_editable(Snapshot { ..snapshot, state: goal }),
+      snapshot,
+    ) catch _ {
+      none
+    }
+
     expect (parsed == goal) == plain.respects_feeds(snapshot.state, goal, snapshot.ties)
   }
 }
 
 test "the editable list lines up all but very long names" {
   long = "/x".repeat(30)
-  expect format_editable(state_of("/=g /café<g {long}"))
+  expect format_editable(Snapshot { state: state_of("/=g /café<g {long}") })
     == "{instructions}\n/      shared g\n/café  slave g\n{long}  private\n"
+}
+
+test "comments point out feeds, outside groups and unbindable mounts" {
+  snapshot = Snapshot {
+    state: state_of("a=1 b=2 c=3 d=4 e<4 f<9 g h"),
+    ties: ties_of("8 9 1<8 2<1 3<1 4<3"),
+    unbindable: Set.of(["g"]),
+  }
+
+  expect format_editable(snapshot) == """
+    {instructions}
+    {instructions_for_ties}
+    a  shared 1  # 1 is fed by outside group 8  # 1 feeds 2 and 1 other
+    b  shared 2  # 2 is fed by 1
+    c  shared 3  # 3 is fed by 1  # 3 feeds 4
+    d  shared 4  # 4 is fed by 3
+    e  slave 4
+    f  slave 9  # 9 is an outside group
+    g  private  # unbindable
+    h  private
+
+    """
+  expect parse_desired(format_editable(snapshot), snapshot) == snapshot.state
 }
 
 test "the editable list reads back as it was, even if names look like keywords" {
   for state in plain.every_state(["private", `/my\040disk`, "é#"], ["shared", "slave"]) {
-    expect parse_desired(format_editable(state), Snapshot { state }) == state
+    expect parse_desired(format_editable(Snapshot { state }), Snapshot { state }) == state
   }
 }
 
@@ -93,7 +122,7 @@ test "a damaged snapshot is refused, or else survives the editor" (position: u16
   index = Int(position) % chars.size
   if damage is some(c) { chars[index] = c } else { chars.truncate(index) }
   state = parse_snapshot(chars.map(c => "{c}").join("")) catch _ { return }
-  expect parse_desired(format_editable(state), Snapshot { state }) == state
+  expect parse_desired(format_editable(Snapshot { state }), Snapshot { state }) == state
 }
 
 test "each step is a line" {

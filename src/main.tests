@@ -11,7 +11,10 @@ import ./model { Propagation, State }
 import ./plain
 
 const snapshot = "/a shared g\n/b slave g\n/c private\n"
-const shown = listing.format_editable(listing.parse_snapshot(snapshot) catch _ { panic("invalid") })
+
+const shown = listing.format_editable(Snapshot {
+  state: listing.parse_snapshot(snapshot) catch _ { panic("invalid") },
+})
 
 // Stands in for the editor. The file `edits` has what it saves each time that it's opened, with a
 // line of dashes after each but the last. It exits with 1 if it has none left, or has saved
@@ -546,6 +549,26 @@ test "two processes of one namespace are refused" with scenarios {
       stderr: "propagation-planner: proc/4377/mountinfo: line 1: the mount's ID was already seen "
         + "(proc/4312/mountinfo: line 1), so one namespace may have been given twice\n",
     }
+  })
+}
+
+test "tables are opened in the editor with comments, and a cut feed can be mended" with scenarios {
+  with_tool(() => {
+    write_file("host", host_srv + "32 22 8:3 / /vault rw unbindable - ext4 /dev/sda3 rw\n")
+    write_file("svc", svc_srv)
+    cut = "host:/srv private\nhost:/vault private\nsvc:/srv shared 6\n"
+    write_file("edits", "{cut}---\n{cut.replace("shared 6", "private")}")
+
+    outcome = run_command("--mountinfo host svc", input: "y\n")
+    expect outcome.exit_code == 0 and outcome.stdout == "private svc:/srv\nprivate host:/srv\n"
+    expect outcome.stderr.contains("Mistake: line 3: group 6 is still in the list and 5 feeds it")
+    opened = read_file("opened") else panic("the editor wasn't opened")
+    expect opened.ends_with("""
+      host:/srv    shared 5  # 5 feeds 6
+      host:/vault  private  # unbindable
+      svc:/srv     shared 6  # 6 is fed by 5
+      {cut}
+      """)
   })
 }
 

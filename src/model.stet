@@ -9,7 +9,8 @@ pub type Propagation =
 // Each mount's propagation, by the mount's name.
 pub type State = Map<Text, Propagation>
 
-pub data Snapshot { state: State, ties: Ties = Ties.empty() }
+// The unbindable mounts are only there to be pointed out.
+pub data Snapshot { state: State, ties: Ties = Ties.empty(), unbindable: Set<Text> = Set() }
 
 pub fn Propagation.group(self) -> read Text? {
   match self {

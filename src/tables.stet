@@ -42,7 +42,13 @@ pub fn combine(files: [File]) -> Snapshot {
   reject_bad_labels(files)
   mounts = files.flat_map(file => mounts_in(file))
   reject_repeated_ids(mounts)
-  Snapshot { state: name_mounts(mounts), ties: find_ties(mounts) }
+  state = name_mounts(mounts)
+  var unbindable = Set<Text>()
+  for position, mount in mounts {
+    if mount.entry.is_unbindable { unbindable.add(state.key_at(position)) }
+  }
+
+  Snapshot { state, ties: find_ties(mounts), unbindable }
 }
 
 fn label_of(path: Str) -> Str {
