@@ -22,7 +22,7 @@ pub fn Failure.message(self) -> Text {
 // Opens the editor until the list has no mistake, or the administrator gives up. The caller
 // discards the draft once the steps are written.
 pub fn ask_for_desired(snapshot: Snapshot) -> (State, Draft) {
-  proved require wording.has_good_names(snapshot.state)
+  proved require listing.is_good_snapshot(snapshot)
 
   // The editor starts with the snapshot's mounts as they are.
   claim before user.any_editor(opened, _, _) {

@@ -37,10 +37,22 @@ pub spec fn is_good_list(text: [u8], state: State, ties: Ties) -> Bool {
     and model.is_sound(SpecMap.of(state), ties)
 }
 
+// True if the snapshot can be listed, and could be a real mount table.
+pub spec fn is_good_snapshot(snapshot: Snapshot) -> Bool {
+  wording.has_good_names(snapshot.state)
+    and model.is_sound(SpecMap.of(snapshot.state), snapshot.ties)
+    and wording.has_good_groups(snapshot.ties)
+}
+
 pub spec fn is_good_edit(text: [u8], snapshot: Snapshot, state: State) -> Bool {
   is_good_list(text, state, snapshot.ties)
     and model.have_same_mounts(snapshot.state, state)
     and model.respects_feeds(snapshot.state, state, snapshot.ties)
+}
+
+pub proof fn is_good_unedited(snapshot: Snapshot) {
+  require is_good_snapshot(snapshot)
+  claim model.respects_feeds(snapshot.state, snapshot.state, snapshot.ties)
 }
 
 pub fn parse_snapshot(text: Str) -> State {
@@ -109,6 +121,19 @@ fn groups_with_unedited_peer(snapshot: Snapshot, desired: State) -> Set<Text> {
 
   var groups = copy snapshot.ties.outside
   for mount, current in snapshot.state {
+    invariant every group: Text {
+      if groups.has(group) {
+        model.has_unedited_peer(snapshot.state, desired, group, snapshot.ties)
+      }
+    }
+
+    invariant every group: Text { groups.has(group) or not snapshot.ties.outside.has(group) }
+    invariant every done: Text {
+      if not _rest.has(done) and snapshot.state.get(done) is some(:shared(group)) {
+        groups.has(group) or desired.get(done) != :shared(group)
+      }
+    }
+
     if current is :shared(group) and desired.get(mount) == current { groups.add(group) }
   }
 
@@ -212,7 +237,7 @@ const instructions_for_ties = """
 const widest_aligned_name = 40
 
 pub fn format_editable(snapshot: Snapshot) -> Text {
-  proved require wording.has_good_names(snapshot.state)
+  proved require is_good_snapshot(snapshot)
   claim wording.lists(result, snapshot.state)
   claim never panics
 
@@ -230,7 +255,7 @@ pub fn format_editable(snapshot: Snapshot) -> Text {
     (mount, propagation) = (state.key_at(done), state.value_at(done))
     line = format_mount(mount, propagation, width)
     comment = format_comment(snapshot, mount, propagation)
-    proof wording.add_row(text, line, wording.mount_row(mount, propagation))
+    proof wording.add_row(text, line, comment, wording.mount_row(mount, propagation))
     text.add("{line}{comment}\n")
   }
 
@@ -239,32 +264,37 @@ pub fn format_editable(snapshot: Snapshot) -> Text {
 
 // Points out what the mount's own words leave out, or returns "" if there's nothing.
 fn format_comment(snapshot: Snapshot, mount: Text, propagation: Propagation) -> Text {
+  proved require is_good_snapshot(snapshot), wording.is_good_entry(mount, propagation)
+  claim wording.is_comment(result)
+
   ties = snapshot.ties
-  var comment = ""
-  if snapshot.unbindable.has(mount) { comment.add("  # unbindable") }
+  binding = if snapshot.unbindable.has(mount) { "  # unbindable" } else { "" }
   match propagation {
-    :shared(group) => {
-      if ties.feeders.get(group) is some(feeder) {
-        kind = if ties.outside.has(feeder) { "outside group " } else { "" }
-        comment.add("  # {group} is fed by {kind}{feeder}")
-      }
-
-      // There may be thousands, and each of them has lines of its own.
-      if ties.fed.get(group) is some(fed) and fed.first() is some(first) {
-        others = if fed.size > 1 {
-          " and {(fed.size - 1).with_noun("other", "others")}"
-        } else {
-          ""
-        }
-
-        comment.add("  # {group} feeds {first}{others}")
-      }
-    }
-    :slave(group) => if ties.outside.has(group) { comment.add("  # {group} is an outside group") }
-    :private => {}
+    :shared(group) => binding + comment_on_feeder(ties, group) + comment_on_fed(ties, group)
+    :slave(group) if ties.outside.has(group) => "{binding}  # {group} is an outside group"
+    else => binding
   }
+}
 
-  comment
+fn comment_on_feeder(ties: Ties, group: Text) -> Text {
+  proved require wording.has_good_groups(ties)
+  claim wording.is_comment(result)
+
+  feeder = ties.feeders.get(group) else return ""
+  kind = if ties.outside.has(feeder) { "outside group " } else { "" }
+  "  # {group} is fed by {kind}{feeder}"
+}
+
+// A group may feed thousands, so this names one. Each of them has a comment of its own.
+fn comment_on_fed(ties: Ties, group: Text) -> Text {
+  proved require wording.has_good_groups(ties)
+  claim wording.is_comment(result)
+
+  fed = ties.fed.get(group) else return ""
+  first = fed.first() else return ""
+  prove ties.feeders.get(first) == group
+  others = if fed.size > 1 { " and {fed.size - 1} more" } else { "" }
+  "  # {group} feeds {first}{others}"
 }
 
 fn format_mount(mount: Text, propagation: Propagation, width: Int) -> Text {
@@ -297,7 +327,7 @@ pub fn format_steps(steps: [Step]) -> Text {
   var text = ""
   for step in steps {
     line = format_step(step)
-    proof wording.add_row(text, line, wording.step_row(step))
+    proof wording.add_row(text, line, "", wording.step_row(step))
     text.add("{line}\n")
   }
 

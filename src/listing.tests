@@ -98,7 +98,7 @@ test "comments point out feeds, outside groups and unbindable mounts" {
   expect format_editable(snapshot) == """
     {instructions}
     {instructions_for_ties}
-    a  shared 1  # 1 is fed by outside group 8  # 1 feeds 2 and 1 other
+    a  shared 1  # 1 is fed by outside group 8  # 1 feeds 2 and 1 more
     b  shared 2  # 2 is fed by 1
     c  shared 3  # 3 is fed by 1  # 3 feeds 4
     d  shared 4  # 4 is fed by 3

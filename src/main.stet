@@ -131,10 +131,15 @@ fn run(source: Source) -> u8 {
   claim result == 0 or io.write_stdout failed _ or io.printed() == ""
 
   snapshot = snapshots.read(source) catch e { return report(2, e.message()) }
+  proof listing.is_good_unedited(snapshot)
   editing.find_keyboard(source.paths())
   (desired, draft) = editing.ask_for_desired(snapshot) catch e {
     if tasks.is_canceled() { return report(1, "interrupted, so there are no steps") }
     return report(1, e.message())
+  }
+
+  prove if last user.any_editor returned :saved(saved) and wording.lists(saved, snapshot.state) {
+    listing.is_good_edit(saved, snapshot, snapshot.state) and desired == snapshot.state
   }
 
   steps = planner.plan(snapshot.state, desired, snapshot.ties)
@@ -153,6 +158,32 @@ fn run(source: Source) -> u8 {
 }
 
 fn run_prepared(source: Source, list: Path) -> u8 {
+  // All that's printed is a plan from the snapshot to what the list's file holds.
+  claim if result == 0 {
+    last snapshots.read returned snapshot
+      and last io.read(from, _) returned saved
+      and from == list
+      and io.printed() is some(printed)
+      and is_plan(snapshot, saved.utf8_lossy(), printed)
+  }
+
+  claim snapshots.read called
+  claim before snapshots.read(from) { identical(from, source) }
+
+  // A good list gets its plan, unless a file is refused or the steps can't be written.
+  claim every goal: State {
+    result == 0
+      or snapshots.read failed _
+      or io.read failed _
+      or io.write_stdout failed _
+      or (last snapshots.read returned snapshot
+        and last io.read returned saved
+        and not listing.is_good_edit(saved.utf8_lossy(), snapshot, goal))
+  }
+
+  // A run that's refused prints no steps.
+  claim result == 0 or io.write_stdout failed _ or io.printed() == ""
+
   // No editor opens, nothing is asked, and no file is written.
   claim never uses programs
   claim never uses Stdin

@@ -28,6 +28,7 @@ pub type Moves {
   claim every group: Text {
     if @held_peers.get(group) is some(peers) {
       @kept_slaves.has(group)
+        and not @ties.feeders.has(group)
         and not @ties.outside.has(group)
         and @replacements.has(group)
         and are_peers(@start, group, peers)
@@ -133,8 +134,26 @@ pub data FreePeer { mount: Text, depth: Int }
 
 // Returns the peers of the groups that aren't held, deepest first, and otherwise as they're listed.
 pub fn Moves.free_peers(self) -> List<FreePeer> {
+  claim every peer in result { @is_free_peer(peer) }
+  claim every mount: Text {
+    if @start.get(mount) is some(:shared(group)) and not @held_peers.has(group) {
+      any peer in result { peer.mount == mount }
+    }
+  }
+
+  claim every i in 0..result.size {
+    every j in i..result.size { result[i].depth >= result[j].depth }
+  }
+
   var peers = List<FreePeer>()
   for mount, current in @start {
+    invariant every peer in peers { @is_free_peer(peer) }
+    invariant every done: Text {
+      if not _rest.has(done) and @start.get(done) is some(:shared(group)) {
+        @held_peers.has(group) or any peer in peers { peer.mount == done }
+      }
+    }
+
     if current is :shared(group) and not @held_peers.has(group) {
       peers.push(FreePeer { mount, depth: @ties.depth(group) })
     }
@@ -200,6 +219,12 @@ pub spec fn is_kept_peer(start: State, goal: State, mount: Text, group: Text) ->
 
 pub spec fn is_kept_slave(start: State, goal: State, mount: Text, group: Text) -> Bool {
   start.get(mount) == :slave(group) and goal.get(mount) == :slave(group)
+}
+
+pub spec fn Moves.is_free_peer(self, peer: FreePeer) -> Bool {
+  @start.get(peer.mount) is some(:shared(group))
+    and not @held_peers.has(group)
+    and peer.depth == @ties.depth(group)
 }
 
 // True if these are some of the group's peers, and a list of several really has several.

@@ -4,7 +4,7 @@
 // when every group has its peers. So the only thing that can hold up a move is a held group.
 import ./bound { Rings }
 import ./model { Action, Propagation, State, Step }
-import ./moves { Moves, move, move_of, passes_along }
+import ./moves { Moves, FreePeer, move, move_of, passes_along }
 import ./rings { are_rings, covers, find_rings, only_rings_move }
 import ./route { Route, can_leave, has_other_peer }
 import ./ties { Ties }
@@ -124,9 +124,22 @@ fn Schedule.send_free_mounts(edit self, moves: Moves) {
     if current is not :shared(_) { @send(moves, mount) }
   }
 
-  for peer in moves.free_peers() {
+  peers = moves.free_peers()
+  for done, peer in peers {
     invariant @is_valid(moves), @holds_back_peers(moves), @follows(old self)
+    invariant every each: Text {
+      if @pending.has(each) { moves.start.get(each) is some(:shared(_)) }
+    }
 
+    invariant every i in 0..done { not @pending.has(peers[i].mount) }
+
+    prove every each: Text {
+      if @pending.has(each) and moves.start.get(each) is some(:shared(group)) {
+        moves.held_peers.has(group) or moves.ties.depth(group) <= peer.depth
+      }
+    }
+
+    proof is_free_to_leave(self, moves, peer)
     @send(moves, peer.mount)
   }
 }
@@ -307,6 +320,12 @@ spec fn Schedule.is_valid(self, moves: Moves) -> Bool {
     }
   }
 
+  stand_in_is_no_kept_peer = if @stand_in is some(mount) {
+    move_of(moves.start, moves.goal, mount) is not none or moves.start.get(mount) is some(:slave(_))
+  } else {
+    true
+  }
+
   are_awaited = every mount: Text {
     if move_of(moves.start, moves.goal, mount) is some(:share(group)) and @waiting.has(group) {
       @pending.has(mount)
@@ -324,6 +343,7 @@ spec fn Schedule.is_valid(self, moves: Moves) -> Bool {
   identical(@route.start, SpecMap.of(moves.start))
     and identical(@route.ties, moves.ties)
     and are_placed
+    and stand_in_is_no_kept_peer
     and are_awaited
     and last_step_is_first
     and (every step in @route.steps { model.has_known_names(step, moves.goal) })
@@ -371,4 +391,18 @@ spec fn Schedule.has_settled_peer(self, group: Text) -> Bool {
   any peer: Text {
     not @pending.has(peer) and @route.state.get(peer) == :shared(group)
   }
+}
+
+// Once all that's deeper has moved, a peer of a group that isn't held leaves nobody behind.
+proof fn is_free_to_leave(schedule: Schedule, moves: Moves, peer: FreePeer) {
+  require schedule.is_valid(moves), schedule.stand_in is none, moves.is_free_peer(peer)
+  require every each: Text {
+    if schedule.pending.has(each) {
+      moves.start.get(each) is some(:shared(group))
+        and (moves.held_peers.has(group) or moves.ties.depth(group) <= peer.depth)
+    }
+  }
+
+  claim not schedule.pending.has(peer.mount)
+    or can_leave(schedule.route.state, peer.mount, moves.ties)
 }

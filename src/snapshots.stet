@@ -26,6 +26,8 @@ pub fn Failure.message(self) -> Text {
 }
 
 pub fn read(source: Source) -> Snapshot {
+  claim if succeeds { listing.is_good_snapshot(result) }
+
   // A file in the program's own format is read, and the snapshot is what it says.
   claim if source is :own_format(path) { io.read_text(path, _) called }
   claim if source is :own_format(path) and succeeds {
@@ -35,7 +37,14 @@ pub fn read(source: Source) -> Snapshot {
       and identical(result.ties, Ties.empty())
   }
 
-  // A good one is never turned down.
+  // The kernel's tables are read, and the snapshot is what they say.
+  claim if source is :mountinfo(names) and succeeds {
+    last read_tables(given) returned files
+      and identical(given, names)
+      and tables.is_snapshot_of(files, result)
+  }
+
+  // A good file in the program's own format is never turned down.
   claim every state: model.State {
     succeeds
       or not (last io.read_text returned text and listing.is_good_list(text, state, Ties.empty()))
@@ -55,6 +64,14 @@ pub fn read(source: Source) -> Snapshot {
 }
 
 fn read_tables(names: [cli.File]) -> List<tables.File> {
+  claim if succeeds {
+    result.size == names.size and every i in 0..names.size {
+      result[i].path == names[i].text() and any io.read(from, _) returned contents {
+        from == names[i].path() and result[i].contents == contents
+      }
+    }
+  }
+
   var files = List<tables.File>()
   for name in names {
     files.push(tables.File { path: name.text(), contents: io.read(name.path()) })

@@ -1,7 +1,9 @@
 // Makes one snapshot of several of the kernel's mount tables.
-import ./model { Snapshot, State }
+import ./listing
+import ./model { Propagation, Snapshot, State }
 import ./mountinfo { Entry }
 import ./ties { Ties }
+import ./wording
 
 pub data File { path: Text, contents: List<u8> }
 
@@ -34,13 +36,92 @@ pub fn Problem.message(self) -> Text {
 
 fn Place.describe(self) -> Text { "{@path}: line {@line}" }
 
-type Mount { path: Str, line: Int, label: Str, entry: Entry }
+type Mount { path: Str, line: Int, text: [u8], label: Str, entry: Entry }
+  claim mountinfo.says(@text, @entry), @entry.is_well_formed()
+  claim @label == label_of(@path), is_label(@label)
 
 fn Mount.place(self) -> Place { Place { path: @path, line: @line } }
 
+// True if the snapshot has a mount for each line that isn't empty, in order, and is what they say.
+pub spec fn is_snapshot_of(files: [File], snapshot: Snapshot) -> Bool {
+  any mounts: List<Mount> {
+    mounts.map(mount => mount.row()) == files.flat_map(file => rows_in(file))
+      and are_listed(mounts, snapshot.state)
+      and are_tied(mounts, snapshot.ties)
+  }
+}
+
+spec data Row { path: [u8], text: [u8] }
+
+spec fn Mount.row(self) -> Row { Row { path: @path, text: @text } }
+
+spec fn rows_in(file: File) -> [Row] {
+  file.contents.line_list().filter(text => text.size > 0).map(text => Row { path: file.path, text })
+}
+
+// A State has no name twice, so this gives each mount a name of its own.
+spec fn are_listed(mounts: [Mount], state: State) -> Bool {
+  state.size == mounts.size and every i in 0..mounts.size {
+    state.key_at(i) == name_of(mounts, mounts[i]) and is_given(mounts[i].entry, state.value_at(i))
+  }
+}
+
+spec fn name_of(mounts: [Mount], mount: Mount) -> [u8] {
+  if mounts.count(other => short_form(other) == short_form(mount)) == 1 {
+    short_form(mount)
+  } else {
+    long_form(mount)
+  }
+}
+
+spec fn short_form(mount: Mount) -> [u8] { mount.label.bytes + ":" + mount.entry.point }
+
+spec fn long_form(mount: Mount) -> [u8] {
+  mount.label.bytes + ":" + mount.entry.id + ":" + mount.entry.point
+}
+
+spec fn is_given(entry: Entry, propagation: Propagation) -> Bool {
+  match propagation {
+    :shared(group) => entry.shared == group
+    :slave(group) => entry.shared is none and entry.master == group
+    :private => entry.shared is none and entry.master is none
+  }
+}
+
+// True if the masters with no peer are the outside groups, and each peer's master is its feeder.
+spec fn are_tied(mounts: [Mount], ties: Ties) -> Bool {
+  (every mount in mounts {
+    if mount.entry.shared is some(group) { ties.feeders.get(group) == mount.entry.master }
+  })
+    and every group: Text {
+      ties.outside.has(group) == (is_master(mounts, group) and not has_peer(mounts, group))
+        and (has_peer(mounts, group) or not ties.feeders.has(group))
+    }
+}
+
+spec fn is_master(mounts: [Mount], group: Text) -> Bool {
+  any mount in mounts { mount.entry.master == group }
+}
+
+spec fn has_peer(mounts: [Mount], group: Text) -> Bool {
+  any mount in mounts { mount.entry.shared == group }
+}
+
 pub fn combine(files: [File]) -> Snapshot {
+  claim if succeeds {
+    is_snapshot_of(files, result) and listing.is_good_snapshot(result)
+  }
+
+  claim never panics
+
   reject_bad_labels(files)
-  mounts = files.flat_map(file => mounts_in(file))
+  var mounts = List<Mount>()
+  for done, file in files {
+    invariant mounts.map(mount => mount.row()) == files[..done].flat_map(each => rows_in(each))
+
+    mounts.append(mounts_in(file))
+  }
+
   reject_repeated_ids(mounts)
   state = name_mounts(mounts)
   var unbindable = Set<Text>()
@@ -48,7 +129,9 @@ pub fn combine(files: [File]) -> Snapshot {
     if mount.entry.is_unbindable { unbindable.add(state.key_at(position)) }
   }
 
-  Snapshot { state, ties: find_ties(mounts), unbindable }
+  ties = find_ties(mounts)
+  proof is_sound(mounts, state, ties)
+  Snapshot { state, ties, unbindable }
 }
 
 fn label_of(path: Str) -> Str {
@@ -64,6 +147,10 @@ fn is_label(label: Str) -> Bool {
 }
 
 fn reject_bad_labels(files: [File]) {
+  claim if succeeds {
+    every file in files { is_label(label_of(file.path)) }
+  }
+
   var paths = Map<Text, Text>()
   for file in files {
     label = label_of(file.path)
@@ -74,23 +161,35 @@ fn reject_bad_labels(files: [File]) {
 }
 
 fn mounts_in(file: File) -> List<Mount> {
+  proved require is_label(label_of(file.path))
+  claim if succeeds { result.map(mount => mount.row()) == rows_in(file) }
+
   label = label_of(file.path)
   var mounts = List<Mount>()
-  for index, line in file.contents.lines() {
+  lines = file.contents.lines()
+  for index, line in lines {
+    invariant mounts.map(mount => mount.row())
+      == lines[..index].filter(text => text.size > 0).map(text => Row { path: file.path, text })
+
     if line.is_empty() { continue }
     entry = mountinfo.parse_line(line) catch flaw {
       fail Problem.flawed(Place { path: file.path, line: index + 1 }, flaw)
     }
 
-    mounts.push(Mount { path: file.path, line: index + 1, label, entry })
+    mounts.push(Mount { path: file.path, line: index + 1, text: line, label, entry })
   }
 
   mounts
 }
 
 fn reject_repeated_ids(mounts: [Mount]) {
+  claim if succeeds { have_own_ids(mounts) }
+
   var positions = Map<Text, Int>()
   for position, mount in mounts {
+    invariant every _, earlier in positions { 0 <= earlier < position }
+    invariant every i in 0..position { positions.get(mounts[i].entry.id) == i }
+
     if positions.get(mount.entry.id) is some(earlier) {
       fail Problem.repeated_id(mount.place(), mounts[earlier].place())
     }
@@ -102,13 +201,30 @@ fn reject_repeated_ids(mounts: [Mount]) {
 // No two names are the same, since a label has no colon, a point starts with a slash, and each
 // mount has an ID of its own.
 fn name_mounts(mounts: [Mount]) -> State {
+  proved require have_own_ids(mounts)
+  claim are_listed(mounts, result), wording.has_good_names(result)
+
   var counts = Map<Text, Int>()
-  for mount in mounts { counts.increment(mount.short_name()) }
+  for done, mount in mounts {
+    invariant every name: Text {
+      (counts.get(name) else 0) == mounts[..done].count(other => short_form(other) == name)
+    }
+
+    counts.increment(mount.short_name())
+  }
 
   var state = State()
-  for mount in mounts {
+  for done, mount in mounts {
+    invariant state.size == done, wording.has_good_names(state)
+    invariant every i in 0..done {
+      state.key_at(i) == name_of(mounts, mounts[i]) and is_given(mounts[i].entry, state.value_at(i))
+    }
+
     short = mount.short_name()
     name = if counts[short] == 1 { short } else { mount.long_name() }
+    prove name == name_of(mounts, mount)
+    prove every i in 0..done { state.key_at(i) != name } by { names_differ(mounts, i, done) }
+    proof is_good_entry(mount, name, mount.entry.propagation())
     state[name] = mount.entry.propagation()
   }
 
@@ -120,9 +236,25 @@ fn Mount.short_name(self) -> Text { "{@label}:{@entry.point}" }
 fn Mount.long_name(self) -> Text { "{@label}:{@entry.id}:{@entry.point}" }
 
 fn find_ties(mounts: [Mount]) -> Ties {
+  claim if succeeds { are_tied(mounts, result) }
+
   first_peers = find_first_peers(mounts)
   var outside = Set<Text>(), feeders = Map<Text, Text>()
-  for mount in mounts {
+  for done, mount in mounts {
+    invariant every group: Text {
+      outside.has(group) == (is_master(mounts[..done], group) and not first_peers.has(group))
+    }
+
+    invariant every group: Text {
+      if feeders.get(group) is some(feeder) {
+        first_peers.get(group) is some(first) and mounts[first].entry.master == feeder
+      }
+    }
+
+    invariant every i in 0..done {
+      if mounts[i].entry.shared is some(group) { feeders.get(group) == mounts[i].entry.master }
+    }
+
     master = mount.entry.master else continue
     if not first_peers.has(master) { outside.add(master) }
     if mount.entry.shared is some(group) { feeders[group] = master }
@@ -135,8 +267,12 @@ fn find_ties(mounts: [Mount]) -> Ties {
 
 // Returns the position of each group's first peer, with which the others have to agree.
 fn find_first_peers(mounts: [Mount]) -> Map<Text, Int> {
+  claim if succeeds { are_first_peers(mounts, result) }
+
   var first_peers = Map<Text, Int>()
   for position, mount in mounts {
+    invariant are_first_peers(mounts[..position], first_peers)
+
     group = mount.entry.shared else continue
     first = mounts[first_peers.get_or_insert(group, position)]
     if first.entry.master != mount.entry.master {
@@ -145,4 +281,70 @@ fn find_first_peers(mounts: [Mount]) -> Map<Text, Int> {
   }
 
   first_peers
+}
+
+// The rest is the proof.
+
+spec fn have_own_ids(mounts: [Mount]) -> Bool {
+  every j in 0..mounts.size {
+    every i in 0..j { mounts[i].entry.id != mounts[j].entry.id }
+  }
+}
+
+spec fn are_first_peers(mounts: [Mount], first_peers: Map<Text, Int>) -> Bool {
+  are_peers = every group: Text {
+    if first_peers.get(group) is some(first) {
+      0 <= first < mounts.size and mounts[first].entry.shared == group
+    }
+  }
+
+  are_peers and every mount in mounts {
+    if mount.entry.shared is some(group) {
+      first_peers.get(group) is some(first)
+        and mounts.get(first) is some(peer)
+        and peer.entry.master == mount.entry.master
+    }
+  }
+}
+
+proof fn names_differ(mounts: [Mount], i: Int, j: Int) {
+  require 0 <= i < j < mounts.size, mounts[i].entry.id != mounts[j].entry.id
+  claim name_of(mounts, mounts[i]) != name_of(mounts, mounts[j])
+
+  forms_differ(mounts[i], mounts[j])
+  forms_differ(mounts[j], mounts[i])
+}
+
+proof fn forms_differ(a: Mount, b: Mount) {
+  require a.entry.id != b.entry.id
+  claim long_form(a) != short_form(b), long_form(a) != long_form(b)
+
+  spec a_rest = a.entry.id.bytes + ":" + a.entry.point
+  spec b_rest = b.entry.id.bytes + ":" + b.entry.point
+  split_at_colon(a.label, a_rest, b.label, b.entry.point)
+  split_at_colon(a.label, a_rest, b.label, b_rest)
+  split_at_colon(a.entry.id, a.entry.point, b.entry.id, b.entry.point)
+}
+
+proof fn split_at_colon(a: [u8], a_rest: [u8], b: [u8], b_rest: [u8]) {
+  require not a.has(':'), not b.has(':')
+  claim if a + ":" + a_rest == b + ":" + b_rest { a == b and a_rest == b_rest }
+
+  prove (a + ":" + a_rest)[a.size] == ':', (b + ":" + b_rest)[b.size] == ':'
+}
+
+proof fn is_good_entry(mount: Mount, name: Text, propagation: Propagation) {
+  require name == short_form(mount) or name == long_form(mount), is_given(mount.entry, propagation)
+  claim wording.is_good_entry(name, propagation)
+
+  wording.ascii_fits(mount.label)
+  wording.ascii_fits(mount.entry.id)
+  if mount.entry.shared is some(group) { wording.ascii_fits(group) }
+  if mount.entry.master is some(group) { wording.ascii_fits(group) }
+}
+
+proof fn is_sound(mounts: [Mount], state: State, ties: Ties) {
+  require are_listed(mounts, state), are_tied(mounts, ties)
+  claim model.is_sound(SpecMap.of(state), ties)
+  claim wording.has_good_groups(ties)
 }

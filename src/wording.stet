@@ -1,5 +1,6 @@
 // What a text means, for claims. Both formats are *rows*: lines of words, less any comment.
 import ./model { Propagation, State, Step }
+import ./ties { Ties }
 
 // True if the text has a row for each of the state's mounts, in order, and no other row.
 pub spec fn lists(text: [u8], state: State) -> Bool {
@@ -36,6 +37,13 @@ pub spec fn has_good_names(state: State) -> Bool {
   every mount, propagation in state { is_good_entry(mount, propagation) }
 }
 
+// True if each feed could be written in a comment.
+pub spec fn has_good_groups(ties: Ties) -> Bool {
+  every group: Text {
+    if ties.feeders.get(group) is some(feeder) { is_word(group) and is_word(feeder) }
+  }
+}
+
 pub spec fn is_good_entry(mount: Text, propagation: Propagation) -> Bool {
   match propagation {
     :shared(group) | :slave(group) => is_name(mount) and is_name(group)
@@ -45,6 +53,12 @@ pub spec fn is_good_entry(mount: Text, propagation: Propagation) -> Bool {
 
 pub spec fn is_name(name: Str) -> Bool {
   is_word(name) and every c in name.chars { not c.is_unsafe_to_print() and c != '\u{fffd}' }
+}
+
+// True if the text may come after the first character of a name.
+pub spec fn fits_in_name(text: Str) -> Bool {
+  (every byte in text.bytes { not byte.is_space() })
+    and every c in text.chars { not c.is_unsafe_to_print() and c != '\u{fffd}' }
 }
 
 pub spec fn is_word(word: [u8]) -> Bool {
@@ -108,14 +122,36 @@ proof fn word_before(word: [u8], gap: [u8], line: [u8], words: [[u8]]) {
   claim is_line_of(word + gap + line, [word] + words)
 }
 
-pub proof fn add_row(text: [u8], line: [u8], words: [[u8]]) {
-  require is_whole_lines(text), is_line_of(line, words), text.size > 0 or line[0] < 128
-  claim rows(lines_of(text + line + "\n")) == rows(lines_of(text)) + [words]
+// True if the text is empty, or is a comment that can follow a line's words.
+pub spec fn is_comment(text: [u8]) -> Bool {
+  (text.size == 0 or (text.size > 2 and text[0] == ' ' and text[1] == ' ' and text[2] == '#'))
+    and every byte in text { byte != '\n' and byte != '\r' }
+}
 
-  add_line(text, line)
+pub proof fn add_row(text: [u8], line: [u8], comment: [u8], words: [[u8]]) {
+  require is_whole_lines(text), is_line_of(line, words), text.size > 0 or line[0] < 128
+  require is_comment(comment)
+  claim rows(lines_of(text + line + comment + "\n")) == rows(lines_of(text)) + [words]
+
+  add_line(text, line + comment)
   prove lines_of(text) == text.line_list()
-  prove lines_of(text + line + "\n") == (text + line + "\n").line_list()
-  prove row(line) == words
+  prove lines_of(text + line + comment + "\n") == (text + line + comment + "\n").line_list()
+  comment_adds_no_word(line, comment, words)
+}
+
+proof fn comment_adds_no_word(line: [u8], comment: [u8], words: [[u8]]) {
+  require is_line_of(line, words), is_comment(comment)
+  claim row(line + comment) == words
+
+  if comment.size > 0 {
+    prove (line + comment).word_list() == words + comment.word_list()
+    prove comment.word_list().size > 0 and comment.word_list()[0].starts_with("#")
+  }
+}
+
+pub proof fn ascii_fits(text: Str) {
+  require every byte in text.bytes { ' ' < byte < 127 }
+  claim fits_in_name(text)
 }
 
 proof fn add_line(text: [u8], line: [u8]) {
