@@ -55,6 +55,12 @@ pub proof fn is_good_unedited(snapshot: Snapshot) {
   claim model.respects_feeds(snapshot.state, snapshot.state, snapshot.ties)
 }
 
+// An edit that respects the feeds leaves each fed group's feeder with a peer.
+proof fn keeps_feeders(snapshot: Snapshot, desired: State) {
+  require model.respects_feeds(snapshot.state, desired, snapshot.ties)
+  claim model.has_no_cut_feeds(SpecMap.of(desired), snapshot.ties)
+}
+
 pub fn parse_snapshot(text: Str) -> State {
   claim if succeeds { is_good_list(text, result, Ties.empty()) }
   claim every state: State {
@@ -89,6 +95,8 @@ pub fn parse_desired(text: Str, snapshot: Snapshot) -> State {
   // Feeds come first, since an orphan may be all that's left of a fed group or its feeder.
   listing.reject_cut_feeds(snapshot)
   listing.reject_orphans(snapshot.ties)
+  prove model.have_same_mounts(snapshot.state, listing.state)
+  proof keeps_feeders(snapshot, listing.state)
   listing.state
 }
 

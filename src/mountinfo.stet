@@ -88,10 +88,7 @@ fn find_group(tags: [[u8]], prefix: [u8]) -> Text? {
   claim if succeeds and result is some(group) { is_number(group) }
 
   var found: Text? = none
-  for done, tag in tags {
-    invariant is_tagged(tags[..done], prefix, found)
-    invariant if found is some(group) { is_number(group) }
-
+  for tag in tags {
     number = tag.strip_prefix(prefix) else continue
     group = digits(number) else fail Flaw.bad_group
     if found is some(earlier) and earlier != group { fail Flaw.two_groups }
@@ -112,11 +109,7 @@ fn escape(point: [u8]) -> Text {
     invariant wording.fits_in_name(escaped)
 
     if c.is_unsafe_to_print() or c == ' ' or c == '\u{fffd}' {
-      for byte in system.raw_name_bytes("{c}") {
-        invariant wording.fits_in_name(escaped)
-
-        escaped.add(octal(byte))
-      }
+      for byte in system.raw_name_bytes("{c}") { escaped.add(octal(byte)) }
     } else {
       escaped.push_char(c)
     }
@@ -128,7 +121,5 @@ fn escape(point: [u8]) -> Text {
 fn octal(byte: u8) -> Text {
   claim wording.fits_in_name(result)
 
-  code = "\\{byte / 64}{byte / 8 % 8}{byte % 8}"
-  proof wording.ascii_fits(code)
-  code
+  "\\{byte / 64}{byte / 8 % 8}{byte % 8}"
 }

@@ -166,11 +166,7 @@ fn mounts_in(file: File) -> List<Mount> {
 
   label = label_of(file.path)
   var mounts = List<Mount>()
-  lines = file.contents.lines()
-  for index, line in lines {
-    invariant mounts.map(mount => mount.row())
-      == lines[..index].filter(text => text.size > 0).map(text => Row { path: file.path, text })
-
+  for index, line in file.contents.lines() {
     if line.is_empty() { continue }
     entry = mountinfo.parse_line(line) catch flaw {
       fail Problem.flawed(Place { path: file.path, line: index + 1 }, flaw)
@@ -188,7 +184,6 @@ fn reject_repeated_ids(mounts: [Mount]) {
   var positions = Map<Text, Int>()
   for position, mount in mounts {
     invariant every _, earlier in positions { 0 <= earlier < position }
-    invariant every i in 0..position { positions.get(mounts[i].entry.id) == i }
 
     if positions.get(mount.entry.id) is some(earlier) {
       fail Problem.repeated_id(mount.place(), mounts[earlier].place())
@@ -311,6 +306,7 @@ proof fn names_differ(mounts: [Mount], i: Int, j: Int) {
   require 0 <= i < j < mounts.size, mounts[i].entry.id != mounts[j].entry.id
   claim name_of(mounts, mounts[i]) != name_of(mounts, mounts[j])
 
+  // Either of the two may be the one with the long name.
   forms_differ(mounts[i], mounts[j])
   forms_differ(mounts[j], mounts[i])
 }
@@ -318,25 +314,13 @@ proof fn names_differ(mounts: [Mount], i: Int, j: Int) {
 proof fn forms_differ(a: Mount, b: Mount) {
   require a.entry.id != b.entry.id
   claim long_form(a) != short_form(b), long_form(a) != long_form(b)
-
-  spec a_rest = a.entry.id.bytes + ":" + a.entry.point
-  spec b_rest = b.entry.id.bytes + ":" + b.entry.point
-  split_at_colon(a.label, a_rest, b.label, b.entry.point)
-  split_at_colon(a.label, a_rest, b.label, b_rest)
-  split_at_colon(a.entry.id, a.entry.point, b.entry.id, b.entry.point)
-}
-
-proof fn split_at_colon(a: [u8], a_rest: [u8], b: [u8], b_rest: [u8]) {
-  require not a.has(':'), not b.has(':')
-  claim if a + ":" + a_rest == b + ":" + b_rest { a == b and a_rest == b_rest }
-
-  prove (a + ":" + a_rest)[a.size] == ':', (b + ":" + b_rest)[b.size] == ':'
 }
 
 proof fn is_good_entry(mount: Mount, name: Text, propagation: Propagation) {
   require name == short_form(mount) or name == long_form(mount), is_given(mount.entry, propagation)
   claim wording.is_good_entry(name, propagation)
 
+  // Only the point can have anything but plain ASCII.
   wording.ascii_fits(mount.label)
   wording.ascii_fits(mount.entry.id)
   if mount.entry.shared is some(group) { wording.ascii_fits(group) }

@@ -144,7 +144,6 @@ proof fn comment_adds_no_word(line: [u8], comment: [u8], words: [[u8]]) {
   claim row(line + comment) == words
 
   if comment.size > 0 {
-    prove (line + comment).word_list() == words + comment.word_list()
     prove comment.word_list().size > 0 and comment.word_list()[0].starts_with("#")
   }
 }
