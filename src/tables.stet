@@ -36,6 +36,7 @@ pub fn Problem.message(self) -> Text {
 
 fn Place.describe(self) -> Text { "{@path}: line {@line}" }
 
+// `text` is the line that the entry came from. Only the claims look at it.
 type Mount { path: Str, line: Int, text: [u8], label: Str, entry: Entry }
   claim mountinfo.says(@text, @entry), @entry.is_well_formed()
   claim @label == label_of(@path), is_label(@label)
@@ -43,6 +44,7 @@ type Mount { path: Str, line: Int, text: [u8], label: Str, entry: Entry }
 fn Mount.place(self) -> Place { Place { path: @path, line: @line } }
 
 // True if the snapshot has a mount for each line that isn't empty, in order, and is what they say.
+// The claims on Mount tie each entry to its line.
 pub spec fn is_snapshot_of(files: [File], snapshot: Snapshot) -> Bool {
   any mounts: List<Mount> {
     mounts.map(mount => mount.row()) == files.flat_map(file => rows_in(file))

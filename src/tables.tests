@@ -1,3 +1,4 @@
+import ./planner
 import ./plain { state_of }
 
 // Makes a table from lines such as "31 /srv shared:5", which have just an ID, a point and any tags.
@@ -92,4 +93,52 @@ test "feeds that form a circle are refused at a line that's in it" {
     file("a", ["1 / shared:1 master:2"]),
     file("b", ["2 / shared:2 master:3", "3 /c shared:3 master:2"]),
   ]) == "b: line 1: the feeds of group 2 form a circle"
+}
+
+type Number = Int where 1 <= it <= 4
+data Drawn { is_in_b: Bool, point: Number, shared: Number?, master: Number? }
+type Drawing = List<Drawn> where it.size <= 8
+
+fn drawn_file(path: Str, mounts: [Drawn], first_id: Int) -> File {
+  var lines = List<Text>()
+  for index, mount in mounts {
+    shared = if mount.shared is some(group) { "shared:{group}" } else { "" }
+    master = if mount.master is some(group) { "master:{group}" } else { "" }
+    lines.push("{first_id + index} /{mount.point} {shared} {master}")
+  }
+
+  file(path, lines.map(line => line[..]))
+}
+
+fn peers_disagree(mounts: [Drawn]) -> Bool {
+  mounts.any(
+    a => mounts.any(b => a.shared is not none and a.shared == b.shared and a.master != b.master)
+  )
+}
+
+// Among four groups, a chain of five feeds has to go round a circle.
+fn feeds_circle(mounts: [Drawn]) -> Bool {
+  var fed = mounts.filter(mount => mount.shared is not none and mount.master is not none)
+  for _ in 0..4 {
+    fed = fed.filter(mount => fed.any(feeder => feeder.shared == mount.master))
+  }
+
+  not fed.is_empty()
+}
+
+test "tables are refused only for a reason, and otherwise can be listed and taken apart" (
+  mounts: Drawing,
+) {
+  in_a = mounts.filter(mount => not mount.is_in_b)
+  in_b = mounts.filter(mount => mount.is_in_b)
+  files = [drawn_file("a", in_a, 0), drawn_file("b", in_b, in_a.size)]
+  expect (refusal(files) is not none) == (peers_disagree(mounts) or feeds_circle(mounts))
+
+  snapshot = combine(files) catch _ { return }
+  expect snapshot.state.size == mounts.size
+  expect listing.parse_desired(listing.format_editable(snapshot), snapshot) == snapshot.state
+
+  goal = state_of(snapshot.state.keys().join(" "))
+  steps = planner.plan(snapshot.state, goal, snapshot.ties)
+  expect plain.after_all(snapshot.state, steps, snapshot.ties) == goal
 }

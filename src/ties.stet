@@ -11,7 +11,6 @@ pub type Ties {
 }
   claim are_inverses(@feeders, @fed)
   claim every group: Text { not (@outside.has(group) and @feeders.has(group)) }
-
   claim every _, depth in @depths { depth >= 0 }
 
   // A group is deeper than its feeder, so the feeds form no circle.
@@ -23,7 +22,11 @@ pub type Ties {
 pub data Circle { group: Text }
 
 // A snapshot in the program's own format has no ties.
-pub fn Ties.empty() -> Ties { Ties {} }
+pub fn Ties.empty() -> Ties {
+  claim result.outside.is_empty(), result.feeders.is_empty()
+
+  Ties {}
+}
 
 pub fn Ties.of(take outside: Set<Text>, take feeders: Map<Text, Text>) -> Ties {
   proved require every group: Text { not (outside.has(group) and feeders.has(group)) }
