@@ -27,7 +27,7 @@
 - At "Edit it again?", Enter means yes, and the end of the input means no.
 - If the editor exits with an error there are no steps, and anything that it saved is kept in a file that the message names.
 - If a list that has to be kept can't be saved, it's printed on standard error instead. A rejected one can still be edited again.
-- The editor and the question read standard input, so a script can answer them, and `xargs` needs `-o`. Only if the snapshot came from there do they read the terminal instead.
+- The editor and the question read standard input, so a script can answer them, and `xargs` needs `-o`. Only if the snapshot or a table came from there do they read the terminal instead.
 - While the editor is open, Ctrl-C is for the editor alone. A hang-up or SIGTERM hangs the editor up too, and what it had saved is kept.
 - With no editor set, the program says so, and doesn't guess one.
 
@@ -37,7 +37,7 @@
 - A label comes from the path as it was typed, so /proc/self/mountinfo gives `self`, and ./mountinfo gives `.`.
 - Points are compared once they're escaped, so a raw escape character and a written `\033` count as the same point.
 - A peer with no master disagrees with a peer that has one. A group that's its own master is a circle.
-- Only the first fault in the tables is reported.
+- If the tables have several faults, only one is reported.
 - A list names a group if it has a peer or a slave of it. If it both breaks a feed and leaves a slave without a group, the feed is what's reported.
 - An unbindable mount is listed as private, so leaving it private takes no step.
 - A prepared list is read as the editor's is: bytes that aren't UTF-8 are a mistake in a name, and harmless in a comment.

@@ -24,7 +24,9 @@ prints the same list and opens it in `$VISUAL` or `$EDITOR`. Change `host:/srv` 
 
 Only the steps go to standard output, so you can add `> plan.txt`. The exception is a run with no terminal, where your editor prints there too unless you redirect it, as in `EDITOR='ed >&2'`. To pipe a snapshot in, name it `/dev/stdin`.
 
-If your list has a mistake, it's kept in a file, and you're asked whether to edit it again. It's kept too if the steps can't be written, or the run is interrupted. To plan from a kept list, run again with `VISUAL='cp FILE'`.
+If your list has a mistake, it's kept in a file, and you're asked whether to edit it again. It's kept too if the steps can't be written, or the run is interrupted. To plan from a kept list, run again with `--to FILE`.
+
+`--to FILE` takes FILE as the saved list, so that a script can plan too. No editor opens, nothing is asked, the list isn't printed, and no file is written.
 
 | Step | What it does |
 |-|-|
@@ -34,33 +36,87 @@ If your list has a mistake, it's kept in a file, and you're asked whether to edi
 
 No step may leave a slave without a shared mount to receive from. So a group's last peer waits until its replacement has joined. When groups wait on each other in a ring, as when two swap their only peers, **another mount joins one of them for a moment** as a stand-in, and would share its events meanwhile. The stand-in is a mount that you're moving anyway, or else a slave of one of those groups.
 
-The exit code is 0 for a plan, even an empty one, 1 if the editing failed or was given up, 2 for a bad command line or snapshot, and 3 if the steps couldn't be written. An interrupted run ends by its signal.
+The exit code is 0 for a plan, even an empty one, 1 if the editing failed or was given up or a prepared list has a mistake, 2 for a bad command line, snapshot or table or a file that can't be read, and 3 if the steps couldn't be written. An interrupted run ends by its signal.
+
+## From the kernel's own tables
+
+`--mountinfo` takes the snapshot from tables in the format of /proc/PID/mountinfo, live or saved. Give one for each mount namespace. Say that the host's, /proc/1/mountinfo, has
+
+    22 1 8:1 / / rw,relatime shared:1 - ext4 /dev/sda1 rw
+    31 22 8:2 / /srv rw,relatime shared:5 - ext4 /dev/sda2 rw
+    32 22 8:3 / /vault rw unbindable - ext4 /dev/sda3 rw
+
+and a container's, /proc/4312/mountinfo, has
+
+    410 400 0:52 / / rw,relatime - overlay overlay rw
+    411 410 8:2 / /data rw,relatime - ext4 /dev/sda2 rw
+    412 410 8:1 /var/log /log rw shared:6 master:1 - ext4 /dev/sda1 rw
+    413 410 0:60 / /cache ro master:9 - tmpfs tmpfs rw
+
+Then
+
+    out/propagation-planner --mountinfo /proc/1/mountinfo /proc/4312/mountinfo
+
+opens this list:
+
+    1:/          shared 1  # 1 feeds 6
+    1:/srv       shared 5
+    1:/vault     private  # unbindable
+    4312:/       private
+    4312:/data   private
+    4312:/log    shared 6  # 6 is fed by 1
+    4312:/cache  slave 9  # 9 is an outside group
+
+Change `4312:/data` to `slave 5`, and you get:
+
+    share 4312:/data 5
+    slave 4312:/data
+
+**Names.** A mount is LABEL:POINT, or LABEL:ID:POINT where mounts would share a name, as stacked ones do. LABEL is the file's base name, or its folder's if that's `mountinfo`. Whatever a name can't contain is written in octal, as in `\033`.
+
+**Outside groups.** A master with no shared mount in any table is taken to have a peer elsewhere. Mounts may join it, receive from it and leave it freely.
+
+**Fed groups.** `shared:6 master:1` is listed as `shared 6`, and group 1 *feeds* group 6. No step can restore a feed. So if your list still names 6, both groups have to keep one of their shared mounts unedited, as an outside feeder always does. If it doesn't name 6, the feed ends when 6's last peer leaves, and 1's last peer waits for that.
+
+**Refusals.** The message names the file, and any line at fault, for:
+- a label that's repeated, or has anything but ASCII letters, digits, `.`, `_` and `-`
+- a line that isn't in mountinfo's format
+- an ID that's seen twice, as when two processes of one namespace are given
+- peers that disagree about their master, or feeds that form a circle.
+
+**Two limits**
+- Peers and slaves in tables that you didn't give can't be seen. So a plan may take away the last peer that such a slave receives from.
+- Replacing all the peers of a fed group or a feeder takes two runs. Add the new peers and carry out those steps, then read the tables again and remove the old ones.
 
 ## How sure it is
 
-The proofs rest on two definitions: src/model.stet says what a step does, and src/wording.stet says what a line of text means. The claims about a whole run are in src/main.stet.
+The proofs rest on two definitions: src/model.stet says what a step does, and src/wording.stet says what a line of text means. For the kernel's tables, `says` in src/mountinfo.stet and `is_snapshot_of` in src/tables.stet do that. The claims about a whole run are in src/main.stet, and those about reading its snapshot in src/snapshots.stet.
 
-**Proved,** from the snapshot's text and the text that your editor saved last, to the text that's printed
+**Proved,** from the text of the snapshot or the tables, and the text that your editor saved last or your prepared list, to the text that's printed
 - If a run ends with a plan, following the printed lines in order turns the snapshot into exactly what you saved.
-- No shorter list of legal steps does.
-- A valid snapshot is opened in the editor as it is, and every valid edit of it gets a plan, unless the editor, its file or the output fails, or the run is interrupted. Reading the lists, planning and wording the steps can't crash, and planning always ends.
+- No shorter list of legal steps does, even one that ignores the feeds.
+- If the tables are accepted, each of their lines is listed once, in order, under a name of its own, with the propagation that its tags give. The feeds and the outside groups are those that the tags give.
+- No step takes away a feeder's last peer while a group that it feeds has one. A fed group that's still in your list keeps a peer that takes no step, and so does its feeder, unless that's outside.
+- A valid snapshot in the program's own format is accepted. An accepted snapshot of either kind is opened in the editor as it is, and every valid edit or prepared list gets a plan, unless the editor, a file or the output fails, or the run is interrupted. Reading the lists and the tables, planning and wording the steps can't crash, and planning always ends.
 - A list that's saved unchanged gets no steps, and nor does one with a mistake.
 - A step changes only the mount that it names, and never leaves a slave without a group.
 - A demoted mount receives from its former group, whose other peers all stay in it.
 - At most one mount that you didn't edit takes a step, and it's a slave.
-- The program starts nothing but your editor, and removes no file but the temporary ones that it made. The compiler also checks that it opens no other file for writing, so it leaves the snapshot alone.
+- The program starts nothing but your editor, and removes no file but the temporary ones that it made. The compiler also checks that it opens no other file for writing, so it leaves the snapshot, the tables and a prepared list alone. With `--to`, it starts nothing and writes no file at all.
 
 Each run also follows its own steps and checks their number before it prints them. Both checks are proved to pass.
 
 **Where the proofs stop**
-- They take Stet's standard library on trust, which reads the snapshot, runs the editor and hands back what it saved. They suppose that memory doesn't run out.
+- They take Stet's standard library on trust, which reads the files, runs the editor and hands back what it saved. They suppose that memory doesn't run out.
 - They don't cover what the editor itself does or prints.
-- They're about the model. Nothing compares it with a real kernel.
+- They're about the model. The tests read a live table, but nothing compares the steps with a real kernel.
 
 **Only tested**
 - That a list that got no plan is kept, or printed if it can't be saved. The tests end a run in each way, fail each disk call in turn, send signals at each stage and cut the power afterward. `kill -9` or a power cut can still lose the list between the editor's exit and the save that follows at once.
+- Which tables are refused and which accepted, which label a path gives, and which octal codes an odd point gets.
+- The comments in the list.
 - The messages, their line numbers, the question, and which failure gets which exit code.
 - The command line, and keeping the editor on the terminal.
-- Speed: 100,000 mounts take under a second.
+- Speed: 100,000 mounts take under a second, even if they're all in one stack or one chain of feeds.
 
 The tests also compare plans with a full search on small tables, and read the printed lines back and follow them, using a model of their own.
