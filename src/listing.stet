@@ -84,6 +84,10 @@ pub fn parse_desired(text: Str, snapshot: Snapshot) -> State {
   claim never panics
 
   listing = parse(text)
+  prove every state: State {
+    if is_good_edit(text, snapshot, state) { is_good_edit(text, snapshot, listing.state) }
+  }
+
   for mount, _ in listing.state {
     if not snapshot.state.has(mount) { fail Problem.unknown(listing.lines[mount], mount) }
   }
@@ -105,6 +109,8 @@ type Listing { state: State = State(), lines: Map<Text, Int> = Map() }
   claim every mount: Text { @state.has(mount) == @lines.has(mount) }
 
 fn Listing.reject_orphans(self, ties: Ties) {
+  claim succeeds == model.has_no_orphans(SpecMap.of(@state), ties)
+
   if mounts.find_orphan(@state, ties) is some(mount) { fail Problem.orphan(@lines[mount], mount) }
 }
 
