@@ -1,7 +1,7 @@
 # Notes
 
 ## Open questions
-- **Should a line with two different `shared:` tags, or two different `master:` tags, be refused?** The kernel writes no such line, and the ticket doesn't list it. We refuse it with exit code 2, since either choice could list a mount in the wrong group.
+- **What should `--by-table` do when gathering a table's steps would make a step illegal?** The ticket doesn't say. If a container's mount is the slave of a host's, and both become private, the container has to go first. Rules 1, 4 and 9 outrank the grouping, so a table then comes later than the command line has it, or its steps change order, or, failing those, it gets a second heading.
 
 ## Rules that must always hold
 1. Following the steps in order gives exactly the list that I saved, in the editor or as a prepared list.
@@ -13,6 +13,8 @@
 7. A mistake in my edit gives me no steps, and doesn't cost me the edit. Nor does an interruption, or a failure to write the steps.
 8. Every mount in my tables is listed once, under a name of its own, with the propagation that its table gives.
 9. No step cuts a remaining group off from its feeder.
+10. With `--by-table`, each step stands under the heading of its own mount's table.
+11. `--by-table` adds no step and drops none.
 
 ## Other rules
 - "Receive from it" in SPEC.md means the group: after a demotion, the former peers go on receiving from one another, as in Linux.
@@ -37,6 +39,7 @@
 - A label comes from the path as it was typed, so /proc/self/mountinfo gives `self`, and ./mountinfo gives `.`.
 - Points are compared once they're escaped, so a raw escape character and a written `\033` count as the same point.
 - A peer with no master disagrees with a peer that has one. A group that's its own master is a circle.
+- A line with two different `shared:` tags, or two different `master:` tags, is refused with exit code 2.
 - If the tables have several faults, only one is reported.
 - A list names a group if it has a peer or a slave of it. If it both breaks a feed and leaves a slave without a group, the feed is what's reported.
 - An unbindable mount is listed as private, so leaving it private takes no step.
