@@ -348,6 +348,22 @@ pub fn format_steps(steps: [Step]) -> Text {
   text
 }
 
+// Puts a heading before each step whose table isn't that of the step above it.
+pub fn format_steps_by_table(steps: [Step]) -> Text {
+  var text = ""
+  for at, step in steps {
+    label = label_in(step.mount)
+    if at == 0 or label != label_in(steps[at - 1].mount) { text.add("# {label}\n") }
+    text.add("{format_step(step)}\n")
+  }
+
+  text
+}
+
+// A mount from the kernel's tables is named LABEL:POINT or LABEL:ID:POINT, and a label has no
+// colon.
+pub fn label_in(mount: Str) -> Str { mount.cut(':').0 }
+
 fn format_step(step: Step) -> Text {
   proved require wording.is_good_step(step)
   claim wording.is_line_of(result, wording.step_row(step)), result[0] < 128

@@ -1,5 +1,5 @@
 // propagation-planner SNAPSHOT [--to FILE]
-// propagation-planner --mountinfo FILE... [--to FILE]
+// propagation-planner --mountinfo FILE... [--to FILE] [--by-table]
 //
 // Only the steps go to standard output, so that they can be saved or piped.
 import cli
@@ -12,6 +12,7 @@ import tasks
 import terminal
 import user
 import ./editing
+import ./gathering
 import ./listing
 import ./model { Snapshot, State, Step }
 import ./planner
@@ -52,7 +53,10 @@ data Options {
   more: List<cli.File>,  // with --mountinfo, any further tables
   mountinfo: Bool,       // take the snapshot from tables in the format of /proc/PID/mountinfo
   to: cli.File?,         // take this file as the saved list, and open no editor
-} where mountinfo or more.is_empty(), "too many arguments for SNAPSHOT: expected 1"
+  by_table: Bool,        // with --mountinfo, gather each table's steps under a heading, where legal
+}
+  where mountinfo or not by_table, "--by-table needs --mountinfo",
+    mountinfo or more.is_empty(), "too many arguments for SNAPSHOT: expected 1"
 
 Options is cli.Cli { snapshot as "SNAPSHOT", more as "TABLE", to as "--to FILE" }
 
@@ -70,9 +74,9 @@ fn main() -> u8 {
   // A signal cancels the run, which then has a moment to give back the administrator's list.
   (exit_code, received) = sockets.until_signal([:int, :term, :hup, :quit], 5s, () => {
     if options.to is some(list) {
-      run_prepared(options.source(), list.path())
+      run_prepared(options.source(), list.path(), options.by_table)
     } else {
-      run(options.source())
+      run(options.source(), options.by_table)
     }
   })
 
@@ -93,7 +97,7 @@ spec fn is_plan(snapshot: Snapshot, saved: [u8], printed: [u8]) -> Bool {
   }
 }
 
-fn run(source: Source) -> u8 {
+fn run(source: Source, by_table: Bool) -> u8 {
   // All that's printed is a plan from the snapshot to the last text that the editor saved.
   claim if result == 0 {
     last snapshots.read returned snapshot
@@ -148,7 +152,7 @@ fn run(source: Source) -> u8 {
     return report(0, "nothing to change")
   }
 
-  io.write_stdout(listing.format_steps(steps)) catch e {
+  io.write_stdout(format_plan(snapshot, steps, desired, by_table)) catch e {
     draft.hand_back()
     return report(3, "the steps are incomplete: {e.text()}")
   }
@@ -157,7 +161,7 @@ fn run(source: Source) -> u8 {
   0
 }
 
-fn run_prepared(source: Source, list: Path) -> u8 {
+fn run_prepared(source: Source, list: Path, by_table: Bool) -> u8 {
   // All that's printed is a plan from the snapshot to what the list's file holds.
   claim if result == 0 {
     last snapshots.read returned snapshot
@@ -199,9 +203,14 @@ fn run_prepared(source: Source, list: Path) -> u8 {
 
   steps = planner.plan(snapshot.state, desired, snapshot.ties)
   if steps.is_empty() { return report(0, "nothing to change") }
-  io.write_stdout(listing.format_steps(steps)) catch e {
+  io.write_stdout(format_plan(snapshot, steps, desired, by_table)) catch e {
     return report(3, "the steps are incomplete: {e.text()}")
   }
 
   0
+}
+
+fn format_plan(snapshot: Snapshot, steps: [Step], goal: State, by_table: Bool) -> Text {
+  if not by_table { return listing.format_steps(steps) }
+  listing.format_steps_by_table(gathering.gather(snapshot.state, steps, goal, snapshot.ties))
 }

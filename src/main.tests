@@ -449,10 +449,11 @@ const host_srv = "31 22 8:2 / /srv rw shared:5 - ext4 /dev/sda2 rw\n"
 const svc_srv = "211 200 8:2 / /srv rw shared:6 master:5 - ext4 /dev/sda2 rw\n"
 
 // Plans from tables, each a path and its contents, and checks that the files are only read.
-fn run_on_tables(files: [(Str, Str)], list: Str) -> CommandResult {
+fn run_on_tables(files: [(Str, Str)], list: Str, options: Str = "") -> CommandResult {
   for (path, contents) in files { write_file(path, contents) }
   write_file("want.txt", list)
-  outcome = run_command("--mountinfo {files.map(file => file.0).join(" ")} --to want.txt")
+  paths = files.map(file => file.0).join(" ")
+  outcome = run_command("--mountinfo {paths} --to want.txt {options}")
   expect files.all(((path, contents)) => read_file(path) == contents)
   expect read_file("want.txt") == list and draft_names().is_empty()
   outcome
@@ -589,5 +590,116 @@ test "README.md's first snapshot can be planned from a prepared list" with scena
     write_file("snapshot", "host:/srv shared data\nbox1:/srv slave data\nbox2:/srv private\n")
     expect run_with_list("host:/srv slave data\nbox1:/srv slave data\nbox2:/srv shared data\n")
       == CommandResult { stdout: "share box2:/srv data\nslave host:/srv\n" }
+  })
+}
+
+const host_root = "22 1 8:2 / / rw shared:1 - ext4 /dev/sda2 rw\n"
+
+test "--by-table gathers steps that would otherwise hop between the tables" with scenarios {
+  box0 = """
+    110 1 8:2 / / rw shared:1 - ext4 /dev/sda2 rw
+    111 1 8:2 / /srv rw shared:5 - ext4 /dev/sda2 rw
+    """
+  box1 = """
+    210 1 8:2 / / rw shared:1 - ext4 /dev/sda2 rw
+    211 1 8:2 / /srv rw shared:5 - ext4 /dev/sda2 rw
+    """
+  host = host_root + host_srv
+  files: List<(Str, Str)> = [("host", host), ("box0", box0), ("box1", box1)]
+  list = "host:/ shared 1\nhost:/srv shared 5\n"
+    + "box0:/ slave 1\nbox0:/srv private\nbox1:/ slave 1\nbox1:/srv private\n"
+  with_tool(() => {
+    expect run_on_tables(files, list) == CommandResult {
+      stdout: "private box0:/srv\nprivate box1:/srv\nslave box0:/\nslave box1:/\n",
+    }
+
+    expect run_on_tables(files, list, "--by-table") == CommandResult {
+      stdout: "# box0\nprivate box0:/srv\nslave box0:/\n# box1\nprivate box1:/srv\nslave box1:/\n",
+    }
+  })
+}
+
+test "the tables come as on the command line, not by name or as in the list" with scenarios {
+  with_tool(() => {
+    write_file("web2", "110 1 8:2 / /data rw - ext4 /dev/sda2 rw\n")
+    write_file(
+      "proc/4312/mountinfo",
+      """
+        410 1 8:2 / /data rw - ext4 /dev/sda2 rw
+        411 1 8:2 / /cache rw master:9 - ext4 /dev/sda2 rw
+        """,
+    )
+    write_file("web", "210 1 8:2 / /data rw master:5 - ext4 /dev/sda2 rw\n")
+    list = "web:/data private\n4312:/cache private\n4312:/data slave 5\nweb2:/data slave 9\n"
+    write_file("want.txt", list)
+    write_file("edits", list)
+
+    source = each("--to want.txt", "")
+    outcome = run_command("--by-table --mountinfo web2 proc/4312/mountinfo web {source}")
+    expect outcome.exit_code == 0 and outcome.stdout == """
+      # web2
+      share web2:/data 9
+      slave web2:/data
+      # 4312
+      share 4312:/data 5
+      private 4312:/cache
+      slave 4312:/data
+      # web
+      private web:/data
+
+      """
+  })
+}
+
+test "neither an ID nor a colon in a point is taken for a label" with scenarios {
+  host = host_root + """
+    40 1 8:2 / /mnt/a:b rw shared:8 - ext4 /dev/sda2 rw
+    57 1 8:2 / /mnt/a:b rw shared:8 - ext4 /dev/sda2 rw
+    """
+  box = "310 1 8:2 / /log rw master:1 - ext4 /dev/sda2 rw\n"
+  list = "host:/ shared 1\nhost:40:/mnt/a:b shared 8\nhost:57:/mnt/a:b slave 8\n57:/log private\n"
+  with_tool(() => {
+    expect run_on_tables([("host", host), ("57", box)], list, "--by-table")
+      == CommandResult { stdout: "# host\nslave host:57:/mnt/a:b\n# 57\nprivate 57:/log\n" }
+  })
+}
+
+test "a lone table gets a heading, but an empty plan or a mistake gets none" with scenarios {
+  host = host_root + host_srv
+  files: List<(Str, Str)> = [("host", host)]
+  with_tool(() => {
+    expect run_on_tables(files, "host:/ shared 1\nhost:/srv private\n", "--by-table")
+      == CommandResult { stdout: "# host\nprivate host:/srv\n" }
+    expect run_on_tables(files, "host:/ shared 1\nhost:/srv shared 5\n", "--by-table")
+      == CommandResult { stderr: "propagation-planner: nothing to change\n" }
+    expect run_on_tables(files, "host:/ private\nhost:/srv slave 77\n", "--by-table")
+      == CommandResult {
+        exit_code: 1,
+        stderr: "propagation-planner: the prepared list: "
+          + "line 2: host:/srv is a slave of a group that has no shared mount\n",
+      }
+  })
+}
+
+test "--by-table needs --mountinfo" with scenarios {
+  with_tool(() => {
+    write_file("mounts.txt", "host:/srv shared data\n")
+    write_file("want.txt", "host:/srv private\n")
+    expect run_command("mounts.txt --by-table {each("--to want.txt", "", "snapshot")}")
+      == CommandResult {
+        exit_code: 2,
+        stderr: "propagation-planner: --by-table needs --mountinfo (see --help)\n",
+      }
+
+    expect read_file("opened") is none
+  })
+}
+
+test "the order of the tables gives way to a slave or a fed group" with scenarios {
+  box = each("211 200 8:2 / /srv rw master:5 - ext4 /dev/sda2 rw\n", svc_srv)
+  list = "host:/srv private\nbox:/srv private\n"
+  with_tool(() => {
+    expect run_on_tables([("host", host_srv), ("box", box)], list, "--by-table")
+      == CommandResult { stdout: "# box\nprivate box:/srv\n# host\nprivate host:/srv\n" }
   })
 }
