@@ -3,6 +3,8 @@ import ./listing
 import ./model { State, Step }
 import ./mounts
 import ./ties { Ties }
+import ./tour
+import ./waits
 
 // Returns the same steps in another legal order, table by table if it can.
 pub fn gather(start: State, steps: [Step], goal: State, ties: Ties) -> List<Step> {
@@ -12,8 +14,16 @@ pub fn gather(start: State, steps: [Step], goal: State, ties: Ties) -> List<Step
   claim model.leads_to(SpecMap.of(start), result, SpecMap.of(goal), ties)
 
   ranks = rank_tables(start)
-  sorted = steps.sorted_by(step => ranks[listing.label_in(step.mount)])
-  if mounts.reaches(start, sorted, goal, ties) { sorted } else { copy steps }
+  tables = steps.map(step => ranks[listing.label_in(step.mount)])
+  positions = List.filled_by(steps.size, at => at)
+  sorted = positions.sorted_by(at => tables[at]).map(at => steps[at])
+  if mounts.reaches(start, sorted, goal, ties) { return sorted }
+
+  // The tour isn't proved, so its order is checked. No plan is known to fail this.
+  order = tour.order(tables, ranks.size, waits.find(start, steps, goal, ties))
+  if order.sorted() != positions { return copy steps }
+  toured = order.map(at => steps[at])
+  if mounts.reaches(start, toured, goal, ties) { toured } else { copy steps }
 }
 
 // Numbers the labels from 0. The snapshot lists the tables as the command line does.
