@@ -1,4 +1,4 @@
-// Goes from table to table, and on each visit takes all the steps that have nothing to wait for.
+// Orders the steps as visits to the tables, keeping to the waits.
 //
 // It goes to the first table that can be finished. If there's none, some table needs two visits,
 // and it picks the one whose steps the others are waiting for most.
@@ -7,12 +7,12 @@ import ./waits { Wait }
 // What's left to do in a table. A step is known by its position in the plan.
 type Backlog {
   blocked: Map<Int, Int> = Map(),  // how many waits each step has left
-  ready: List<Int> = [],           // the steps that a visit would take
-  followers: List<Int> = [],       // the other tables' steps, once for each wait that it would end
+  ready: Heap<Int> = Heap(),       // the steps that a visit could take
+  awaited: List<Wait> = [],        // the other tables' waits for those steps
 }
 
 // The least of these is the next table to visit.
-data Candidate { is_partial: Bool, fewer_followers: Int, table: Int }
+data Candidate { is_partial: Bool, fewer_waits: Int, table: Int }
 
 Candidate is Ordered
 
@@ -38,9 +38,8 @@ pub fn order(tables: [Int], table_count: Size, waits: [Wait]) -> List<Int> {
     }
 
     table = pop_current(edit candidates, backlogs) else break
-    edit backlog = backlogs[table]
-    taken.append(replace(edit backlog.ready, []).sorted())
-    released = replace(edit backlog.followers, [])
+    taken.append(backlogs[table].visit())
+    released = replace(edit backlogs[table].awaited, []).map(wait => wait.later)
   }
 
   taken
@@ -50,25 +49,41 @@ pub fn order(tables: [Int], table_count: Size, waits: [Wait]) -> List<Int> {
 fn Backlog.end_wait(edit self, first: Int, followers: [List<Int>]) {
   var released: List<Int> = [first]
   while released.pop() is some(step) {
-    left = @blocked.get(step) else {
-      @followers.push(step)
+    left = @blocked.get(step) else continue
+    if left > 1 {
+      @blocked[step] = left - 1
       continue
     }
 
-    if left > 1 {
-      @blocked[step] = left - 1
-    } else {
-      _ = @blocked.swap_remove(step)
-      @ready.push(step)
-      released.extend(followers[step])
+    _ = @blocked.swap_remove(step)
+    @ready.push(step, (a, b) => a < b)
+    for later in followers[step] {
+      if @blocked.has(later) {
+        released.push(later)
+      } else {
+        @awaited.push(Wait { earlier: step, later })
+      }
     }
   }
 }
 
+// A visit that can't finish the table stops at the last step that another table waits for. The
+// later ones can wait for the next visit, and so keep their order.
+fn Backlog.visit(edit self) -> List<Int> {
+  last = if @blocked.is_empty() { none } else { @awaited.map(wait => wait.earlier).max() }
+  var taken = List<Int>()
+  while @ready.pop((a, b) => a < b) is some(step) {
+    taken.push(step)
+    if step == last { break }
+  }
+
+  taken
+}
+
 fn Backlog.candidate(self, table: Int) -> Candidate? {
-  if @ready.is_empty() { return none }
   is_partial = not @blocked.is_empty()
-  Candidate { is_partial, fewer_followers: if is_partial { -@followers.size } else { 0 }, table }
+  if @ready.is_empty() or (is_partial and @awaited.is_empty()) { return none }
+  Candidate { is_partial, fewer_waits: if is_partial { -@awaited.size } else { 0 }, table }
 }
 
 // A table is pushed again whenever it changes, so this skips the entries that are out of date.

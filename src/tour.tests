@@ -21,6 +21,10 @@ test "if tables wait for each other, the one that most wait for is visited twice
   expect tour("abccab", [(0, 3), (1, 3), (2, 4), (2, 5)]) == [2, 0, 4, 1, 5, 3]
 }
 
+test "a first visit doesn't take steps out of their order for nothing" {
+  expect tour("abbaa", [(0, 2), (1, 3)]) == [0, 1, 2, 3, 4]
+}
+
 type Rank = Int where 0 <= it < 4
 type Ranks = List<Rank> where 1 <= it.size <= 12
 
