@@ -2,6 +2,7 @@
 import ./listing
 import ./model { State, Step }
 import ./mounts
+import ./search
 import ./ties { Ties }
 import ./tour
 import ./waits
@@ -19,11 +20,13 @@ pub fn gather(start: State, steps: [Step], goal: State, ties: Ties) -> List<Step
   sorted = positions.sorted_by(at => tables[at]).map(at => steps[at])
   if mounts.reaches(start, sorted, goal, ties) { return sorted }
 
-  // The tour isn't proved, so its order is checked. No plan is known to fail this.
-  order = tour.order(tables, ranks.size, waits.find(start, steps, goal, ties))
+  toured = tour.order(tables, ranks.size, waits.find(start, steps, goal, ties))
+  order = search.improve(start, steps, ties, tables, toured)
+
+  // That order isn't proved to be good, so it's checked. No plan is known to fail this.
   if order.sorted() != positions { return copy steps }
-  toured = order.map(at => steps[at])
-  if mounts.reaches(start, toured, goal, ties) { toured } else { copy steps }
+  gathered = order.map(at => steps[at])
+  if mounts.reaches(start, gathered, goal, ties) { gathered } else { copy steps }
 }
 
 // Numbers the labels from 0. The snapshot lists the tables as the command line does.

@@ -26,3 +26,69 @@ test "a ring across tables keeps its stand-in until it has turned" {
   expect gathered("A:a=g A:s<g B:a=h B:s<h", "A:a=h A:s<g B:a=g B:s<h")
     == "# A, share A:s g, share A:a h, # B, share B:a g, # A, slave A:s"
 }
+
+test "a table isn't visited twice if another peer can be the last to leave" {
+  expect gathered("A:a=g A:s<g A:b=h B:a=g B:s<h", "A:a A:s A:b B:a B:s")
+    == "# B, private B:s, private B:a, # A, private A:s, private A:a, private A:b"
+}
+
+test "nor if the first table that could be finished has to be put off for that" {
+  expect gathered("A:a=g B:a=g B:s<h C:s<g C:a=h", "A:a B:a B:s C:s C:a")
+    == "# B, private B:s, private B:a, # C, private C:s, private C:a, # A, private A:a"
+}
+
+test "a table's steps change their order if that keeps them together" {
+  expect gathered("A:x A:s<g B:a=g B:y=h", "A:x<g A:s<g B:a B:y=g")
+    == "# A, share A:x g, slave A:x, # B, share B:y g, private B:a"
+}
+
+test "a second visit doesn't disturb the order of a table's steps" {
+  expect gathered("A:a=g A:s<h A:z=o B:a=h B:s<g", "A:a A:s A:z<o B:a B:s", ties_of("o"))
+    == "# A, private A:s, # B, private B:s, private B:a, # A, private A:a, slave A:z"
+}
+
+fn table_of(step: Step) -> Text { step.mount[..1] }
+
+// Tries every legal order of the steps that are left, after the `visited` tables, in which no table
+// is visited twice. Returns the alphabetically first order of the tables that any of them has.
+fn first_single_visits(world: plain.World, left: [Step], visited: Str, ties: Ties) -> Text? {
+  if left.is_empty() { return visited }
+
+  var found = List<Text>()
+  for at, step in left {
+    is_same_visit = visited.ends_with(table_of(step))
+    if not is_same_visit and left.any(other => visited.contains(table_of(other))) { continue }
+    if left[..at].any(other => other.mount == step.mount) { continue }
+    next = world.after(step, ties) else continue
+    longer = if is_same_visit { "{visited}" } else { "{visited}{table_of(step)}" }
+    if first_single_visits(next, left[..at] + left[at + 1..], longer, ties) is some(visits) {
+      found.push(visits)
+    }
+  }
+
+  found.sorted().first()
+}
+
+test "for every edit of these tables, each is visited once and in the best order, if it can be" {
+  set_time_limit(120s)
+  (text, tied) = each(
+    ("A:a=g A:b<h B:c=h B:d<g C:e", ""),
+    ("A:a=g A:b<g B:c=g B:d<h C:e=h", ""),
+    ("A:a=g B:b=g B:c<h C:d<g C:e=h", ""),
+    ("A:a=g A:b<h B:c=h C:d<h C:e=g", "h<g"),
+  )
+  (start, ties) = (state_of(text), ties_of(tied))
+  for goal in plain.every_state(start.keys(), ["g", "h"], ties) {
+    if not plain.respects_feeds(start, goal, ties) { continue }
+    steps = planner.plan(start, goal, ties)
+    reordered = gather(start, steps, goal, ties)
+    expect plain.after_all(start, reordered, ties) == goal
+    expect reordered.map(step => "{step}").sorted() == steps.map(step => "{step}").sorted()
+
+    var visits = reordered.map(table_of)
+    visits.dedup()
+    if first_single_visits(plain.World.of(start, ties), steps, "", ties) is some(best) {
+      expect visits.join("") == best
+    }
+  }
+}

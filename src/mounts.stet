@@ -131,7 +131,8 @@ fn Table.is_feeding(self, group: Text, mount: Text) -> Bool {
   fed.any(each => @has_other_peer(each, mount))
 }
 
-fn Table.set(edit self, name: Text, to: Propagation) {
+// Changes a mount, whether or not a legal step could.
+pub fn Table.set(edit self, name: Text, to: Propagation) {
   claim @propagation(name) == to, identical(@ties, old @ties)
   claim every other: Text {
     other == name or @propagation(other) == (old self).propagation(other)

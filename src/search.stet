@@ -1,0 +1,122 @@
+// Looks for a better order than the tour's.
+//
+// The tour's waits settle in advance which peer leaves last and who relieves it, though others
+// might do as well. So it can visit a table twice where once is enough. This tries the visits on a
+// mount table instead. That can take exponential time, so it only does a fixed amount of work.
+import ./model { Propagation, State, Step }
+import ./mounts { Table }
+import ./ties { Ties }
+
+// Work is counted in the steps that are looked at. One lead can take as much as the square of their
+// number, so a longer plan isn't searched at all.
+const most_work = 500_000
+const most_steps = 500
+
+// The start of an order. The fields before `taken` rank it, as if the rest went as well as it
+// could.
+data Lead {
+  headings: Int,
+  visits: List<Int>,    // the tables, in the order of the headings so far
+  by_table: List<Int>,  // each table's steps in their new order, one table after another
+  taken: List<Int>,
+}
+
+Lead is Ordered
+
+// A step is known by its position in the plan, and `tables` has the rank of each step's table.
+type Search { steps: [Step], tables: [Int], mounts: Table, work: Int = 0 }
+
+// Returns the best order that it finds, which may be the `known` one.
+pub fn improve(start: State, steps: [Step], ties: Ties, tables: [Int], known: [Int]) -> List<Int> {
+  if steps.size > most_steps { return copy known }
+
+  var search = Search { steps, tables, mounts: Table.of(start, ties) }
+  fallback = search.lead(known)
+  var leads = Heap.of([search.lead([]), fallback], (a, b) => a < b), seen = Set<List<Int>>()
+  while search.work < most_work and leads.pop((a, b) => a < b) is some(lead) {
+    if lead.taken.size == steps.size { return lead.taken }
+
+    // The state depends only on which steps were taken, and the best way to it comes first.
+    done = lead.taken.sorted()
+    if seen.has(done) { continue }
+    seen.add(done)
+
+    for next in search.follow(lead, may_revisit: lead.headings < fallback.headings) {
+      leads.push(next, (a, b) => a < b)
+    }
+  }
+
+  copy known
+}
+
+fn Search.lead(edit self, taken: [Int]) -> Lead {
+  @work += @steps.size
+  left = @left_after(taken)
+  var visits = taken.map(at => @tables[at])
+  visits.dedup()
+  Lead {
+    headings: visits.size + Set.of(left.map(at => @tables[at])).size,
+    visits,
+    by_table: (taken + left).sorted_by(at => @tables[at]),
+    taken: copy taken,
+  }
+}
+
+fn Search.left_after(self, taken: [Int]) -> List<Int> {
+  done = Set.of(taken)
+  List.filled_by(@steps.size, at => at).filter(at => not done.has(at))
+}
+
+// Returns the leads that add a visit to this one.
+fn Search.follow(edit self, lead: Lead, may_revisit: Bool) -> List<Lead> {
+  var leads = List<Lead>(), earlier = List<Undo>()
+  for at in lead.taken { _ = @try_step(at, edit earlier) }
+
+  left = @left_after(lead.taken)
+  for _, own in left.group_by(at => @tables[at]) {
+    visit = @try_visit(own)
+    for count in 1..=visit.size {
+      // A visit may also stop before a step that would be out of its order.
+      may_stop = count == visit.size or visit[count] != own[count]
+      if count == own.size or (may_revisit and may_stop) {
+        leads.push(@lead(copy lead.taken + visit[..count]))
+      }
+    }
+  }
+
+  @take_back(earlier)
+  leads
+}
+
+// Returns as many of the steps as can be taken, always choosing the first that's legal.
+fn Search.try_visit(edit self, own: [Int]) -> List<Int> {
+  var left = copy own, taken = List<Int>(), undos = List<Undo>()
+  while @take_first_legal(left, edit undos) is some(index) { taken.push(left.remove(index)) }
+  @take_back(undos)
+  taken
+}
+
+fn Search.take_first_legal(edit self, left: [Int], edit undos: List<Undo>) -> Int? {
+  var held_up = Set<Text>()
+  for index, at in left {
+    if not held_up.has(@steps[at].mount) and @try_step(at, edit undos) { return index }
+    held_up.add(@steps[at].mount)
+  }
+
+  none
+}
+
+data Undo { mount: Text, was: Propagation }
+
+fn Search.try_step(edit self, at: Int, edit undos: List<Undo>) -> Bool {
+  @work += 1
+  step = @steps[at]
+  was = @mounts.propagation(step.mount) else return false
+  if not @mounts.apply(step) { return false }
+  undos.push(Undo { mount: step.mount, was })
+  true
+}
+
+fn Search.take_back(edit self, undos: [Undo]) {
+  for undo in reverse undos { @mounts.set(undo.mount, undo.was) }
+}
