@@ -8,3 +8,4 @@ trap 'rm -r "$folder"' EXIT
 cd "$folder"
 MOUNTS=100000 sh "$project/test/large.sh"
 MOUNTS=100000 sh "$project/test/large_tables.sh"
+MOUNTS=100000 sh "$project/test/large_by_table.sh"
