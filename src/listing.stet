@@ -350,11 +350,24 @@ pub fn format_steps(steps: [Step]) -> Text {
 
 // Puts a heading before each step whose table isn't that of the step above it.
 pub fn format_steps_by_table(steps: [Step]) -> Text {
+  proved require every step in steps { wording.is_good_step(step) }
+  claim wording.spells(result, steps), result == wording.headed(steps)
+  claim never panics
+
   var text = ""
   for at, step in steps {
+    invariant wording.is_whole_lines(text), wording.spells(text, steps[..at])
+    invariant text == wording.headed(steps[..at])
+
     label = label_in(step.mount)
-    if at == 0 or label != label_in(steps[at - 1].mount) { text.add("# {label}\n") }
-    text.add("{format_step(step)}\n")
+    if at == 0 or label != label_in(steps[at - 1].mount) {
+      proof wording.add_heading(text, label)
+      text.add("# {label}\n")
+    }
+
+    line = format_step(step)
+    proof wording.add_row(text, line, "", wording.step_row(step))
+    text.add("{line}\n")
   }
 
   text
@@ -362,11 +375,16 @@ pub fn format_steps_by_table(steps: [Step]) -> Text {
 
 // A mount from the kernel's tables is named LABEL:POINT or LABEL:ID:POINT, and a label has no
 // colon.
-pub fn label_in(mount: Str) -> Str { mount.cut(':').0 }
+pub fn label_in(mount: Str) -> Str {
+  claim result == wording.table_of(mount)
+
+  mount.cut(':').0
+}
 
 fn format_step(step: Step) -> Text {
   proved require wording.is_good_step(step)
   claim wording.is_line_of(result, wording.step_row(step)), result[0] < 128
+  claim result == wording.step_line(step)
 
   match step.action {
     :share(group) => {

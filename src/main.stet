@@ -86,15 +86,23 @@ fn main() -> u8 {
 
 // True if the saved list has no mistake, and the printed lines are a shortest way to it from the
 // snapshot. snapshots.stet says what the snapshot has to do with the files.
-spec fn is_plan(snapshot: Snapshot, saved: [u8], printed: [u8]) -> Bool {
+spec fn is_plan(snapshot: Snapshot, saved: [u8], printed: [u8], by_table: Bool) -> Bool {
   any goal: State, steps: List<Step> {
     listing.is_good_edit(saved, snapshot, goal)
-      and wording.spells(printed, steps)
-      and model.leads_to(SpecMap.of(snapshot.state), steps, SpecMap.of(goal), snapshot.ties)
-      and model.takes_at_least(snapshot.state, goal, steps.size, snapshot.ties)
-      and model.spares_bystanders(snapshot.state, goal, steps)
-      and model.preserves_feeds(snapshot.state, goal, steps, snapshot.ties)
+      and is_printout(printed, steps, by_table)
+      and is_best_way(snapshot, steps, goal)
   }
+}
+
+spec fn is_printout(printed: [u8], steps: [Step], by_table: Bool) -> Bool {
+  wording.spells(printed, steps) and (not by_table or printed == wording.headed(steps))
+}
+
+spec fn is_best_way(snapshot: Snapshot, steps: [Step], goal: State) -> Bool {
+  model.leads_to(SpecMap.of(snapshot.state), steps, SpecMap.of(goal), snapshot.ties)
+    and model.takes_at_least(snapshot.state, goal, steps.size, snapshot.ties)
+    and model.spares_bystanders(snapshot.state, goal, steps)
+    and model.preserves_feeds(snapshot.state, goal, steps, snapshot.ties)
 }
 
 fn run(source: Source, by_table: Bool) -> u8 {
@@ -103,7 +111,7 @@ fn run(source: Source, by_table: Bool) -> u8 {
     last snapshots.read returned snapshot
       and last user.any_editor returned :saved(saved)
       and io.printed() is some(printed)
-      and is_plan(snapshot, saved, printed)
+      and is_plan(snapshot, saved, printed, by_table)
   }
 
   // The source is read, and a good snapshot is opened in the editor.
@@ -152,7 +160,9 @@ fn run(source: Source, by_table: Bool) -> u8 {
     return report(0, "nothing to change")
   }
 
-  io.write_stdout(format_plan(snapshot, steps, desired, by_table)) catch e {
+  plan = format_plan(snapshot, steps, desired, by_table)
+  prove last user.any_editor returned :saved(saved) and is_plan(snapshot, saved, plan, by_table)
+  io.write_stdout(plan) catch e {
     draft.hand_back()
     return report(3, "the steps are incomplete: {e.text()}")
   }
@@ -168,7 +178,7 @@ fn run_prepared(source: Source, list: Path, by_table: Bool) -> u8 {
       and last io.read(from, _) returned saved
       and from == list
       and io.printed() is some(printed)
-      and is_plan(snapshot, saved.utf8_lossy(), printed)
+      and is_plan(snapshot, saved.utf8_lossy(), printed, by_table)
   }
 
   claim snapshots.read called
@@ -211,6 +221,32 @@ fn run_prepared(source: Source, list: Path, by_table: Bool) -> u8 {
 }
 
 fn format_plan(snapshot: Snapshot, steps: [Step], goal: State, by_table: Bool) -> Text {
+  proved require listing.is_good_snapshot(snapshot), model.have_same_mounts(snapshot.state, goal)
+  proved require is_best_way(snapshot, steps, goal)
+  proved require every step in steps { wording.is_good_step(step) and goal.has(step.mount) }
+
+  // The option only changes the order of the steps, and adds the headings.
+  claim if not by_table { wording.spells(result, steps) }
+  claim any order: List<Step> {
+    is_permutation(order, steps)
+      and is_best_way(snapshot, order, goal)
+      and is_printout(result, order, by_table)
+  }
+
+  claim never panics
+
   if not by_table { return listing.format_steps(steps) }
-  listing.format_steps_by_table(gathering.gather(snapshot.state, steps, goal, snapshot.ties))
+  gathered = gathering.gather(snapshot.state, steps, goal, snapshot.ties)
+  proof is_as_good(snapshot, steps, gathered, goal)
+  listing.format_steps_by_table(gathered)
+}
+
+// Any legal order of a plan's steps is as good as its own.
+proof fn is_as_good(snapshot: Snapshot, steps: [Step], order: [Step], goal: State) {
+  require is_best_way(snapshot, steps, goal), is_permutation(order, steps)
+  require model.leads_to(SpecMap.of(snapshot.state), order, SpecMap.of(goal), snapshot.ties)
+  claim is_best_way(snapshot, order, goal)
+
+  permutation_has_same_items(order, steps)
+  permutation_size(order, steps)
 }

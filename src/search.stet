@@ -24,24 +24,40 @@ data Lead {
 Lead is Ordered
 
 // A step is known by its position in the plan, and `tables` has the rank of each step's table.
-type Search { steps: [Step], tables: [Int], mounts: Table, work: Int = 0 }
+type Search { steps: [Step], tables: [Int], mounts: Table, work_left: Size = most_work }
+  claim @tables.size == @steps.size
 
 // Returns the best order that it finds, which may be the `known` one.
 pub fn improve(start: State, steps: [Step], ties: Ties, tables: [Int], known: [Int]) -> List<Int> {
+  proved require tables.size == steps.size, are_steps(known, steps)
+  claim never panics
+  claim terminates
+
   if steps.size > most_steps { return copy known }
 
   var search = Search { steps, tables, mounts: Table.of(start, ties) }
   fallback = search.lead(known)
   var leads = Heap.of([search.lead([]), fallback], (a, b) => a < b), seen = Set<List<Int>>()
-  while search.work < most_work and leads.pop((a, b) => a < b) is some(lead) {
+  while search.work_left > 0 {
+    invariant every each in leads.items() { are_steps(each.taken, steps) }
+    decreases search.work_left
+
+    lead = leads.pop((a, b) => a < b) else break
     if lead.taken.size == steps.size { return lead.taken }
+    spec before = search.work_left
+    search.spend(1)
+    prove search.work_left < before
 
     // The state depends only on which steps were taken, and the best way to it comes first.
     done = lead.taken.sorted()
     if seen.has(done) { continue }
     seen.add(done)
 
-    for next in search.follow(lead, may_revisit: lead.headings < fallback.headings) {
+    longer = search.follow(lead, may_revisit: lead.headings < fallback.headings)
+    prove search.work_left < before
+    for next in longer {
+      invariant every each in leads.items() { are_steps(each.taken, steps) }
+
       leads.push(next, (a, b) => a < b)
     }
   }
@@ -49,8 +65,13 @@ pub fn improve(start: State, steps: [Step], ties: Ties, tables: [Int], known: [I
   copy known
 }
 
+fn Search.spend(edit self, work: Size) { @work_left = max(@work_left - work, 0) }
+
 fn Search.lead(edit self, taken: [Int]) -> Lead {
-  @work += @steps.size
+  proved require are_steps(taken, @steps)
+  claim result.taken == taken, @work_left <= old @work_left
+
+  @spend(@steps.size)
   left = @left_after(taken)
   var visits = taken.map(at => @tables[at])
   visits.dedup()
@@ -63,19 +84,29 @@ fn Search.lead(edit self, taken: [Int]) -> Lead {
 }
 
 fn Search.left_after(self, taken: [Int]) -> List<Int> {
+  claim are_steps(result, @steps)
+
   done = Set.of(taken)
   List.filled_by(@steps.size, at => at).filter(at => not done.has(at))
 }
 
 // Returns the leads that add a visit to this one.
 fn Search.follow(edit self, lead: Lead, may_revisit: Bool) -> List<Lead> {
+  proved require are_steps(lead.taken, @steps)
+  claim every each in result { are_steps(each.taken, @steps) }
+  claim @work_left <= old @work_left
+
   var leads = List<Lead>(), earlier = List<Undo>()
   for at in lead.taken { _ = @try_step(at, edit earlier) }
 
   left = @left_after(lead.taken)
   for _, own in left.group_by(at => @tables[at]) {
+    invariant every each in leads { are_steps(each.taken, @steps) }
+
     visit = @try_visit(own)
     for count in 1..=visit.size {
+      invariant every each in leads { are_steps(each.taken, @steps) }
+
       // A visit may also stop before a step that would be out of its order.
       may_stop = count == visit.size or visit[count] != own[count]
       if count == own.size or (may_revisit and may_stop) {
@@ -90,13 +121,25 @@ fn Search.follow(edit self, lead: Lead, may_revisit: Bool) -> List<Lead> {
 
 // Returns as many of the steps as can be taken, always choosing the first that's legal.
 fn Search.try_visit(edit self, own: [Int]) -> List<Int> {
+  proved require are_steps(own, @steps)
+  claim are_steps(result, @steps), result.size <= own.size, @work_left <= old @work_left
+
   var left = copy own, taken = List<Int>(), undos = List<Undo>()
-  while @take_first_legal(left, edit undos) is some(index) { taken.push(left.remove(index)) }
+  while @take_first_legal(left, edit undos) is some(index) {
+    invariant are_steps(left, @steps), are_steps(taken, @steps), left.size + taken.size == own.size
+
+    taken.push(left.remove(index))
+  }
+
   @take_back(undos)
   taken
 }
 
 fn Search.take_first_legal(edit self, left: [Int], edit undos: List<Undo>) -> Int? {
+  proved require are_steps(left, @steps)
+  claim if result is some(index) { 0 <= index < left.size }
+  claim @work_left <= old @work_left
+
   var held_up = Set<Text>()
   for index, at in left {
     if not held_up.has(@steps[at].mount) and @try_step(at, edit undos) { return index }
@@ -109,7 +152,7 @@ fn Search.take_first_legal(edit self, left: [Int], edit undos: List<Undo>) -> In
 data Undo { mount: Text, was: Propagation }
 
 fn Search.try_step(edit self, at: Int, edit undos: List<Undo>) -> Bool {
-  @work += 1
+  @spend(1)
   step = @steps[at]
   was = @mounts.propagation(step.mount) else return false
   if not @mounts.apply(step) { return false }
@@ -119,4 +162,8 @@ fn Search.try_step(edit self, at: Int, edit undos: List<Undo>) -> Bool {
 
 fn Search.take_back(edit self, undos: [Undo]) {
   for undo in reverse undos { @mounts.set(undo.mount, undo.was) }
+}
+
+pub spec fn are_steps(positions: [Int], steps: [Step]) -> Bool {
+  every at in positions { 0 <= at < steps.size }
 }

@@ -304,6 +304,16 @@ spec fn are_first_peers(mounts: [Mount], first_peers: Map<Text, Int>) -> Bool {
   }
 }
 
+// The heading that --by-table takes from a mount's name is the label of the file that it came from.
+pub proof fn names_show_their_tables(files: [File], snapshot: Snapshot) {
+  require is_snapshot_of(files, snapshot)
+  claim every i in 0..snapshot.state.size {
+    files.flat_map(file => rows_in(file)).get(i) is some(row) and any file in files {
+      file.path == row.path and wording.table_of(snapshot.state.key_at(i)) == label_of(file.path)
+    }
+  }
+}
+
 proof fn names_differ(mounts: [Mount], i: Int, j: Int) {
   require 0 <= i < j < mounts.size, mounts[i].entry.id != mounts[j].entry.id
   claim name_of(mounts, mounts[i]) != name_of(mounts, mounts[j])

@@ -10,72 +10,113 @@ import ./ties { Ties }
 // These are positions in the plan.
 pub data Wait { earlier: Int, later: Int }
 
-// The counts are of the snapshot's mounts that are still as they were.
 type Group {
-  peers: Int = 0,
-  receivers: Int = 0,
+  peers: Int = 0,      // the snapshot's peers that haven't left
+  receivers: Int = 0,  // the snapshot's receivers
   keeps_a_peer: Bool = false,
-  departures: List<Int> = [],  // of receivers
+  departures: List<Int> = [],  // the steps by which they left
   newcomer: Int? = none,
   successor: Int? = none,
 }
 
 // Any order of the steps that keeps to these waits is legal, and the plan's own order does.
 pub fn find(start: State, steps: [Step], goal: State, ties: Ties) -> List<Wait> {
+  proved require every step in steps { start.has(step.mount) and goal.has(step.mount) }
+  claim every wait in result { 0 <= wait.earlier < wait.later < steps.size }
+  claim never panics
+
   var groups = count_members(start, goal, ties)
   var latest = Map<Text, Int>(), waits = List<Wait>()
   for at, step in steps {
-    if latest.get(step.mount) is some(previous) {
-      waits.push(Wait { earlier: previous, later: at })
-      if steps[previous].action is :share(name) and groups[name].relief() is some(earlier) {
-        waits.push(Wait { earlier, later: at })
-      }
-    } else {
-      was = start[step.mount]
-      if was is :shared(name) {
-        for earlier in groups[name].lose_peer(step) { waits.push(Wait { earlier, later: at }) }
-      }
+    invariant every _, group in groups { group.is_within(at) }
+    invariant every _, previous in latest { 0 <= previous < at }
+    invariant every wait in waits { 0 <= wait.earlier < wait.later < at }
 
-      if source_of(was, ties) is some(name) {
-        groups[name].receivers -= 1
-        groups[name].departures.push(at)
-      }
+    awaited = if latest.get(step.mount) is some(previous) {
+      [previous] + pass_through(groups, steps[previous])
+    } else {
+      leave(edit groups, start[step.mount], step, at, ties)
     }
 
+    waits.append(awaited.map(earlier => Wait { earlier, later: at }))
     latest[step.mount] = at
     if step.action is :share(name) {
-      edit group = groups.get_or_insert(name, Group {})
-      if group.newcomer is none { group.newcomer = at }
-      if group.successor is none and goal[step.mount] is :shared(kept) and kept == name {
-        group.successor = at
-      }
+      groups.get_or_insert(name, Group {}).welcome(at, stays: goal[step.mount] == :shared(name))
     }
   }
 
   waits
 }
 
-// Returns the step after which the group has a peer for good, unless it has had one all along.
-fn Group.relief(self) -> Int? {
-  if @keeps_a_peer { none } else { @successor }
+// Returns what a mount waits for before it leaves the group that it came to by `arrival`.
+fn pass_through(groups: Map<Text, Group>, arrival: Step) -> List<Int> {
+  if arrival.action is :share(name) and groups.get(name) is some(group) {
+    group.relief()
+  } else {
+    []
+  }
 }
 
-// Takes away one of the snapshot's peers, and returns the steps that it waits for.
-fn Group.lose_peer(edit self, step: Step) -> List<Int> {
-  @peers -= 1
-  if step.action is :slave {
-    return if @relief() is some(earlier) { [earlier] } else { [] }
+// Records a mount's first step, and returns the steps that it waits for.
+fn leave(
+  edit groups: Map<Text, Group>,
+  was: Propagation,
+  step: Step,
+  at: Size,
+  ties: Ties,
+) -> List<Int> {
+  proved require every _, group in groups { group.is_within(at) }
+  claim every _, group in groups { group.is_within(at + 1) }
+  claim every earlier in result { 0 <= earlier < at }
+
+  var awaited = List<Int>()
+  if was is :shared(name) {
+    awaited = groups.get_or_insert(name, Group {}).lose_peer(step)
   }
 
+  if source_of(was, ties) is some(name) { groups.get_or_insert(name, Group {}).departures.push(at) }
+  awaited
+}
+
+fn Group.welcome(edit self, at: Int, stays: Bool) {
+  if @newcomer is none { @newcomer = at }
+  if @successor is none and stays { @successor = at }
+}
+
+// Returns the step after which the group has a peer for good, unless it has had one all along.
+fn Group.relief(self) -> List<Int> {
+  if not @keeps_a_peer and @successor is some(step) { [step] } else { [] }
+}
+
+fn Group.lose_peer(edit self, step: Step) -> List<Int> {
+  @peers -= 1
+  if step.action is :slave { return @relief() }
   if @keeps_a_peer or @peers > 0 { return [] }
-  if @receivers > 0 and (@successor else @newcomer) is some(earlier) { return [earlier] }
+  if @departures.size < @receivers and (@successor else @newcomer) is some(earlier) {
+    return [earlier]
+  }
+
   copy @departures
 }
 
 fn count_members(start: State, goal: State, ties: Ties) -> Map<Text, Group> {
+  claim every _, group in result { group.is_within(0) }
+
   var groups = Map<Text, Group>()
-  for name in ties.outside { groups[name] = Group { keeps_a_peer: true } }
-  for mount, was in start {
+  for name in ties.outside {
+    invariant every _, group in groups {
+      group.is_within(0) and group.peers == 0 and group.receivers == 0
+    }
+
+    groups[name] = Group { keeps_a_peer: true }
+  }
+
+  for done in 0..start.size {
+    invariant every _, group in groups {
+      group.is_within(0) and group.peers <= done and group.receivers <= done
+    }
+
+    (mount, was) = (start.key_at(done), start.value_at(done))
     if was is :shared(name) {
       edit group = groups.get_or_insert(name, Group {})
       group.peers += 1
@@ -95,4 +136,12 @@ fn source_of(propagation: Propagation, ties: Ties) -> read Text? {
     :slave(group) => group
     :private => none
   }
+}
+
+// True if the group has been through no more than the first `count` steps.
+spec fn Group.is_within(self, count: Int) -> Bool {
+  @peers >= -count
+    and (every step in @departures { 0 <= step < count })
+    and (if @newcomer is some(step) { 0 <= step < count } else { true })
+    and if @successor is some(step) { 0 <= step < count } else { true }
 }

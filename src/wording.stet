@@ -28,6 +28,27 @@ pub spec fn step_row(step: Step) -> [[u8]] {
   }
 }
 
+// A line for each step, with a heading before the first, and before each whose table isn't that of
+// the step above it.
+pub spec fn headed(steps: [Step]) -> [u8] {
+  step = steps.last() else return []
+  above = steps[..steps.size - 1]
+  is_new = not (above.last() is some(other) and table_of(other.mount) == table_of(step.mount))
+  heading = if is_new { "# ".bytes + table_of(step.mount) + "\n" } else { [] }
+  headed(above) + heading + step_line(step) + "\n"
+}
+
+pub spec fn step_line(step: Step) -> [u8] {
+  match step.action {
+    :share(group) => "share ".bytes + step.mount + " " + group
+    :slave => "slave ".bytes + step.mount
+    :private => "private ".bytes + step.mount
+  }
+}
+
+// tables.stet shows that this is the label of the table that the mount was read from.
+pub spec fn table_of(mount: [u8]) -> [u8] { mount[..mount.find_or_end(':')] }
+
 pub spec fn is_good_step(step: Step) -> Bool {
   is_word(step.mount) and if step.action is :share(group) { is_word(group) } else { true }
 }
@@ -137,6 +158,17 @@ pub proof fn add_row(text: [u8], line: [u8], comment: [u8], words: [[u8]]) {
   prove lines_of(text) == text.line_list()
   prove lines_of(text + line + comment + "\n") == (text + line + comment + "\n").line_list()
   comment_adds_no_word(line, comment, words)
+}
+
+pub proof fn add_heading(text: [u8], label: [u8]) {
+  require is_whole_lines(text), every byte in label { not byte.is_space() }
+  claim rows(lines_of(text + "# " + label + "\n")) == rows(lines_of(text))
+
+  line = "# ".bytes + label
+  add_line(text, line)
+  prove lines_of(text) == text.line_list()
+  prove lines_of(text + line + "\n") == (text + line + "\n").line_list()
+  prove line.word_list().size > 0 and line.word_list()[0].starts_with("#")
 }
 
 proof fn comment_adds_no_word(line: [u8], comment: [u8], words: [[u8]]) {
