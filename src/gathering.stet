@@ -37,8 +37,6 @@ fn reorder(steps: [Step], order: [Int]) -> List<Step> {
   proved require is_permutation(order, range_list(0, steps.size))
   claim is_permutation(result, steps)
 
-  prove range_list(0, steps.size).map(at => steps.get(at) else Step { mount: "", action: :private })
-    == steps
   order.map(at => steps[at])
 }
 

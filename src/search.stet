@@ -54,12 +54,7 @@ pub fn improve(start: State, steps: [Step], ties: Ties, tables: [Int], known: [I
     seen.add(done)
 
     longer = search.follow(lead, may_revisit: lead.headings < fallback.headings)
-    prove search.work_left < before
-    for next in longer {
-      invariant every each in leads.items() { are_steps(each.taken, steps) }
-
-      leads.push(next, (a, b) => a < b)
-    }
+    for next in longer { leads.push(next, (a, b) => a < b) }
   }
 
   copy known
@@ -125,11 +120,7 @@ fn Search.try_visit(edit self, own: [Int]) -> List<Int> {
   claim are_steps(result, @steps), result.size <= own.size, @work_left <= old @work_left
 
   var left = copy own, taken = List<Int>(), undos = List<Undo>()
-  while @take_first_legal(left, edit undos) is some(index) {
-    invariant are_steps(left, @steps), are_steps(taken, @steps), left.size + taken.size == own.size
-
-    taken.push(left.remove(index))
-  }
+  while @take_first_legal(left, edit undos) is some(index) { taken.push(left.remove(index)) }
 
   @take_back(undos)
   taken

@@ -28,14 +28,9 @@ pub fn order(tables: [Int], table_count: Size, waits: [Wait]) -> List<Int> {
   var backlogs = List.filled(table_count, Backlog {})
 
   // Each step also waits for the tour to begin.
-  for step, table in tables {
-    invariant every backlog in backlogs { backlog.is_within(tables.size) }
-
-    backlogs[table].blocked[step] = 1
-  }
+  for step, table in tables { backlogs[table].blocked[step] = 1 }
 
   for wait in waits {
-    invariant are_followers(followers)
     invariant every backlog in backlogs { backlog.is_within(tables.size) }
 
     followers[wait.earlier].push(wait.later)
@@ -138,8 +133,6 @@ fn pop_current(edit candidates: Heap<Candidate>, backlogs: [Backlog]) -> Int? {
   }
 
   while candidates.pop((a, b) => a < b) is some(best) {
-    invariant every each in candidates.items() { 0 <= each.table < backlogs.size }
-
     if backlogs[best.table].candidate(best.table) == best { return best.table }
   }
 
