@@ -85,10 +85,70 @@ test "for every edit of these tables, each is visited once and in the best order
     expect plain.after_all(start, reordered, ties) == goal
     expect reordered.map(step => "{step}").sorted() == steps.map(step => "{step}").sorted()
 
+    sorted = steps.sorted_by(table_of)
+    expect reordered == sorted or plain.after_all(start, sorted, ties) != goal
+
     var visits = reordered.map(table_of)
     visits.dedup()
     if first_single_visits(plain.World.of(start, ties), steps, "", ties) is some(best) {
       expect visits.join("") == best
     }
   }
+}
+
+type Small = Int where 0 <= it < 4
+type Role = peer(Small) | slave(Small) | private
+type Extras = List<(Small, Role, Role)> where it.size <= 12
+
+fn Role.propagation(self) -> model.Propagation {
+  match self {
+    :peer(group) => :shared("{group}")
+    :slave(group) => :slave("{group}")
+    :private => :private
+  }
+}
+
+// `gather` would hide a bad order by printing the plan's own, so this tries them unchecked. Four
+// groups with slaves have their peers shuffled, which makes rings, and other mounts get in the way.
+test "the tour and the search are legal without the check, and the search loses nothing" (
+  ranks: [u8; 4],
+  homes: [Small; 8],
+  extras: Extras,
+) {
+  shuffled = List.filled_by(4, group => group).sorted_by(group => ranks[group])
+  var start = State(), goal = State()
+  for group in 0..4 {
+    (peer, slave) = ("{homes[group]}:peer{group}", "{homes[group + 4]}:slave{group}")
+    start[peer] = :shared("{group}")
+    goal[peer] = :shared("{shuffled[group]}")
+    start[slave] = :slave("{group}")
+    goal[slave] = :slave("{group}")
+  }
+
+  expect_good_orders(start, goal)
+  for index, (home, from, to) in extras {
+    start["{home}:extra{index}"] = from.propagation()
+    goal["{home}:extra{index}"] = to.propagation()
+    expect_good_orders(start, goal)
+  }
+}
+
+fn expect_good_orders(start: State, goal: State) {
+  ties = Ties.empty()
+  steps = planner.plan(start, goal, ties)
+  tables = steps.map(step => Int(step.mount.bytes[0] - '0'))
+  toured = tour.order(tables, 4, waits.find(start, steps, goal, ties))
+  improved = search.improve(start, steps, ties, tables, toured)
+  for order in [toured, improved] {
+    expect order.sorted() == List.filled_by(steps.size, at => at)
+    expect plain.after_all(start, order.map(at => steps[at])) == goal
+  }
+
+  expect count_visits(improved, tables) <= count_visits(toured, tables)
+}
+
+fn count_visits(order: [Int], tables: [Int]) -> Int {
+  var visits = order.map(at => tables[at])
+  visits.dedup()
+  visits.size
 }

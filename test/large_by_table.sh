@@ -41,5 +41,9 @@ expect_headings 'two tables wait for each other, and for all the others' $((n + 
 tables 'm < 10 ? (t == 0 ? "shared:" : "master:") m : (t == 0 ? "master:" : "shared:") m' '"private"'
 expect_headings 'the first table goes both before and after others' $((n + 1)) 0
 
+# This plan is short enough to be searched, and has too many orders for the search to finish.
+tables 'm < 2 && t < 200 ? (m == t % 2 ? "shared:" : "master:") (t - t % 2 + m) : ""' '"private"'
+expect_headings 'a hundred pairs of tables that wait for each other' 300 198
+
 tables '(m == 0 ? "shared:" : "master:") t' 'm == 0 ? "shared " (t + 1) % n : "slave " t'
 expect_headings 'one ring through all the tables' $((n + 1)) 0
