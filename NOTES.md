@@ -42,5 +42,6 @@
 - A line with two different `shared:` tags, or two different `master:` tags, is refused with exit code 2.
 - If the tables have several faults, only one is reported.
 - A list names a group if it has a peer or a slave of it. If it both breaks a feed and leaves a slave without a group, the feed is what's reported.
+- If `--by-table` can't simply sort the steps, it aims first for the fewest headings, then for the command line's order of the tables, and last for the order of each table's steps.
 - An unbindable mount is listed as private, so leaving it private takes no step.
 - A prepared list is read as the editor's is: bytes that aren't UTF-8 are a mistake in a name, and harmless in a comment.

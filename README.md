@@ -88,6 +88,19 @@ Change `4312:/data` to `slave 5`, and you get:
 - Peers and slaves in tables that you didn't give can't be seen. So a plan may take away the last peer that such a slave receives from.
 - Replacing all the peers of a fed group or a feeder takes two runs. Add the new peers and carry out those steps, then read the tables again and remove the old ones.
 
+## Table by table
+
+To carry out a step, you have to enter its mount's namespace. With `--mountinfo`, `--by-table` prints the same steps with each table's gathered under a heading, `# LABEL`. The tables come as on the command line, and each one's steps keep their order. A table with no steps gets no heading.
+
+That holds whenever it leaves every step legal. If it doesn't, a table comes later, or its steps change order. Here the host comes first on the command line, but its mount is the last peer that the container's receives from:
+
+    # 4312
+    private 4312:/srv
+    # 1
+    private 1:/srv
+
+If tables wait for each other, one of them gets **more than one heading**, and you have to enter it again. So always follow the steps from top to bottom. The number of headings is kept low, but isn't always the least possible, above all in a plan of hundreds of steps.
+
 ## How sure it is
 
 The proofs rest on two definitions: src/model.stet says what a step does, and src/wording.stet says what a line of text means. For the kernel's tables, `says` in src/mountinfo.stet and `is_snapshot_of` in src/tables.stet do that. The claims about a whole run are in src/main.stet, and those about reading its snapshot in src/snapshots.stet.
@@ -97,7 +110,8 @@ The proofs rest on two definitions: src/model.stet says what a step does, and sr
 - No shorter list of legal steps does, even one that ignores the feeds.
 - If the tables are accepted, each of their lines is listed once, in order, under a name of its own, with the propagation that its tags give. The feeds and the outside groups are those that the tags give.
 - No step takes away a feeder's last peer while a group that it feeds has one. A fed group that's still in your list keeps a peer that takes no step, and so does its feeder, unless that's outside.
-- A valid snapshot in the program's own format is accepted. An accepted snapshot of either kind is opened in the editor as it is, and every valid edit or prepared list gets a plan, unless the editor, a file or the output fails, or the run is interrupted. Reading the lists and the tables, planning and wording the steps can't crash, and planning always ends.
+- A valid snapshot in the program's own format is accepted. An accepted snapshot of either kind is opened in the editor as it is, and every valid edit or prepared list gets a plan, unless the editor, a file or the output fails, or the run is interrupted. Reading the lists and the tables, planning, gathering and wording the steps can't crash, and planning and gathering always end.
+- With `--by-table`, the steps are those of the plain plan, with none added or dropped, and all else here holds for their new order. Each stands under the label of its mount's file, and there's a heading just where the table changes. A new order is checked on every run, and if it failed you'd get the plain plan's order, with headings.
 - A list that's saved unchanged gets no steps, and nor does one with a mistake.
 - A step changes only the mount that it names, and never leaves a slave without a group.
 - A demoted mount receives from its former group, whose other peers all stay in it.
@@ -115,8 +129,9 @@ Each run also follows its own steps and checks their number before it prints the
 - That a list that got no plan is kept, or printed if it can't be saved. The tests end a run in each way, fail each disk call in turn, send signals at each stage and cut the power afterward. `kill -9` or a power cut can still lose the list between the editor's exit and the save that follows at once.
 - Which tables are refused and which accepted, which label a path gives, and which octal codes an odd point gets.
 - The comments in the list.
+- That `--by-table` does gather the steps, and in which order. On small tables, that's compared with a search of every legal order.
 - The messages, their line numbers, the question, and which failure gets which exit code.
 - The command line, and keeping the editor on the terminal.
-- Speed: 100,000 mounts take under a second, even if they're all in one stack or one chain of feeds.
+- Speed: 100,000 mounts take under a second, even if they're all in one stack or one chain of feeds. In 5,000 tables, `--by-table` adds 0.05 to 0.15 s to a run of about 0.2 s.
 
 The tests also compare plans with a full search on small tables, and read the printed lines back and follow them, using a model of their own.
