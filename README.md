@@ -103,31 +103,44 @@ If tables wait for each other, one of them gets **more than one heading**, and y
 
 ## How sure it is
 
-The proofs rest on two definitions: src/model.stet says what a step does, and src/wording.stet says what a line of text means. For the kernel's tables, `says` in src/mountinfo.stet and `is_snapshot_of` in src/tables.stet do that. The claims about a whole run are in src/main.stet, and those about reading its snapshot in src/snapshots.stet.
+The proofs rest on a few definitions:
+- what a step does, in src/model.stet
+- what a line of text means, in src/wording.stet, and which lists are valid, in src/listing.stet
+- what the kernel's tables mean, in src/mountinfo.stet (`says`) and src/tables.stet (`is_snapshot_of`).
 
-**Proved,** from the text of the snapshot or the tables, and the text that your editor saved last or your prepared list, to the text that's printed
+The claims about a whole run are in src/main.stet, and those about reading its snapshot in src/snapshots.stet. They go from the text that's read, or that your editor saved last, to the text that's printed.
+
+**Proved of a plan**
 - If a run ends with a plan, following the printed lines in order turns the snapshot into exactly what you saved.
 - No shorter list of legal steps does, even one that ignores the feeds.
-- If the tables are accepted, each of their lines is listed once, in order, under a name of its own, with the propagation that its tags give. The feeds and the outside groups are those that the tags give.
-- No step takes away a feeder's last peer while a group that it feeds has one. A fed group that's still in your list keeps a peer that takes no step, and so does its feeder, unless that's outside.
-- A valid snapshot in the program's own format is accepted. An accepted snapshot of either kind is opened in the editor as it is, and every valid edit or prepared list gets a plan, unless the editor, a file or the output fails, or the run is interrupted. Reading the lists and the tables, planning, gathering and wording the steps can't crash, and planning and gathering always end.
-- With `--by-table`, the steps are those of the plain plan, with none added or dropped, and all else here holds for their new order. Each stands under the label of its mount's file, and there's a heading just where the table changes. A new order is checked on every run, and if it failed you'd get the plain plan's order, with headings.
 - A list that's saved unchanged gets no steps, and nor does one with a mistake.
 - A step changes only the mount that it names, and never leaves a slave without a group.
-- A demoted mount receives from its former group, whose other peers all stay in it.
+- A demoted mount receives from its former group, and that step leaves the other peers in it.
 - At most one mount that you didn't edit takes a step, and it's a slave.
-- The program starts nothing but your editor, and removes no file but the temporary ones that it made. The compiler also checks that it opens no other file for writing, so it leaves the snapshot, the tables and a prepared list alone. With `--to`, it starts nothing and writes no file at all.
+- No step takes away a feeder's last peer while a group that it feeds has one.
+- A fed group that's still in your list keeps a peer that takes no step. So does its feeder, unless that's an outside group.
+- `--by-table` adds no step and drops none, and the rules above hold for its order too. That's because a new order is checked on every run. If it failed, you'd get the plain plan's order, with headings.
+- With `--by-table`, each step stands under the label of its mount's file, and there's a heading just where the table changes.
+
+**Proved of a run**
+- A valid snapshot in the program's own format is accepted.
+- If the kernel's tables are accepted, each of their mounts is listed once, in order, under a name of its own. Its propagation, the feeds and the outside groups are those that the tags give.
+- The editor opens with the snapshot as it is.
+- Every valid edit or prepared list gets a plan, unless the editor, a file or the output fails, or the run is interrupted.
+- Making sense of the lists and tables, planning, gathering and wording the steps can't crash. Planning and gathering always end.
+- The program starts nothing but your editor. It writes and removes only its own temporary files, so it leaves your snapshot, tables and prepared list alone. With `--to`, it starts nothing and writes no file at all.
 
 Each run also follows its own steps and checks their number before it prints them. Both checks are proved to pass.
 
 **Where the proofs stop**
 - They take Stet's standard library on trust, which reads the files, runs the editor and hands back what it saved. They suppose that memory doesn't run out.
 - They don't cover what the editor itself does or prints.
-- They're about the model. The tests read a live table, but nothing compares the steps with a real kernel.
+- They're about the model, and the mounts that you gave. So "legal" doesn't mean that a kernel would accept the step. The tests read a live table, but nothing compares the steps with a real kernel.
 
 **Only tested**
 - That a list that got no plan is kept, or printed if it can't be saved. The tests end a run in each way, fail each disk call in turn, send signals at each stage and cut the power afterward. `kill -9` or a power cut can still lose the list between the editor's exit and the save that follows at once.
-- Which tables are refused and which accepted, which label a path gives, and which octal codes an odd point gets.
+- Which of the kernel's tables are refused and which accepted.
+- That a name shows the right label and mount point, even an ordinary one. The proofs use the program's own code for turning a path into a label, and a point into part of a name.
 - The comments in the list.
 - That `--by-table` does gather the steps, and in which order. On small tables, that's compared with a search of every legal order.
 - The messages, their line numbers, the question, and which failure gets which exit code.
