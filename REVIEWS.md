@@ -36,7 +36,7 @@ It can be far worse. In an empty folder, with the same `m`:
 
 **Right:** 3 headings (B, C, A), as it prints for `B C A`, or for 250 groups. **Got:** 252.
 
-A host and 300 containers got 451 headings where 301 do. README.md does warn that the number "isn't always the least possible", but of tables that wait for each other, and in all three cases each table needs just one visit. Where some table does need two, 46 of the 30,000 small edits got one or two headings too many, as in 5 for a plan of 7 steps that needs 3.
+A host and 300 containers got 451 headings where 301 do. README.md does warn that the number "isn't always the least possible", but of tables that wait for each other, and in all three cases each table needs just one visit. Small plans miss the fewest too, though rarely: 46 of the 30,000 small edits got one or two headings too many, as in 5 for a plan of 7 steps that needs 3.
 
 ### Gaps for the owner to decide
 Each of these exits 0 with no warning, and breaks no written rule.
