@@ -703,3 +703,35 @@ test "the order of the tables gives way to a slave or a fed group" with scenario
       == CommandResult { stdout: "# box\nprivate box:/srv\n# host\nprivate host:/srv\n" }
   })
 }
+
+test "a group's last peer waits for its new one, even if the group has no slave" with scenarios {
+  host = """
+    21 1 8:2 / /a rw shared:5 - ext4 /dev/sda2 rw
+    22 1 8:2 / /b rw shared:6 - ext4 /dev/sda2 rw
+    """
+  with_tool(() => {
+    expect run_on_tables([("host", host)], "host:/a private\nhost:/b shared 5\n")
+      == CommandResult { stdout: "share host:/b 5\nprivate host:/a\n" }
+
+    write_file("snapshot", "a shared g\nb shared h\nc shared k\n")
+    expect run_with_list("a private\nb shared g\nc shared h\n")
+      == CommandResult { stdout: "share c h\nshare b g\nprivate a\n" }
+  })
+}
+
+test "two groups with no slaves swap their only peers with no extra step" with scenarios {
+  with_tool(() => {
+    write_file("snapshot", "a shared g\nb shared h\n")
+    expect run_with_list("a shared h\nb shared g\n")
+      == CommandResult { stdout: "share a h\nshare b g\n" }
+  })
+}
+
+test "the order of the tables gives way to a group that's to last" with scenarios {
+  box = "24 1 8:2 / /srv rw - ext4 /dev/sda2 rw\n"
+  list = "host:/srv private\nbox:/srv shared 5\n"
+  with_tool(() => {
+    expect run_on_tables([("host", host_srv), ("box", box)], list, "--by-table")
+      == CommandResult { stdout: "# box\nshare box:/srv 5\n# host\nprivate host:/srv\n" }
+  })
+}
