@@ -49,19 +49,33 @@ test "a second visit doesn't disturb the order of a table's steps" {
 
 fn table_of(step: Step) -> Text { step.mount[..1] }
 
-// Tries every legal order of the steps that are left, after the `visited` tables, in which no table
+fn visits_of(steps: [Step]) -> Text {
+  var visits = steps.map(table_of)
+  visits.dedup()
+  visits.join("")
+}
+
+type Change { start: State, goal: State, ties: Ties }
+
+fn Change.allows(self, steps: [Step]) -> Bool {
+  plain.after_all(@start, steps, @ties) == @goal and plain.keeps_groups(@start, steps, @goal, @ties)
+}
+
+// Tries every good order of the steps that are left, after those that are taken, in which no table
 // is visited twice. Returns the alphabetically first order of the tables that any of them has.
-fn first_single_visits(world: plain.World, left: [Step], visited: Str, ties: Ties) -> Text? {
-  if left.is_empty() { return visited }
+fn Change.first_single_visits(self, world: plain.World, taken: [Step], left: [Step]) -> Text? {
+  visited = visits_of(taken)
+  if left.is_empty() {
+    return if @allows(taken) { visited } else { none }
+  }
 
   var found = List<Text>()
   for at, step in left {
     is_same_visit = visited.ends_with(table_of(step))
     if not is_same_visit and left.any(other => visited.contains(table_of(other))) { continue }
     if left[..at].any(other => other.mount == step.mount) { continue }
-    next = world.after(step, ties) else continue
-    longer = if is_same_visit { "{visited}" } else { "{visited}{table_of(step)}" }
-    if first_single_visits(next, left[..at] + left[at + 1..], longer, ties) is some(visits) {
+    next = world.after(step, @ties) else continue
+    if @first_single_visits(next, taken + [step], left[..at] + left[at + 1..]) is some(visits) {
       found.push(visits)
     }
   }
@@ -76,22 +90,22 @@ test "for every edit of these tables, each is visited once and in the best order
     ("A:a=g A:b<g B:c=g B:d<h C:e=h", ""),
     ("A:a=g B:b=g B:c<h C:d<g C:e=h", ""),
     ("A:a=g A:b<h B:c=h C:d<h C:e=g", "h<g"),
+    ("A:a=g A:b B:c=h B:d C:e", ""),
   )
   (start, ties) = (state_of(text), ties_of(tied))
   for goal in plain.every_state(start.keys(), ["g", "h"], ties) {
     if not plain.respects_feeds(start, goal, ties) { continue }
     steps = planner.plan(start, goal, ties)
     reordered = gather(start, steps, goal, ties)
-    expect plain.after_all(start, reordered, ties) == goal
+    change = Change { start, goal, ties }
+    expect change.allows(reordered)
     expect reordered.map(step => "{step}").sorted() == steps.map(step => "{step}").sorted()
 
     sorted = steps.sorted_by(table_of)
-    expect reordered == sorted or plain.after_all(start, sorted, ties) != goal
+    expect reordered == sorted or not change.allows(sorted)
 
-    var visits = reordered.map(table_of)
-    visits.dedup()
-    if first_single_visits(plain.World.of(start, ties), steps, "", ties) is some(best) {
-      expect visits.join("") == best
+    if change.first_single_visits(plain.World.of(start, ties), [], steps) is some(best) {
+      expect visits_of(reordered) == best
     }
   }
 }

@@ -103,6 +103,7 @@ spec fn is_best_way(snapshot: Snapshot, steps: [Step], goal: State) -> Bool {
     and model.takes_at_least(snapshot.state, goal, steps.size, snapshot.ties)
     and model.spares_bystanders(snapshot.state, goal, steps)
     and model.preserves_feeds(snapshot.state, goal, steps, snapshot.ties)
+    and model.keeps_groups(snapshot.state, goal, steps, snapshot.ties)
 }
 
 fn run(source: Source, by_table: Bool) -> u8 {

@@ -115,6 +115,59 @@ pub spec fn has_resting_peer(start: State, steps: [Step], group: Text, ties: Tie
   }
 }
 
+// True if no step empties a group that's to last, unless the group is in a ring.
+pub spec fn keeps_groups(start: State, goal: State, steps: [Step], ties: Ties) -> Bool {
+  every group: Text {
+    if is_lasting(start, goal, group) {
+      is_in_ring(start, goal, group) or always_has_peer(SpecMap.of(start), steps, group, ties)
+    }
+  }
+}
+
+// True if the group has a peer in both states.
+pub spec fn is_lasting(start: State, goal: State, group: Text) -> Bool {
+  (any peer: Text { start.get(peer) == :shared(group) })
+    and any peer: Text { goal.get(peer) == :shared(group) }
+}
+
+// True if the group has a peer at the start, and after each of the steps.
+pub spec fn always_has_peer(start: SpecState, steps: [Step], group: Text, ties: Ties) -> Bool {
+  has_peer(state_after(start, steps), group, ties)
+    and (steps.is_empty() or always_has_peer(start, steps[..steps.size - 1], group, ties))
+}
+
+pub spec fn state_after(start: SpecState, steps: [Step]) -> SpecState {
+  step = steps.last() else return start
+  before = state_after(start, steps[..steps.size - 1])
+  current = before.get(step.mount) else return before
+  before.with_entry(step.mount, outcome(current, step.action) else current)
+}
+
+pub spec fn is_in_ring(start: State, goal: State, group: Text) -> Bool {
+  any groups: Set<Text> { groups.has(group) and trade_only_peers(start, goal, groups) }
+}
+
+// True if these groups last and have one peer each, and every mount that's to be in one of them is
+// the peer of another, or a slave that stays. Whichever of them moves first then empties its group.
+pub spec fn trade_only_peers(start: State, goal: State, groups: Set<Text>) -> Bool {
+  have_one_peer = every a: Text, b: Text {
+    if start.get(a) is some(:shared(group)) and groups.has(group) {
+      a == b or start.get(b) != :shared(group)
+    }
+  }
+
+  get_no_other_mount = every mount: Text {
+    if goal.get(mount) is some(:shared(group) | :slave(group)) and groups.has(group) {
+      (start.get(mount) is some(:shared(from)) and from != group and groups.has(from))
+        or (start.get(mount) == :slave(group) and goal.get(mount) == :slave(group))
+    }
+  }
+
+  have_one_peer
+    and get_no_other_mount
+    and every group: Text { not groups.has(group) or is_lasting(start, goal, group) }
+}
+
 // True if no list of legal steps from `start` to `goal` is shorter than `count`. That includes the
 // lists that ignore feeds, and so any that reuse a group's name after its feed has ended.
 pub spec fn takes_at_least(start: State, goal: State, count: Int, ties: Ties) -> Bool {

@@ -125,6 +125,47 @@ pub fn after_all(start: State, steps: [Step], ties: Ties = Ties.empty()) -> Stat
   if world == World.of(world.state, ties) { world.state } else { none }
 }
 
+// Returns the groups that have a peer in the start and in the goal, but not after every step.
+pub fn emptied(start: State, steps: [Step], goal: State, ties: Ties) -> Set<Text> {
+  lasting = start
+    .filter_map((_, was) => if was is :shared(group) { copy group } else { none })
+    .filter(group => has_peer(goal, group, ties))
+  var state = copy start, found = Set<Text>()
+  for step in steps {
+    state = after(state, step, ties) else panic("{step} isn't legal")
+    found.extend(lasting.filter(group => not has_peer(state, group, ties)))
+  }
+
+  found
+}
+
+// Follows each group's only peer to its new group, and returns the groups if that leads back to the
+// first, and no other mount is going to join them.
+fn ring_from(first: Text, start: State, goal: State) -> List<Text>? {
+  var ring = List<Text>(), group = copy first
+  while not ring.has(group) {
+    peers = start.keys().filter(mount => start[mount] == :shared(group))
+    joiners = start.count((mount, was) => goal[mount] != was and goal[mount].group() == group)
+    if peers.size != 1 or joiners != 1 { return none }
+    :shared(next) = goal[peers[0]] else return none
+    ring.push(group)
+    group = next
+  }
+
+  if group == first { ring } else { none }
+}
+
+// True if the steps empty no group that's to last, but for one in each ring. A ring whose groups
+// all keep a slave takes its extra step anyway, so it's no exception.
+pub fn keeps_groups(start: State, steps: [Step], goal: State, ties: Ties) -> Bool {
+  found = emptied(start, steps, goal, ties)
+  found.all(group => {
+    ring = ring_from(group, start, goal) else return false
+    ring.count(each => found.has(each)) == 1
+      and not ring.all(each => goal.values().has(:slave(each)))
+  })
+}
+
 // Returns the fewest steps to each state that can be reached, by a breadth-first search that keeps
 // track of the feeds. A state goes by its mounts' propagation, in order.
 pub fn distances_with_feeds(

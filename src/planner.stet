@@ -12,6 +12,7 @@ pub fn plan(start: State, goal: State, ties: Ties) -> List<Step> {
   claim model.leads_to(SpecMap.of(start), result, SpecMap.of(goal), ties)
   claim model.takes_at_least(start, goal, result.size, ties)
   claim model.preserves_feeds(start, goal, result, ties)
+  claim model.keeps_groups(start, goal, result, ties)
   claim if start == goal { result.is_empty() }
   claim model.spares_bystanders(start, goal, result)
   claim every step in result { model.has_known_names(step, goal) }

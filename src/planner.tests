@@ -95,6 +95,7 @@ fn expect_shortest(mount_names: [Text], groups: [Text], ties: Ties, starts: fn(S
       steps = plan(start, goal, ties)
       expect plain.after_all(start, steps, ties) == goal
       expect steps.size == distances[to]
+      expect plain.keeps_groups(start, steps, goal, ties)
       expect_bystanders_left_alone(start, goal, steps)
     }
   }
@@ -118,6 +119,26 @@ test "so is every plan for four mounts if one of the groups is outside" {
   expect_shortest(["a", "b", "c", "d"], ["g", "o"], ties_of("o"), _ => true)
 }
 
+// This knows nothing of rings. It searches the states in which the group has a peer.
+test "a group that's to last is only emptied if no plan that keeps it is as short" {
+  set_time_limit(120s)
+  start = state_of("a=g b=h c=i {each("d", "d=g", "d<g")} {each("e", "e=h", "e<h")}")
+  states = plain.every_state(start.keys(), ["g", "h", "i"])
+  neighbors = plain.neighbors(states, plain.every_step(start.keys(), ["g", "h", "i"]))
+  from = states.find(start) else panic("the start isn't among the states")
+  keeping = Map.of(["g", "h", "i"], group => {
+    has_peer = states.map(state => state.values().has(:shared(group)))
+    ("{group}", plain.distances(neighbors.map(all => all.filter(next => has_peer[next])), from))
+  })
+
+  for to, goal in states {
+    steps = plan(start, goal, Ties.empty())
+    for group in plain.emptied(start, steps, goal, Ties.empty()) {
+      expect keeping[group][to] > steps.size
+    }
+  }
+}
+
 // Compares the plan for each edit that respects the feeds with a search of all lists of steps.
 fn expect_shortest_with_feeds(start: State, groups: [Text], ties: Ties) {
   distances = plain.distances_with_feeds(start, plain.every_step(start.keys(), groups), ties)
@@ -126,6 +147,7 @@ fn expect_shortest_with_feeds(start: State, groups: [Text], ties: Ties) {
     steps = plan(start, goal, ties)
     expect plain.after_all(start, steps, ties) == goal
     expect steps.size == distances[goal.values()]
+    expect plain.keeps_groups(start, steps, goal, ties)
     expect_bystanders_left_alone(start, goal, steps)
   }
 }
@@ -146,6 +168,7 @@ fn expect_good_plan(start: State, goal: State, ties: Ties = Ties.empty()) {
   steps = plan(start, goal, ties)
   expect plain.steps_of(listing.format_steps(steps)) == steps
   expect plain.after_all(start, steps, ties) == goal
+  expect plain.keeps_groups(start, steps, goal, ties)
   expect_bystanders_left_alone(start, goal, steps)
 }
 
