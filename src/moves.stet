@@ -1,8 +1,9 @@
 // Works out which mounts have to move, and which groups hold their peers back.
 //
 // A mount that changes first *moves*: it becomes private, or a peer in the group that it's to share
-// with or receive from. A group is *held* if all its peers move and one of its slaves doesn't,
-// since its last peer can't leave until a *replacement* has come. An outside group is never held.
+// with or receive from. A group is *held* if all its peers move, and either one of its slaves
+// doesn't or it's among the `lasting` groups, since its last peer can't leave until a *replacement*
+// has come. An outside group is never held.
 import ./model { Action, Propagation, State }
 import ./ties { Ties }
 
@@ -10,6 +11,7 @@ pub type Moves {
   pub readonly start: read State,
   pub readonly goal: read State,
   pub readonly ties: read Ties,
+  pub readonly lasting: read Set<Text>,
   // These go by the group's name.
   pub readonly kept_slaves: Map<Text, Text>,
   pub readonly replacements: Map<Text, Text>,
@@ -18,16 +20,19 @@ pub type Moves {
   claim model.is_sound(SpecMap.of(@start), @ties), model.is_sound(SpecMap.of(@goal), @ties)
   claim model.have_same_mounts(@start, @goal), model.respects_feeds(@start, @goal, @ties)
   claim every group: Text {
+    not @lasting.has(group) or model.is_lasting(@start, @goal, group)
+  }
+  claim every group: Text {
     if @kept_slaves.get(group) is some(slave) { is_kept_slave(@start, @goal, slave, group) }
   }
   claim every group: Text {
     if @replacements.get(group) is some(mount) { move_of(@start, @goal, mount) == :share(group) }
   }
 
-  // A held group has a kept slave and a replacement, and lists all its peers, which all move.
+  // A held group has a replacement, and lists all its peers, which all move.
   claim every group: Text {
     if @held_peers.get(group) is some(peers) {
-      @kept_slaves.has(group)
+      model.is_lasting(@start, @goal, group)
         and not @ties.feeders.has(group)
         and not @ties.outside.has(group)
         and @replacements.has(group)
@@ -41,19 +46,30 @@ pub type Moves {
     }
   }
 
-  // Any other group that keeps a slave keeps a peer too.
   claim every slave: Text {
     if @start.get(slave) is some(:slave(group)) and is_kept_slave(@start, @goal, slave, group) {
+      @kept_slaves.has(group)
+    }
+  }
+
+  // Any other group that keeps a slave, or is to last, keeps a peer.
+  claim every group: Text {
+    if @kept_slaves.has(group) or @lasting.has(group) {
       @held_peers.has(group)
         or @ties.outside.has(group)
         or any peer: Text { is_kept_peer(@start, @goal, peer, group) }
     }
   }
 
-pub fn Moves.of(start: State, goal: State, ties: Ties) -> Moves {
+pub fn Moves.of(start: State, goal: State, ties: Ties, lasting: Set<Text>) -> Moves {
   proved require model.is_sound(SpecMap.of(start), ties), model.is_sound(SpecMap.of(goal), ties)
   proved require model.have_same_mounts(start, goal), model.respects_feeds(start, goal, ties)
+  proved require every group: Text {
+    not lasting.has(group) or model.is_lasting(start, goal, group)
+  }
+
   claim identical(result.start, start), identical(result.goal, goal), identical(result.ties, ties)
+  claim identical(result.lasting, lasting)
 
   var kept_peers = Map<Text, Text>(), kept_slaves = Map<Text, Text>()
   var replacements = Map<Text, Text>()
@@ -93,7 +109,7 @@ pub fn Moves.of(start: State, goal: State, ties: Ties) -> Moves {
   for mount, current in start {
     invariant every group: Text {
       if held_peers.get(group) is some(peers) {
-        kept_slaves.has(group)
+        (kept_slaves.has(group) or lasting.has(group))
           and not kept_peers.has(group)
           and not ties.outside.has(group)
           and are_peers(start, group, peers)
@@ -103,21 +119,23 @@ pub fn Moves.of(start: State, goal: State, ties: Ties) -> Moves {
 
     invariant every done: Text {
       if not _rest.has(done) and start.get(done) is some(:shared(group)) {
-        if kept_slaves.has(group) and not kept_peers.has(group) and not ties.outside.has(group) {
+        if (kept_slaves.has(group) or lasting.has(group))
+            and not kept_peers.has(group)
+            and not ties.outside.has(group) {
           held_peers.get(group) is some(peers) and peers.has(done)
         }
       }
     }
 
     if current is :shared(group)
-        and kept_slaves.has(group)
+        and (kept_slaves.has(group) or lasting.has(group))
         and not kept_peers.has(group)
         and not ties.outside.has(group) {
       held_peers.get_or_insert(group, []).push(mount)
     }
   }
 
-  Moves { start, goal, ties, kept_slaves, replacements, held_peers }
+  Moves { start, goal, ties, lasting, kept_slaves, replacements, held_peers }
 }
 
 // Returns none if the mount is already as it should be, or only has to be demoted.

@@ -1,8 +1,9 @@
 // Checks the schedule's steps before anyone sees them.
 import ./bound
+import ./lasting { Lasting }
 import ./model { State, Step }
 import ./mounts
-import ./schedule
+import ./schedule { Proposal }
 import ./ties { Ties }
 
 // Returns the shortest list of legal steps that turns `start` into `goal`.
@@ -20,14 +21,38 @@ pub fn plan(start: State, goal: State, ties: Ties) -> List<Step> {
   claim terminates
 
   if start == goal { return [] }
-  schedule.Proposal { steps, rings } = schedule.propose(start, goal, ties)
+
+  // Holding a group's peers back moves other steps too, so that's only done if it has to be.
+  var lasting = Lasting.of(start, goal)
+  (draft, emptied) = checked_proposal(start, goal, ties, Set())
+  if lasting.may_empty(emptied) { return draft.steps }
+
+  (careful, _) = checked_proposal(start, goal, ties, lasting.groups)
+  lasting.set_rings(careful.open_rings)
+  if lasting.may_empty(emptied) { draft.steps } else { careful.steps }
+}
+
+// Also returns the groups that the steps empty.
+fn checked_proposal(
+  start: State,
+  goal: State,
+  ties: Ties,
+  lasting: Set<Text>,
+) -> (Proposal, Set<Text>) {
+  proved require model.is_sound(SpecMap.of(start), ties), model.is_sound(SpecMap.of(goal), ties)
+  proved require model.have_same_mounts(start, goal), model.respects_feeds(start, goal, ties)
+  proved require every group: Text {
+    not lasting.has(group) or model.is_lasting(start, goal, group)
+  }
+
+  proposal = schedule.propose(start, goal, ties, lasting)
 
   // These are proved to pass. They stay, since tests and development builds don't wait for a proof.
-  is_exact = mounts.reaches(start, steps, goal, ties)
-  is_shortest = bound.fewest_steps(start, goal, rings, ties) == steps.size
-  prove is_exact, is_shortest
-  if not is_exact { panic("the steps don't give the desired state") }
+  followed = mounts.follow(start, proposal.steps, goal, ties)
+  is_shortest = bound.fewest_steps(start, goal, proposal.rings, ties) == proposal.steps.size
+  prove followed is not none, is_shortest
+  emptied = followed else panic("the steps don't give the desired state")
   if not is_shortest { panic("the steps may not be the fewest") }
 
-  steps
+  (proposal, emptied)
 }

@@ -57,6 +57,24 @@ test "one stand-in visits every ring" {
     == "share u g, share a h, share b g, share u i, share c j, share d i, slave u"
 }
 
+test "a last peer that needn't wait for its new one keeps its place" {
+  expect steps_between("a=g x y", "a x=g y=k") == "share x g, share y k, private a"
+}
+
+test "a group with no slaves also sends first the peer that frees its cycle" {
+  expect steps_between("a=g b=g c=h", "a b=h c=g") == "share b h, share c g, private a"
+}
+
+test "a ring is turned with just one group empty, which has no slave" {
+  expect steps_between("a=g b=h c=i", "a=i b=g c=h") == "share a i, share c h, share b g"
+  expect steps_between("a=g s<g b=h", "a=h s<g b=g") == "share b g, share a h"
+}
+
+test "a group isn't empty while its new peer stands in for a ring" {
+  expect steps_between("a=g s<g b=h t<h x=k y=l", "a=h s<g b=g t<h x y=k")
+    == "share y k, share x g, share a h, share b g, private x"
+}
+
 test "mounts join, receive from and leave an outside group freely" {
   ties = ties_of("o")
   expect steps_between("a s<o", "a<o s<o", ties) == "share a o, slave a"
@@ -119,23 +137,26 @@ test "so is every plan for four mounts if one of the groups is outside" {
   expect_shortest(["a", "b", "c", "d"], ["g", "o"], ties_of("o"), _ => true)
 }
 
-// This knows nothing of rings. It searches the states in which the group has a peer.
-test "a group that's to last is only emptied if no plan that keeps it is as short" {
+// This knows nothing of rings. It searches the states in which all the lasting groups have a peer.
+test "a group that's to last is only emptied if no plan that keeps them all is as short" {
   set_time_limit(120s)
   start = state_of("a=g b=h c=i {each("d", "d=g", "d<g")} {each("e", "e=h", "e<h")}")
-  states = plain.every_state(start.keys(), ["g", "h", "i"])
-  neighbors = plain.neighbors(states, plain.every_step(start.keys(), ["g", "h", "i"]))
+  groups: List<Text> = ["g", "h", "i"]
+  states = plain.every_state(start.keys(), groups)
+  neighbors = plain.neighbors(states, plain.every_step(start.keys(), groups))
   from = states.find(start) else panic("the start isn't among the states")
-  keeping = Map.of(["g", "h", "i"], group => {
-    has_peer = states.map(state => state.values().has(:shared(group)))
-    ("{group}", plain.distances(neighbors.map(all => all.filter(next => has_peer[next])), from))
-  })
-
+  var searches = Map<List<Text>, Map<Int, Int>>()
   for to, goal in states {
     steps = plan(start, goal, Ties.empty())
-    for group in plain.emptied(start, steps, goal, Ties.empty()) {
-      expect keeping[group][to] > steps.size
+    if plain.emptied(start, steps, goal, Ties.empty()).is_empty() { continue }
+    kept = groups.filter(group => goal.values().has(:shared(group)))
+    if not searches.has(kept) {
+      is_good = states.map(state => kept.all(group => state.values().has(:shared(group))))
+      searches[kept] =
+        plain.distances(neighbors.map(all => all.filter(next => is_good[next])), from)
     }
+
+    expect searches[kept][to] > steps.size
   }
 }
 

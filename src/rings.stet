@@ -3,11 +3,12 @@
 // A *ring* is a cycle in which every group has just one peer, and that no other mount is going to
 // join.
 import ./bound { RingGroup, Rings }
+import ./model
 import ./moves { Moves, move_of, passes_along }
 
 // Returns each ring's trail, and the same rings as bound.stet takes them.
 pub fn find_rings(moves: Moves, waiting: Set<Text>) -> (List<List<Text>>, Rings) {
-  proved require are_all_in_rings(moves, waiting)
+  proved require are_all_in_rings(moves, waiting), all_keep_slaves(moves, waiting)
   claim are_rings(moves, result.0, waiting), covers(result.0, waiting)
   claim result.1.are_real(moves.start, moves.goal, moves.ties),
     result.1.intact.size == result.0.size
@@ -40,6 +41,7 @@ pub fn find_rings(moves: Moves, waiting: Set<Text>) -> (List<List<Text>>, Rings)
 fn add_ring(edit rings: Rings, moves: Moves, trail: [Text], waiting: ProofOnly<Set<Text>>) {
   proved require are_all_in_rings(moves, waiting), describes(moves, rings, waiting)
   proved require is_ring(moves, trail, waiting), not rings.groups.has(trail[0])
+  proved require all_keep_slaves(moves, waiting)
   claim describes(moves, rings, waiting), rings.intact.size == (old rings).intact.size + 1
   claim every group: Text {
     rings.groups.has(group) == ((old rings).groups.has(group) or trail.has(group))
@@ -91,6 +93,18 @@ pub spec fn are_all_in_rings(moves: Moves, waiting: Set<Text>) -> Bool {
         moves.start.get(mount) is some(:shared(from)) and waiting.has(from)
       }
     }
+}
+
+pub spec fn all_keep_slaves(moves: Moves, waiting: Set<Text>) -> Bool {
+  every group: Text { not waiting.has(group) or moves.kept_slaves.has(group) }
+}
+
+pub proof fn are_in_rings(moves: Moves, waiting: Set<Text>) {
+  require are_all_in_rings(moves, waiting)
+  claim model.trade_only_peers(moves.start, moves.goal, waiting)
+  claim every group: Text {
+    not waiting.has(group) or model.is_in_ring(moves.start, moves.goal, group)
+  }
 }
 
 pub spec fn only_rings_move(moves: Moves, waiting: Set<Text>) -> Bool {

@@ -2,19 +2,27 @@
 import ./model { Propagation, SpecState, State, Step }
 import ./ties { Ties }
 
-// `state` is where the steps have got to.
+// `state` is where the steps have got to. No step may empty one of the `kept` groups.
 pub type Route {
   pub readonly steps: List<Step>,
   pub readonly start: ProofOnly<SpecState>,
   pub readonly state: ProofOnly<SpecState>,
   pub readonly ties: ProofOnly<Ties>,
+  pub readonly kept: ProofOnly<Set<Text>>,
 }
   claim model.is_sound(@start, @ties), identical(end_of(@start, @steps, @ties), some(@state))
   claim model.is_sound(@state, @ties), not @steps.is_empty() or identical(@state, @start)
+  claim every group: Text {
+    not @kept.has(group) or model.always_has_peer(@start, @steps, group, @ties)
+  }
 
-pub fn Route.new(start: State, ties: Ties) -> Route {
+pub fn Route.new(start: State, ties: Ties, kept: Set<Text>) -> Route {
   proved require model.is_sound(SpecMap.of(start), ties)
-  claim result.steps.is_empty(), identical(result.ties, ties)
+  proved require every group: Text {
+    not kept.has(group) or model.has_peer(SpecMap.of(start), group, ties)
+  }
+
+  claim result.steps.is_empty(), identical(result.ties, ties), identical(result.kept, kept)
   claim identical(result.start, SpecMap.of(start)), identical(result.state, SpecMap.of(start))
 
   Route {
@@ -22,17 +30,36 @@ pub fn Route.new(start: State, ties: Ties) -> Route {
     start: proof_only(SpecMap.of(start)),
     state: proof_only(SpecMap.of(start)),
     ties: proof_only(ties),
+    kept: proof_only(kept),
   }
 }
 
-// True if no slave or fed group, the mount itself aside, has only this mount to receive from.
-pub spec fn can_leave(state: SpecState, mount: Text, ties: Ties) -> Bool {
-  if state.get(mount) is some(:shared(group)) {
-    has_other_peer(state, group, mount, ties)
-      or every other: Text { not receives_from(state.get(other), group, ties) }
+// Lets later steps empty the group.
+pub fn Route.give_up(edit self, group: Text) {
+  claim identical(self, Route { ..old self, kept: @kept })
+  claim every each: Text { @kept.has(each) == ((old @kept).has(each) and each != group) }
+
+  @kept = proof_only(without(@kept, group))
+}
+
+spec fn without(groups: Set<Text>, group: Text) -> Set<Text> {
+  var rest = groups
+  _ = rest.swap_remove(group)
+  rest
+}
+
+// True if the mount isn't the last peer of a group that's kept, or that anything receives from.
+pub spec fn Route.can_leave(self, mount: Text) -> Bool {
+  if @state.get(mount) is some(:shared(group)) {
+    has_other_peer(@state, group, mount, @ties)
+      or (not @kept.has(group) and has_no_receivers(@state, group, @ties))
   } else {
     true
   }
+}
+
+pub spec fn has_no_receivers(state: SpecState, group: Text, ties: Ties) -> Bool {
+  every mount: Text { not receives_from(state.get(mount), group, ties) }
 }
 
 pub spec fn receives_from(propagation: Propagation?, group: Text, ties: Ties) -> Bool {
@@ -50,10 +77,10 @@ pub spec fn outcome(state: SpecState, step: Step) -> Propagation? {
 }
 
 // True if the step is legal, and changes its mount.
-pub spec fn can_take(state: SpecState, step: Step, ties: Ties) -> Bool {
-  next = outcome(state, step) else return false
-  next != state.get(step.mount) and can_leave(state, step.mount, ties) and every group: Text {
-    if receives_from(next, group, ties) { has_other_peer(state, group, step.mount, ties) }
+pub spec fn Route.can_take(self, step: Step) -> Bool {
+  next = outcome(@state, step) else return false
+  next != @state.get(step.mount) and @can_leave(step.mount) and every group: Text {
+    if receives_from(next, group, @ties) { has_other_peer(@state, group, step.mount, @ties) }
   }
 }
 
@@ -65,9 +92,10 @@ pub spec fn differs_by(before: SpecState, step: Step, after: SpecState) -> Bool 
 }
 
 pub fn Route.push(edit self, step: Step) {
-  proved require can_take(@state, step, @ties)
+  proved require @can_take(step)
   claim @steps == old @steps + [step], identical(@start, old @start), identical(@ties, old @ties)
   claim differs_by(old @state, step, @state), identical(@previous_state(), old @state)
+  claim identical(@kept, old @kept)
 
   @state = proof_only(@state.with_entry(step.mount, outcome(@state, step) else :private))
   @steps.push(step)
@@ -81,10 +109,11 @@ pub spec fn Route.previous_state(self) -> SpecState {
 // Takes back the last step.
 pub fn Route.pop(edit self) -> Step? {
   claim result == (old @steps).last(), identical(@start, old @start), identical(@ties, old @ties)
+  claim identical(@kept, old @kept)
   claim if result is some(step) {
     identical(@state, (old self).previous_state())
       and @steps + [step] == old @steps
-      and can_take(@state, step, @ties)
+      and @can_take(step)
       and differs_by(@state, step, old @state)
   } else {
     identical(self, old self)
@@ -106,6 +135,7 @@ pub proof fn leads_to(route: Route, goal: SpecState) {
 // Returns the state after the steps, or none if one of them is illegal or changes nothing.
 spec fn end_of(start: SpecState, steps: [Step], ties: Ties) -> SpecState? {
   claim if model.is_sound(start, ties) and result is some(end) { model.is_sound(end, ties) }
+  claim if result is some(end) { identical(end, model.state_after(start, steps)) }
 
   step = steps.last() else return start
   before = try end_of(start, steps[..steps.size - 1], ties)

@@ -1,7 +1,7 @@
 import ./plain { state_of }
 
 test "the last step can be taken back" {
-  var route = Route.new(state_of("a"), Ties.empty())
+  var route = Route.new(state_of("a"), Ties.empty(), Set())
   expect route.pop() is none
   join = Step { mount: "a", action: :share("g") }
   leave = Step { mount: "a", action: :private }

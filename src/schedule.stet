@@ -5,8 +5,8 @@
 import ./bound { Rings }
 import ./model { Action, Propagation, State, Step }
 import ./moves { Moves, FreePeer, move, move_of, passes_along }
-import ./rings { are_rings, covers, find_rings, only_rings_move }
-import ./route { Route, can_leave, has_other_peer }
+import ./rings { all_keep_slaves, are_all_in_rings, are_rings, covers, find_rings, only_rings_move }
+import ./route { Route, has_no_receivers, has_other_peer }
 import ./ties { Ties }
 
 type Schedule {
@@ -17,22 +17,38 @@ type Schedule {
 }
 
 // `rings` is the reason why there are more steps than the mounts would each need alone.
-pub data Proposal { steps: List<Step>, rings: Rings }
+// `open_rings` cost no step, and are as lasting.stet has them.
+pub data Proposal { steps: List<Step>, rings: Rings, open_rings: Map<Text, Text> }
 
-pub fn propose(start: State, goal: State, ties: Ties) -> Proposal {
+// Only the first group of an open ring is ever emptied, of those in `lasting`.
+pub fn propose(start: State, goal: State, ties: Ties, lasting: Set<Text>) -> Proposal {
   proved require model.is_sound(SpecMap.of(start), ties), model.is_sound(SpecMap.of(goal), ties)
   proved require model.have_same_mounts(start, goal), model.respects_feeds(start, goal, ties)
+  proved require every group: Text {
+    not lasting.has(group) or model.is_lasting(start, goal, group)
+  }
+
   claim model.leads_to(SpecMap.of(start), result.steps, SpecMap.of(goal), ties)
   claim result.rings.are_real(start, goal, ties)
   claim result.steps.size == bound.steps_left(SpecMap.of(start), SpecMap.of(goal), result.rings)
   claim model.takes_at_least(start, goal, result.steps.size, ties)
   claim model.spares_bystanders(start, goal, result.steps)
   claim every step in result.steps { model.has_known_names(step, goal) }
+  claim every group: Text {
+    not result.open_rings.has(group) or model.is_in_ring(start, goal, group)
+  }
 
-  moves = Moves.of(start, goal, ties)
+  claim every group: Text {
+    if lasting.has(group) and not result.open_rings.has(group) {
+      model.always_has_peer(SpecMap.of(start), result.steps, group, ties)
+    }
+  }
+
+  moves = Moves.of(start, goal, ties, lasting)
   var schedule = Schedule.new(moves)
   schedule.send_free_mounts(moves)
   schedule.send_spare_peers(moves)
+  open_rings = schedule.turn_open_rings(moves)
   (trails, evidence) = find_rings(moves, schedule.waiting)
   prove schedule.route.steps.is_empty() == only_rings_move(moves, schedule.waiting)
   schedule.break_rings(moves, trails)
@@ -40,12 +56,13 @@ pub fn propose(start: State, goal: State, ties: Ties) -> Proposal {
   proof bound.is_lower_bound(start, goal, evidence, ties)
   proof own_steps_add_up(moves)
   proof route.leads_to(schedule.route, SpecMap.of(goal))
-  Proposal { steps: schedule.route.steps, rings: evidence }
+  Proposal { steps: schedule.route.steps, rings: evidence, open_rings }
 }
 
 fn Schedule.new(moves: Moves) -> Schedule {
   claim result.is_valid(moves), result.holds_back_peers(moves), result.stand_in is none
   claim result.route.steps.is_empty(), result.pending.size == move_count(moves)
+  claim identical(result.route.kept, moves.lasting)
 
   var pending = Map<Text, Action>()
   for mount, current in moves.start {
@@ -58,7 +75,7 @@ fn Schedule.new(moves: Moves) -> Schedule {
   }
 
   Schedule {
-    route: Route.new(moves.start, moves.ties),
+    route: Route.new(moves.start, moves.ties, moves.lasting),
     pending,
     waiting: Set.of(moves.held_peers.keys()),
   }
@@ -67,7 +84,7 @@ fn Schedule.new(moves: Moves) -> Schedule {
 // Makes the mount's move, if it's pending, and then all that were waiting for it, directly or not.
 fn Schedule.send(edit self, moves: Moves, first: Text) {
   proved require @is_valid(moves), @holds_back_peers(moves)
-  proved require not @pending.has(first) or can_leave(@route.state, first, moves.ties)
+  proved require not @pending.has(first) or @route.can_leave(first)
   claim @is_valid(moves), @follows(old self), not @pending.has(first)
   claim every mount: Text {
     if moves.start.get(mount) is some(:shared(group)) and moves.held_peers.has(group) {
@@ -169,16 +186,60 @@ fn Schedule.send_spare_peers(edit self, moves: Moves) {
   }
 }
 
+// Only rings are left by now. A group that keeps no slave lets its peer go first, and is empty
+// until its ring has turned. Returns each group of those rings, with the one that went first.
+fn Schedule.turn_open_rings(edit self, moves: Moves) -> Map<Text, Text> {
+  proved require @is_stuck(moves), @stand_in is none, are_all_in_rings(moves, @waiting)
+  claim @is_stuck(moves), @stand_in is none, are_all_in_rings(moves, @waiting)
+  claim all_keep_slaves(moves, @waiting)
+  claim @route.steps.size + @pending.size == old @route.steps.size + old @pending.size
+  claim every group: Text {
+    not result.has(group) or model.is_in_ring(moves.start, moves.goal, group)
+  }
+
+  claim every group: Text {
+    @route.kept.has(group) or result.has(group) or not (old @route).kept.has(group)
+  }
+
+  proof rings.are_in_rings(moves, @waiting)
+  var turned = Map<Text, Text>()
+  for first, _ in moves.held_peers {
+    invariant @is_stuck(moves), @stand_in is none
+    invariant @route.steps.size + @pending.size == old @route.steps.size + old @pending.size
+    invariant every group: Text {
+      if @waiting.has(group) or turned.has(group) { (old @waiting).has(group) }
+    }
+
+    invariant every group: Text {
+      if @waiting.has(group) { _rest.has(group) or moves.kept_slaves.has(group) }
+    }
+
+    invariant every group: Text {
+      @route.kept.has(group) or turned.has(group) or not (old @route).kept.has(group)
+    }
+
+    if not @waiting.has(first) or moves.kept_slaves.has(first) { continue }
+    ring = moves.trail_from(first, proof_only(@waiting))
+    @route.give_up(first)
+    prove has_no_receivers(@route.state, first, moves.ties)
+    @free_trail(moves, ring)
+    spec earlier = turned
+    for done, group in ring {
+      invariant every each: Text {
+        turned.has(each) == (earlier.has(each) or ring[..done].has(each))
+      }
+
+      turned[group] = first
+    }
+  }
+
+  turned
+}
+
 fn Schedule.free_trail(edit self, moves: Moves, trail: [Text]) {
   proved require @is_stuck(moves), moves.is_trail(trail)
   proved require moves.source(trail[trail.size - 1]) is some(closing)
-    and (not @waiting.has(closing)
-      or has_other_peer(
-        @route.state,
-        closing,
-        moves.replacements[trail[trail.size - 1]],
-        moves.ties,
-      ))
+    and (not @waiting.has(closing) or @route.can_leave(moves.replacements[trail[trail.size - 1]]))
   claim @is_stuck(moves), @follows(old self)
   claim every group in trail { not @waiting.has(group) }
 
@@ -192,7 +253,8 @@ fn Schedule.free_trail(edit self, moves: Moves, trail: [Text]) {
 fn Schedule.break_rings(edit self, moves: Moves, trails: [List<Text>]) {
   proved require @is_stuck(moves), @stand_in is none
   proved require are_rings(moves, trails, @waiting), covers(trails, @waiting)
-  claim @is_valid(moves)
+  proved require all_keep_slaves(moves, @waiting)
+  claim @is_valid(moves), identical(@route.kept, (old @route).kept)
   claim if @stand_in is some(mount) {
     move_of(moves.start, moves.goal, mount) is not none or moves.start.get(mount) is some(:slave(_))
   }
@@ -217,14 +279,14 @@ fn Schedule.break_rings(edit self, moves: Moves, trails: [List<Text>]) {
   spec planned = @route.steps.size + @pending.size
   for done, ring in trails {
     invariant @route.steps.size + @pending.size == planned + done
-    invariant @is_stuck(moves), @stand_in == stand_in
+    invariant @is_stuck(moves), @stand_in == stand_in, identical(@route.kept, (old @route).kept)
     invariant every group: Text { not @waiting.has(group) or (old @waiting).has(group) }
     invariant every trail in trails[..done] {
       every group in trail { not @waiting.has(group) }
     }
 
     invariant if done == 0 {
-      @route.state.get(stand_in) == first_state and can_leave(@route.state, stand_in, moves.ties)
+      @route.state.get(stand_in) == first_state and @route.can_leave(stand_in)
     } else {
       @route.state.get(stand_in) == :shared(trails[done - 1][0])
         and has_other_peer(@route.state, trails[done - 1][0], stand_in, moves.ties)
@@ -241,11 +303,11 @@ fn Schedule.break_rings(edit self, moves: Moves, trails: [List<Text>]) {
 fn Schedule.visit(edit self, moves: Moves, stand_in: Text, ring: [Text]) {
   proved require @is_stuck(moves), @stand_in == stand_in, moves.start.has(stand_in)
   proved require moves.is_trail(ring), moves.source(ring[ring.size - 1]) == ring[0]
-  proved require moves.held_peers.has(ring[0]), can_leave(@route.state, stand_in, moves.ties)
+  proved require moves.held_peers.has(ring[0]), @route.can_leave(stand_in)
   proved require @route.state.get(stand_in) is some(now) and now != :shared(ring[0])
   proved require moves.replacements[ring[0]] != stand_in,
     moves.replacements[ring[ring.size - 1]] != stand_in
-  claim @is_stuck(moves), @stand_in == stand_in
+  claim @is_stuck(moves), @stand_in == stand_in, identical(@route.kept, (old @route).kept)
   claim every group: Text { not @waiting.has(group) or (old @waiting).has(group) }
   claim @route.steps.size + @pending.size == old @route.steps.size + old @pending.size + 1
   claim every group in ring { not @waiting.has(group) }
@@ -263,6 +325,7 @@ fn demote(edit route: Route, moves: Moves) {
   proved require every mount: Text { route.state.get(mount) == moved(moves, mount) }
   claim every mount: Text { route.state.get(mount) == moves.goal.get(mount) }
   claim identical(route.start, (old route).start), identical(route.ties, (old route).ties)
+  claim identical(route.kept, (old route).kept)
   claim route.steps.size == (old route).steps.size + demotion_count(moves)
   claim every step in route.steps {
     (old route).steps.has(step)
@@ -271,13 +334,17 @@ fn demote(edit route: Route, moves: Moves) {
 
   for mount, current in moves.start {
     invariant identical(route.start, (old route).start), identical(route.ties, (old route).ties)
+    invariant identical(route.kept, (old route).kept)
     invariant every each: Text {
       route.state.get(each)
         == if _rest.has(each) { moved(moves, each) } else { moves.goal.get(each) }
     }
 
     wanted = moves.goal[mount]
-    if wanted is :slave(_) and wanted != current { route.push(Step { mount, action: :slave }) }
+    if wanted is :slave(group) and wanted != current {
+      proof has_final_peer(route, moves, mount, group)
+      route.push(Step { mount, action: :slave })
+    }
   }
 }
 
@@ -297,6 +364,16 @@ spec fn demotion_count(moves: Moves) -> Int {
 proof fn own_steps_add_up(moves: Moves) {
   claim bound.all_own_steps(SpecMap.of(moves.start), SpecMap.of(moves.goal))
     == move_count(moves) + demotion_count(moves)
+}
+
+// A peer that the goal gives the slave's group is in place by the time of the demotions.
+proof fn has_final_peer(route: Route, moves: Moves, slave: Text, group: Text) {
+  require identical(route.ties, moves.ties), moves.goal.get(slave) == :slave(group)
+  require every mount: Text {
+    route.state.get(mount) == moved(moves, mount) or route.state.get(mount) == moves.goal.get(mount)
+  }
+
+  claim has_other_peer(route.state, group, slave, route.ties)
 }
 
 // What the mount is after its move, and before its demotion.
@@ -342,6 +419,7 @@ spec fn Schedule.is_valid(self, moves: Moves) -> Bool {
 
   identical(@route.start, SpecMap.of(moves.start))
     and identical(@route.ties, moves.ties)
+    and (every group: Text { not @route.kept.has(group) or moves.lasting.has(group) })
     and are_placed
     and stand_in_is_no_kept_peer
     and are_awaited
@@ -380,6 +458,7 @@ spec fn Schedule.is_stuck(self, moves: Moves) -> Bool {
 spec fn Schedule.follows(self, earlier: Schedule) -> Bool {
   @route.steps.size + @pending.size == earlier.route.steps.size + earlier.pending.size
     and @stand_in == earlier.stand_in
+    and identical(@route.kept, earlier.route.kept)
     and (every group: Text { not @waiting.has(group) or earlier.waiting.has(group) })
     and every mount: Text {
       earlier.pending.has(mount)
@@ -403,6 +482,5 @@ proof fn is_free_to_leave(schedule: Schedule, moves: Moves, peer: FreePeer) {
     }
   }
 
-  claim not schedule.pending.has(peer.mount)
-    or can_leave(schedule.route.state, peer.mount, moves.ties)
+  claim not schedule.pending.has(peer.mount) or schedule.route.can_leave(peer.mount)
 }
