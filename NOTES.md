@@ -1,7 +1,7 @@
 # Notes
 
 ## Open questions
-- **What should `--by-table` do when gathering a table's steps would make a step illegal?** The ticket doesn't say. If a container's mount is the slave of a host's, and both become private, the container has to go first. Rules 1, 4 and 9 outrank the grouping, so a table then comes later than the command line has it, or its steps change order, or, failing those, it gets a second heading.
+None.
 
 ## Rules that must always hold
 1. Following the steps in order gives exactly the list that I saved, in the editor or as a prepared list.
@@ -15,11 +15,13 @@
 9. No step cuts a remaining group off from its feeder.
 10. With `--by-table`, each step stands under the heading of its own mount's table.
 11. `--by-table` adds no step and drops none.
+12. No step empties a group that has a peer both in the snapshot and in my list, but for one group of each ring that it would take an extra step to keep.
 
 ## Other rules
 - "Receive from it" in SPEC.md means the group: after a demotion, the former peers go on receiving from one another, as in Linux.
 - A group's name is part of the state, so renaming a group moves each of its mounts.
-- One stand-in visits every ring, even those whose groups it has nothing to do with, since that's shortest.
+- One stand-in visits every ring that needs one, even those whose groups it has nothing to do with, since that's shortest.
+- A group only holds its peers back for its own sake if the plan would otherwise break rule 12. Then all such groups do, so other steps may move too. `--by-table` decides that again for its own order, and may leave another group of a ring empty.
 - A name that only looks like another, such as `data` with a no-break space after it, is a different name, and isn't refused.
 - Names are compared exactly as written, so `/a` and `/a/` are two mounts, and stacked mounts in a snapshot need names of their own.
 - A list is refused if it names a mount twice, or has a control character in a name. So is a name with bytes that aren't UTF-8, or with U+FFFD, which stands for them in the editor's text and in a kept list.
@@ -42,6 +44,7 @@
 - A line with two different `shared:` tags, or two different `master:` tags, is refused with exit code 2.
 - If the tables have several faults, only one is reported.
 - A list names a group if it has a peer or a slave of it. If it both breaks a feed and leaves a slave without a group, the feed is what's reported.
+- Rules 1, 4, 9 and 12 outrank the gathering, so a table may come later than the command line has it, or its steps change order, or, failing those, it gets a second heading.
 - If `--by-table` can't simply sort the steps, it aims first for the fewest headings, then for the command line's order of the tables, and last for the order of each table's steps.
 - An unbindable mount is listed as private, so leaving it private takes no step.
 - A prepared list is read as the editor's is: bytes that aren't UTF-8 are a mistake in a name, and harmless in a comment.

@@ -36,6 +36,13 @@ If your list has a mistake, it's kept in a file, and you're asked whether to edi
 
 No step may leave a slave without a shared mount to receive from. So a group's last peer waits until its replacement has joined. When groups wait on each other in a ring, as when two swap their only peers, **another mount joins one of them for a moment** as a stand-in, and would share its events meanwhile. The stand-in is a mount that you're moving anyway, or else a slave of one of those groups.
 
+A group that has a peer both in the snapshot and in your list has one after every step, with or without slaves, since a kernel forgets a group when its last peer leaves. **There's one limit.** If groups trade their only peers in a ring, and one of them has no slave that stays, keeping them all would take an extra step. The plan stays shortest, so one group of each such ring is empty for a while:
+
+    share a h
+    share b g
+
+swaps the only peers of `g` and `h`, and a kernel would have no `g` left for the second step. To avoid that, give one of the groups another peer first, and take it away in a second run.
+
 The exit code is 0 for a plan, even an empty one, 1 if the editing failed or was given up or a prepared list has a mistake, 2 for a bad command line, snapshot or table or a file that can't be read, and 3 if the steps couldn't be written. An interrupted run ends by its signal.
 
 ## From the kernel's own tables
@@ -92,7 +99,7 @@ Change `4312:/data` to `slave 5`, and you get:
 
 To carry out a step, you have to enter its mount's namespace. With `--mountinfo`, `--by-table` prints the same steps with each table's gathered under a heading, `# LABEL`. The tables come as on the command line, and each one's steps keep their order. A table with no steps gets no heading.
 
-That holds whenever it leaves every step legal. If it doesn't, a table comes later, or its steps change order. Here the host comes first on the command line, but its mount is the last peer that the container's receives from:
+That holds whenever it leaves every step legal, and empties no group that's to last. If it doesn't, a table comes later, or its steps change order. Here the host comes first on the command line, but its mount is the last peer that the container's receives from:
 
     # 4312
     private 4312:/srv
@@ -116,6 +123,7 @@ The claims about a whole run are in src/main.stet, and those about reading its s
 - A list that's saved unchanged gets no steps, and nor does one with a mistake.
 - A step changes only the mount that it names, and never leaves a slave without a group.
 - A demoted mount receives from its former group, and that step leaves the other peers in it.
+- No step empties a group that has a peer in both the snapshot and your list, unless the group is in a ring of groups that trade their only peers.
 - At most one mount that you didn't edit takes a step, and it's a slave.
 - No step takes away a feeder's last peer while a group that it feeds has one.
 - A fed group that's still in your list keeps a peer that takes no step. So does its feeder, unless that's an outside group.
@@ -141,6 +149,7 @@ Each run also follows its own steps and checks their number before it prints the
 - That a list that got no plan is kept, or printed if it can't be saved. The tests end a run in each way, fail each disk call in turn, send signals at each stage and cut the power afterward. `kill -9` or a power cut can still lose the list between the editor's exit and the save that follows at once.
 - Which of the kernel's tables are refused and which accepted.
 - That a name shows the right label and mount point, even an ordinary one. The proofs use the program's own code for turning a path into a label, and a point into part of a name.
+- That a ring has just one group emptied, and only if keeping it would take an extra step.
 - The comments in the list.
 - That `--by-table` does gather the steps, and in which order. On small tables, that's compared with a search of every legal order.
 - The messages, their line numbers, the question, and which failure gets which exit code.

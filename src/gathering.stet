@@ -1,36 +1,84 @@
-// Gathers each table's steps, as far as they stay legal.
+// Gathers each table's steps, as far as they stay legal and keep the groups that are to last.
+import ./lasting { Lasting }
 import ./listing
 import ./model { State, Step }
 import ./mounts
+import ./planner { Plan }
 import ./search
 import ./ties { Ties }
 import ./tour
 import ./waits
 
-// Returns the same steps in another legal order, table by table if it can.
-pub fn gather(start: State, steps: [Step], goal: State, ties: Ties) -> List<Step> {
-  proved require model.is_sound(SpecMap.of(start), ties)
-  proved require model.leads_to(SpecMap.of(start), steps, SpecMap.of(goal), ties)
-  proved require every step in steps { start.has(step.mount) }
-  proved require model.have_same_mounts(start, goal)
-  claim is_permutation(result, steps)
+// Returns the plan's steps in another good order, table by table if it can.
+pub fn gather(start: State, plan: Plan, goal: State, ties: Ties) -> List<Step> {
+  proved require model.is_sound(SpecMap.of(start), ties), model.have_same_mounts(start, goal)
+  proved require model.leads_to(SpecMap.of(start), plan.steps, SpecMap.of(goal), ties)
+  proved require model.keeps_groups(start, goal, plan.steps, ties), plan.lasting.covers(start, goal)
+  proved require every step in plan.steps { start.has(step.mount) }
+  claim is_permutation(result, plan.steps)
   claim model.leads_to(SpecMap.of(start), result, SpecMap.of(goal), ties)
+  claim model.keeps_groups(start, goal, result, ties)
   claim never panics
   claim terminates
+
+  // As in the plain plan, the groups that are to last only get a say if they'd be emptied
+  // otherwise.
+  if have_same_steps(plan.draft, plan.steps)
+      and arrange(start, plan.draft, goal, ties, Lasting.empty(start, goal)) is some(order)
+      and plan.lasting.may_empty(order.emptied) {
+    return order.steps
+  }
+
+  // No plan is known to fail the checks here.
+  order = arrange(start, plan.steps, goal, ties, plan.lasting) else return copy plan.steps
+  order.steps
+}
+
+// A draft differs from its plan by more than the order if it has another stand-in.
+fn have_same_steps(a: [Step], b: [Step]) -> Bool {
+  claim if result { is_permutation(a, b) }
+
+  a == b or a.sorted_by(step => step.mount[..]) == b.sorted_by(step => step.mount[..])
+}
+
+// `emptied` has the groups that the steps leave with no peer, if only for a while.
+data Order { steps: List<Step>, emptied: Set<Text> }
+
+fn arrange(start: State, steps: [Step], goal: State, ties: Ties, lasting: Lasting) -> Order? {
+  proved require model.is_sound(SpecMap.of(start), ties), model.have_same_mounts(start, goal)
+  proved require every step in steps { start.has(step.mount) }
+  claim if result is some(order) {
+    is_permutation(order.steps, steps)
+      and model.leads_to(SpecMap.of(start), order.steps, SpecMap.of(goal), ties)
+      and mounts.has_kept_others(start, order.steps, order.emptied, ties)
+      and lasting.allows(order.emptied)
+  }
 
   ranks = rank_tables(start)
   tables = steps.map(step => ranks[listing.label_in(step.mount)])
   positions = List.filled_by(steps.size, at => at)
   sorted = reorder(steps, positions.sorted_by(at => tables[at]))
-  if mounts.reaches(start, sorted, goal, ties) { return sorted }
+  if checked(start, sorted, goal, ties, lasting) is some(order) { return order }
 
-  toured = tour.order(tables, ranks.size, waits.find(start, steps, goal, ties))
-  order = search.improve(start, steps, ties, tables, toured)
+  toured = tour.order(tables, ranks.size, waits.find(start, steps, goal, ties, lasting.groups))
+  improved = search.improve(start, steps, ties, lasting, tables, toured)
 
-  // That order isn't proved to be good, so it's checked. No plan is known to fail this.
-  if order.sorted() != positions { return copy steps }
-  gathered = reorder(steps, order)
-  if mounts.reaches(start, gathered, goal, ties) { gathered } else { copy steps }
+  // That order isn't proved to be good, so it's checked.
+  if improved.sorted() != positions { return none }
+  checked(start, reorder(steps, improved), goal, ties, lasting)
+}
+
+fn checked(
+  start: State,
+  take steps: List<Step>,
+  goal: State,
+  ties: Ties,
+  lasting: Lasting,
+) -> Order? {
+  proved require model.is_sound(SpecMap.of(start), ties)
+
+  emptied = try mounts.follow(start, steps, goal, ties)
+  if lasting.may_empty(emptied) { Order { steps, emptied } } else { none }
 }
 
 fn reorder(steps: [Step], order: [Int]) -> List<Step> {

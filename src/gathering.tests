@@ -1,5 +1,4 @@
 import ./plain { state_of, ties_of }
-import ./planner
 
 fn gathered(start: Str, goal: Str, ties: Ties = Ties.empty()) -> Text {
   (from, to) = (state_of(start), state_of(goal))
@@ -45,6 +44,18 @@ test "a table's steps change their order if that keeps them together" {
 test "a second visit doesn't disturb the order of a table's steps" {
   expect gathered("A:a=g A:s<h A:z=o B:a=h B:s<g", "A:a A:s A:z<o B:a B:s", ties_of("o"))
     == "# A, private A:s, # B, private B:s, private B:a, # A, private A:a, slave A:z"
+}
+
+test "a ring may be opened at another group than in the plain plan, but not at two" {
+  expect gathered("A:a=g A:z=k B:s<k B:b=h", "A:a=h A:z B:s B:b=g")
+    == "# B, private B:s, share B:b g, # A, share A:a h, private A:z"
+  expect gathered("A:a=g B:a=h C:a=i", "A:a=i B:a=g C:a=h")
+    == "# A, share A:a i, # C, share C:a h, # B, share B:a g"
+}
+
+test "if the gathering itself keeps a group, the last peer keeps its place in its table" {
+  expect gathered("A:a=g A:z=k B:s<k B:b=h", "A:a A:z B:s B:b=g")
+    == "# B, private B:s, share B:b g, # A, private A:a, private A:z"
 }
 
 fn table_of(step: Step) -> Text { step.mount[..1] }
@@ -95,14 +106,15 @@ test "for every edit of these tables, each is visited once and in the best order
   (start, ties) = (state_of(text), ties_of(tied))
   for goal in plain.every_state(start.keys(), ["g", "h"], ties) {
     if not plain.respects_feeds(start, goal, ties) { continue }
-    steps = planner.plan(start, goal, ties)
-    reordered = gather(start, steps, goal, ties)
+    plan = planner.plan(start, goal, ties)
+    steps = plan.steps
+    reordered = gather(start, plan, goal, ties)
     change = Change { start, goal, ties }
     expect change.allows(reordered)
     expect reordered.map(step => "{step}").sorted() == steps.map(step => "{step}").sorted()
 
-    sorted = steps.sorted_by(table_of)
-    expect reordered == sorted or not change.allows(sorted)
+    sorted = [plan.draft, steps].map(order => order.sorted_by(table_of))
+    if sorted.first_where(order => change.allows(order)) is some(good) { expect reordered == good }
 
     if change.first_single_visits(plain.World.of(start, ties), [], steps) is some(best) {
       expect visits_of(reordered) == best
@@ -123,20 +135,23 @@ fn Role.propagation(self) -> model.Propagation {
 }
 
 // `gather` would hide a bad order by printing the plan's own, so this tries them unchecked. Four
-// groups with slaves have their peers shuffled, which makes rings, and other mounts get in the way.
+// groups have their peers shuffled, which makes rings, and other mounts get in the way.
 test "the tour and the search are legal without the check, and the search loses nothing" (
   ranks: [u8; 4],
   homes: [Small; 8],
   extras: Extras,
 ) {
   shuffled = List.filled_by(4, group => group).sorted_by(group => ranks[group])
+  slave_count = each(4, 1)
   var start = State(), goal = State()
   for group in 0..4 {
     (peer, slave) = ("{homes[group]}:peer{group}", "{homes[group + 4]}:slave{group}")
     start[peer] = :shared("{group}")
     goal[peer] = :shared("{shuffled[group]}")
-    start[slave] = :slave("{group}")
-    goal[slave] = :slave("{group}")
+    if group < slave_count {
+      start[slave] = :slave("{group}")
+      goal[slave] = :slave("{group}")
+    }
   }
 
   expect_good_orders(start, goal)
@@ -148,14 +163,21 @@ test "the tour and the search are legal without the check, and the search loses 
 }
 
 fn expect_good_orders(start: State, goal: State) {
+  plan = planner.plan(start, goal, Ties.empty())
+  expect_good_orders_of(start, plan.draft, goal, Lasting.empty(start, goal))
+  expect_good_orders_of(start, plan.steps, goal, plan.lasting)
+}
+
+fn expect_good_orders_of(start: State, steps: [Step], goal: State, lasting: Lasting) {
   ties = Ties.empty()
-  steps = planner.plan(start, goal, ties)
   tables = steps.map(step => Int(step.mount.bytes[0] - '0'))
-  toured = tour.order(tables, 4, waits.find(start, steps, goal, ties))
-  improved = search.improve(start, steps, ties, tables, toured)
+  toured = tour.order(tables, 4, waits.find(start, steps, goal, ties, lasting.groups))
+  improved = search.improve(start, steps, ties, lasting, tables, toured)
   for order in [toured, improved] {
     expect order.sorted() == List.filled_by(steps.size, at => at)
-    expect plain.after_all(start, order.map(at => steps[at])) == goal
+    reordered = order.map(at => steps[at])
+    expect plain.after_all(start, reordered) == goal
+    expect lasting.groups.is_empty() or plain.keeps_groups(start, reordered, goal, ties)
   }
 
   expect count_visits(improved, tables) <= count_visits(toured, tables)

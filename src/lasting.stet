@@ -19,9 +19,12 @@ pub type Lasting {
     not @rings.has(group) or model.is_in_ring(@start, @goal, group)
   }
 
-// Knows of no ring yet.
+// Looks after no group.
+pub fn Lasting.empty(start: State, goal: State) -> Lasting { Lasting { start, goal } }
+
+// Looks after all of them, but knows of no ring yet.
 pub fn Lasting.of(start: State, goal: State) -> Lasting {
-  claim identical(result.start, start), identical(result.goal, goal), result.is_complete()
+  claim result.covers(start, goal)
 
   Lasting { start, goal, groups: shared_groups(start).intersection(shared_groups(goal)) }
 }
@@ -51,11 +54,7 @@ pub fn Lasting.set_rings(edit self, take rings: Map<Text, Text>) {
 
 // True if those of the groups that are to last are each in an open ring of their own.
 pub fn Lasting.may_empty(self, emptied: Set<Text>) -> Bool {
-  claim if result {
-    every group: Text {
-      not (emptied.has(group) and @groups.has(group)) or @rings.has(group)
-    }
-  }
+  claim if result { @allows(emptied) }
 
   var opened = Set<Text>()
   for group in emptied {
@@ -68,8 +67,15 @@ pub fn Lasting.may_empty(self, emptied: Set<Text>) -> Bool {
   true
 }
 
-pub spec fn Lasting.is_complete(self) -> Bool {
+pub spec fn Lasting.allows(self, emptied: Set<Text>) -> Bool {
   every group: Text {
-    @groups.has(group) or not model.is_lasting(@start, @goal, group)
+    not (emptied.has(group) and @groups.has(group)) or @rings.has(group)
+  }
+}
+
+// True if it looks after every group that's to last from the start to the goal.
+pub spec fn Lasting.covers(self, start: State, goal: State) -> Bool {
+  identical(@start, start) and identical(@goal, goal) and every group: Text {
+    @groups.has(group) or not model.is_lasting(start, goal, group)
   }
 }

@@ -15,7 +15,7 @@ import ./editing
 import ./gathering
 import ./listing
 import ./model { Snapshot, State, Step }
-import ./planner
+import ./planner { Plan }
 import ./snapshots { Source }
 import ./wording
 
@@ -155,15 +155,15 @@ fn run(source: Source, by_table: Bool) -> u8 {
     listing.is_good_edit(saved, snapshot, snapshot.state) and desired == snapshot.state
   }
 
-  steps = planner.plan(snapshot.state, desired, snapshot.ties)
-  if steps.is_empty() {
+  plan = planner.plan(snapshot.state, desired, snapshot.ties)
+  if plan.steps.is_empty() {
     draft.discard()
     return report(0, "nothing to change")
   }
 
-  plan = format_plan(snapshot, steps, desired, by_table)
-  prove last user.any_editor returned :saved(saved) and is_plan(snapshot, saved, plan, by_table)
-  io.write_stdout(plan) catch e {
+  printout = format_plan(snapshot, plan, desired, by_table)
+  prove last user.any_editor returned :saved(saved) and is_plan(snapshot, saved, printout, by_table)
+  io.write_stdout(printout) catch e {
     draft.hand_back()
     return report(3, "the steps are incomplete: {e.text()}")
   }
@@ -212,40 +212,41 @@ fn run_prepared(source: Source, list: Path, by_table: Bool) -> u8 {
     return report(1, "the prepared list: {e.message()}")
   }
 
-  steps = planner.plan(snapshot.state, desired, snapshot.ties)
-  if steps.is_empty() { return report(0, "nothing to change") }
-  io.write_stdout(format_plan(snapshot, steps, desired, by_table)) catch e {
+  plan = planner.plan(snapshot.state, desired, snapshot.ties)
+  if plan.steps.is_empty() { return report(0, "nothing to change") }
+  io.write_stdout(format_plan(snapshot, plan, desired, by_table)) catch e {
     return report(3, "the steps are incomplete: {e.text()}")
   }
 
   0
 }
 
-fn format_plan(snapshot: Snapshot, steps: [Step], goal: State, by_table: Bool) -> Text {
+fn format_plan(snapshot: Snapshot, plan: Plan, goal: State, by_table: Bool) -> Text {
   proved require listing.is_good_snapshot(snapshot), model.have_same_mounts(snapshot.state, goal)
-  proved require is_best_way(snapshot, steps, goal)
-  proved require every step in steps { wording.is_good_step(step) and goal.has(step.mount) }
+  proved require is_best_way(snapshot, plan.steps, goal), plan.lasting.covers(snapshot.state, goal)
+  proved require every step in plan.steps { wording.is_good_step(step) and goal.has(step.mount) }
 
   // The option only changes the order of the steps, and adds the headings.
-  claim if not by_table { wording.spells(result, steps) }
+  claim if not by_table { wording.spells(result, plan.steps) }
   claim any order: List<Step> {
-    is_permutation(order, steps)
+    is_permutation(order, plan.steps)
       and is_best_way(snapshot, order, goal)
       and is_printout(result, order, by_table)
   }
 
   claim never panics
 
-  if not by_table { return listing.format_steps(steps) }
-  gathered = gathering.gather(snapshot.state, steps, goal, snapshot.ties)
-  proof is_as_good(snapshot, steps, gathered, goal)
+  if not by_table { return listing.format_steps(plan.steps) }
+  gathered = gathering.gather(snapshot.state, plan, goal, snapshot.ties)
+  proof is_as_good(snapshot, plan.steps, gathered, goal)
   listing.format_steps_by_table(gathered)
 }
 
-// Any legal order of a plan's steps is as good as its own.
+// Any legal order of a plan's steps that keeps the groups is as good as its own.
 proof fn is_as_good(snapshot: Snapshot, steps: [Step], order: [Step], goal: State) {
   require is_best_way(snapshot, steps, goal), is_permutation(order, steps)
   require model.leads_to(SpecMap.of(snapshot.state), order, SpecMap.of(goal), snapshot.ties)
+  require model.keeps_groups(snapshot.state, goal, order, snapshot.ties)
   claim is_best_way(snapshot, order, goal)
 
   permutation_has_same_items(order, steps)

@@ -169,14 +169,6 @@ pub fn find_orphan(state: State, ties: Ties) -> Text? {
   none
 }
 
-// Follows the steps, and returns true if all are legal and they end at exactly `goal`.
-pub fn reaches(start: State, steps: [Step], goal: State, ties: Ties) -> Bool {
-  proved require model.is_sound(SpecMap.of(start), ties)
-  claim result == model.leads_to(SpecMap.of(start), steps, SpecMap.of(goal), ties)
-
-  follow(start, steps, goal, ties) is not none
-}
-
 // Returns the groups that the steps leave with no peer, if only for a while. Returns none unless
 // all are legal and they end at exactly `goal`.
 pub fn follow(start: State, steps: [Step], goal: State, ties: Ties) -> Set<Text>? {

@@ -6,30 +6,36 @@ import ./mounts
 import ./schedule { Proposal }
 import ./ties { Ties }
 
+// `draft` has the steps as they're scheduled with no regard for the groups that are to last.
+pub data Plan { steps: List<Step>, draft: List<Step>, lasting: Lasting }
+
 // Returns the shortest list of legal steps that turns `start` into `goal`.
-pub fn plan(start: State, goal: State, ties: Ties) -> List<Step> {
+pub fn plan(start: State, goal: State, ties: Ties) -> Plan {
   proved require model.is_sound(SpecMap.of(start), ties), model.is_sound(SpecMap.of(goal), ties)
   proved require model.have_same_mounts(start, goal), model.respects_feeds(start, goal, ties)
-  claim model.leads_to(SpecMap.of(start), result, SpecMap.of(goal), ties)
-  claim model.takes_at_least(start, goal, result.size, ties)
-  claim model.preserves_feeds(start, goal, result, ties)
-  claim model.keeps_groups(start, goal, result, ties)
-  claim if start == goal { result.is_empty() }
-  claim model.spares_bystanders(start, goal, result)
-  claim every step in result { model.has_known_names(step, goal) }
+  claim model.leads_to(SpecMap.of(start), result.steps, SpecMap.of(goal), ties)
+  claim model.takes_at_least(start, goal, result.steps.size, ties)
+  claim model.preserves_feeds(start, goal, result.steps, ties)
+  claim model.keeps_groups(start, goal, result.steps, ties), result.lasting.covers(start, goal)
+  claim if start == goal { result.steps.is_empty() }
+  claim model.spares_bystanders(start, goal, result.steps)
+  claim every step in result.steps { model.has_known_names(step, goal) }
   claim never panics
   claim terminates
 
-  if start == goal { return [] }
+  var lasting = Lasting.of(start, goal)
+  if start == goal { return Plan { steps: [], draft: [], lasting } }
 
   // Holding a group's peers back moves other steps too, so that's only done if it has to be.
-  var lasting = Lasting.of(start, goal)
   (draft, emptied) = checked_proposal(start, goal, ties, Set())
-  if lasting.may_empty(emptied) { return draft.steps }
+  if lasting.may_empty(emptied) {
+    return Plan { steps: draft.steps, draft: draft.steps, lasting }
+  }
 
   (careful, _) = checked_proposal(start, goal, ties, lasting.groups)
   lasting.set_rings(careful.open_rings)
-  if lasting.may_empty(emptied) { draft.steps } else { careful.steps }
+  steps = if lasting.may_empty(emptied) { copy draft.steps } else { careful.steps }
+  Plan { steps, draft: draft.steps, lasting }
 }
 
 // Also returns the groups that the steps empty.

@@ -2,7 +2,7 @@ import ./listing
 import ./plain { state_of, ties_of }
 
 fn steps_between(start: Str, goal: Str, ties: Ties = Ties.empty()) -> Text {
-  listing.format_steps(plan(state_of(start), state_of(goal), ties)).lines().join(", ")
+  listing.format_steps(plan(state_of(start), state_of(goal), ties).steps).lines().join(", ")
 }
 
 test "an unchanged state takes no steps, in whatever order it's listed" {
@@ -110,7 +110,7 @@ fn expect_shortest(mount_names: [Text], groups: [Text], ties: Ties, starts: fn(S
     if not starts(start) { continue }
     distances = plain.distances(neighbors, from)
     for to, goal in states {
-      steps = plan(start, goal, ties)
+      steps = plan(start, goal, ties).steps
       expect plain.after_all(start, steps, ties) == goal
       expect steps.size == distances[to]
       expect plain.keeps_groups(start, steps, goal, ties)
@@ -147,7 +147,7 @@ test "a group that's to last is only emptied if no plan that keeps them all is a
   from = states.find(start) else panic("the start isn't among the states")
   var searches = Map<List<Text>, Map<Int, Int>>()
   for to, goal in states {
-    steps = plan(start, goal, Ties.empty())
+    steps = plan(start, goal, Ties.empty()).steps
     if plain.emptied(start, steps, goal, Ties.empty()).is_empty() { continue }
     kept = groups.filter(group => goal.values().has(:shared(group)))
     if not searches.has(kept) {
@@ -165,7 +165,7 @@ fn expect_shortest_with_feeds(start: State, groups: [Text], ties: Ties) {
   distances = plain.distances_with_feeds(start, plain.every_step(start.keys(), groups), ties)
   for goal in plain.every_state(start.keys(), groups, ties) {
     if not plain.respects_feeds(start, goal, ties) { continue }
-    steps = plan(start, goal, ties)
+    steps = plan(start, goal, ties).steps
     expect plain.after_all(start, steps, ties) == goal
     expect steps.size == distances[goal.values()]
     expect plain.keeps_groups(start, steps, goal, ties)
@@ -186,7 +186,7 @@ test "so is every plan from groups that an outside one feeds" {
 }
 
 fn expect_good_plan(start: State, goal: State, ties: Ties = Ties.empty()) {
-  steps = plan(start, goal, ties)
+  steps = plan(start, goal, ties).steps
   expect plain.steps_of(listing.format_steps(steps)) == steps
   expect plain.after_all(start, steps, ties) == goal
   expect plain.keeps_groups(start, steps, goal, ties)

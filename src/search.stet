@@ -3,6 +3,7 @@
 // The tour's waits settle in advance which peer leaves last and who relieves it, though others
 // might do as well. So it can visit a table twice where once is enough. This tries the visits on a
 // mount table instead. That can take exponential time, so it only does a fixed amount of work.
+import ./lasting { Lasting }
 import ./model { Propagation, State, Step }
 import ./mounts { Table }
 import ./ties { Ties }
@@ -24,18 +25,32 @@ data Lead {
 Lead is Ordered
 
 // A step is known by its position in the plan, and `tables` has the rank of each step's table.
-type Search { steps: [Step], tables: [Int], mounts: Table, work_left: Size = most_work }
+type Search {
+  steps: [Step],
+  tables: [Int],
+  lasting: read Lasting,
+  mounts: Table,
+  emptied: List<Text> = [],  // the lasting groups that the steps so far have left with no peer
+  work_left: Size = most_work,
+}
   claim @tables.size == @steps.size
 
 // Returns the best order that it finds, which may be the `known` one.
-pub fn improve(start: State, steps: [Step], ties: Ties, tables: [Int], known: [Int]) -> List<Int> {
+pub fn improve(
+  start: State,
+  steps: [Step],
+  ties: Ties,
+  lasting: Lasting,
+  tables: [Int],
+  known: [Int],
+) -> List<Int> {
   proved require tables.size == steps.size, are_steps(known, steps)
   claim never panics
   claim terminates
 
   if steps.size > most_steps { return copy known }
 
-  var search = Search { steps, tables, mounts: Table.of(start, ties) }
+  var search = Search { steps, tables, lasting, mounts: Table.of(start, ties) }
   fallback = search.lead(known)
   var leads = Heap.of([search.lead([]), fallback], (a, b) => a < b), seen = Set<List<Int>>()
   while search.work_left > 0 {
@@ -140,19 +155,32 @@ fn Search.take_first_legal(edit self, left: [Int], edit undos: List<Undo>) -> In
   none
 }
 
-data Undo { mount: Text, was: Propagation }
+data Undo { mount: Text, was: Propagation, emptied_count: Size }
 
 fn Search.try_step(edit self, at: Int, edit undos: List<Undo>) -> Bool {
   @spend(1)
   step = @steps[at]
   was = @mounts.propagation(step.mount) else return false
   if not @mounts.apply(step) { return false }
-  undos.push(Undo { mount: step.mount, was })
+  undo = Undo { mount: step.mount, was, emptied_count: @emptied.size }
+  if was is :shared(group) and @lasting.groups.has(group) and not @mounts.has_peer(group) {
+    @spend(@emptied.size)
+    @emptied.push(group)
+    if not @lasting.may_empty(Set.of(@emptied)) {
+      @take_back([undo])
+      return false
+    }
+  }
+
+  undos.push(undo)
   true
 }
 
 fn Search.take_back(edit self, undos: [Undo]) {
-  for undo in reverse undos { @mounts.set(undo.mount, undo.was) }
+  for undo in reverse undos {
+    @mounts.set(undo.mount, undo.was)
+    @emptied.truncate(undo.emptied_count)
+  }
 }
 
 pub spec fn are_steps(positions: [Int], steps: [Step]) -> Bool {

@@ -139,6 +139,6 @@ test "tables are refused only for a reason, and otherwise can be listed and take
   expect listing.parse_desired(listing.format_editable(snapshot), snapshot) == snapshot.state
 
   goal = state_of(snapshot.state.keys().join(" "))
-  steps = planner.plan(snapshot.state, goal, snapshot.ties)
+  steps = planner.plan(snapshot.state, goal, snapshot.ties).steps
   expect plain.after_all(snapshot.state, steps, snapshot.ties) == goal
 }

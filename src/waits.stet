@@ -2,8 +2,9 @@
 //
 // Only a peer that leaves can leave anyone with nothing to receive from. So in each group that
 // loses all its peers, the last of them to go waits for the group's *receivers* (its slaves, and
-// the peers of the groups that it feeds) to leave, or else for a new peer. A demotion waits for
-// a *successor*, which is a new peer that stays, and so does a peer that's only passing through.
+// the peers of the groups that it feeds) to leave, or else for a new peer, as it always does in a
+// group that's to last. A demotion waits for a *successor*, which is a new peer that stays, and so
+// does a peer that's only passing through.
 import ./model { Propagation, State, Step }
 import ./ties { Ties }
 
@@ -14,18 +15,26 @@ type Group {
   peers: Int = 0,      // the snapshot's peers that haven't left
   receivers: Int = 0,  // the snapshot's receivers
   keeps_a_peer: Bool = false,
+  is_lasting: Bool = false,
   departures: List<Int> = [],  // the steps by which they left
   newcomer: Int? = none,
   successor: Int? = none,
 }
 
-// Any order of the steps that keeps to these waits is legal, and the plan's own order does.
-pub fn find(start: State, steps: [Step], goal: State, ties: Ties) -> List<Wait> {
+// Any order of the steps that keeps to these waits is legal, and the plan's own order does. Of the
+// `lasting` groups, it empties none that the plan's own doesn't.
+pub fn find(
+  start: State,
+  steps: [Step],
+  goal: State,
+  ties: Ties,
+  lasting: Set<Text>,
+) -> List<Wait> {
   proved require every step in steps { start.has(step.mount) and goal.has(step.mount) }
   claim every wait in result { 0 <= wait.earlier < wait.later < steps.size }
   claim never panics
 
-  var groups = count_members(start, goal, ties)
+  var groups = count_members(start, goal, ties, lasting)
   var latest = Map<Text, Int>(), waits = List<Wait>()
   for at, step in steps {
     invariant every _, group in groups { group.is_within(at) }
@@ -92,14 +101,12 @@ fn Group.lose_peer(edit self, step: Step) -> List<Int> {
   @peers -= 1
   if step.action is :slave { return @relief() }
   if @keeps_a_peer or @peers > 0 { return [] }
-  if @departures.size < @receivers and (@successor else @newcomer) is some(earlier) {
-    return [earlier]
-  }
-
+  is_needed = @is_lasting or @departures.size < @receivers
+  if is_needed and (@successor else @newcomer) is some(earlier) { return [earlier] }
   copy @departures
 }
 
-fn count_members(start: State, goal: State, ties: Ties) -> Map<Text, Group> {
+fn count_members(start: State, goal: State, ties: Ties, lasting: Set<Text>) -> Map<Text, Group> {
   claim every _, group in result { group.is_within(0) }
 
   var groups = Map<Text, Group>()
@@ -120,6 +127,7 @@ fn count_members(start: State, goal: State, ties: Ties) -> Map<Text, Group> {
     if was is :shared(name) {
       edit group = groups.get_or_insert(name, Group {})
       group.peers += 1
+      group.is_lasting = lasting.has(name)
       if goal.get(mount) == was { group.keeps_a_peer = true }
     }
 

@@ -3,10 +3,11 @@ import ./plain { state_of, ties_of }
 import ./planner
 
 fn waits_between(start: Str, goal: Str, ties: Ties = Ties.empty()) -> Text {
-  steps = planner.plan(state_of(start), state_of(goal), ties)
-  printed = listing.format_steps(steps)
+  (from, to) = (state_of(start), state_of(goal))
+  plan = planner.plan(from, to, ties)
+  printed = listing.format_steps(plan.steps)
   lines = printed.lines()
-  find(state_of(start), steps, state_of(goal), ties)
+  find(from, plan.steps, to, ties, plan.lasting.groups)
     .map(wait => "{lines[wait.earlier]} < {lines[wait.later]}")
     .join(", ")
 }
@@ -26,14 +27,20 @@ test "if a slave stays, the last peer waits for a new one, as a demotion does" {
   expect waits_between("a=g x", "a<g x=g") == "share x g < slave a"
 }
 
+test "so does the last peer of a group that's to last, unless it opens a ring" {
+  expect waits_between("a=g x", "a x=g") == "share x g < private a"
+  expect waits_between("a=g b=h", "a=h b=g") == "share a h < share b g"
+}
+
 test "a stand-in stays until its ring has turned" {
   expect waits_between("a=g s<g b=h t<h x", "a=h s<g b=g t<h x=k")
     == "share x g < share a h, share a h < share b g, share x g < share x k, share b g < share x k"
 }
 
 // Tries every order of the steps that keeps to the waits.
-fn expect_legal_orders(start: State, steps: [Step], goal: State, ties: Ties) {
-  waits = find(start, steps, goal, ties)
+fn expect_legal_orders(start: State, steps: [Step], goal: State, ties: Ties, lasting: Set<Text>) {
+  waits = find(start, steps, goal, ties, lasting)
+  kept = lasting.difference(plain.emptied(start, steps, goal, ties))
   expect waits.all(wait => wait.earlier < wait.later)
 
   // The state depends only on which steps are done, so each such set is tried once.
@@ -42,6 +49,7 @@ fn expect_legal_orders(start: State, steps: [Step], goal: State, ties: Ties) {
   while next < worlds.size {
     (done, world) = (copy worlds.key_at(next), copy worlds.value_at(next))
     next += 1
+    expect kept.all(group => world.state.values().has(:shared(group)))
     for at, step in steps {
       if done[at] or waits.any(wait => wait.later == at and not done[wait.earlier]) { continue }
       var more = copy done
@@ -65,6 +73,8 @@ test "every order that keeps to the waits is legal, for every edit of these tabl
   (start, ties) = (state_of(text), ties_of(tied))
   for goal in plain.every_state(start.keys(), ["g", "h", "i"], ties) {
     if not plain.respects_feeds(start, goal, ties) { continue }
-    expect_legal_orders(start, planner.plan(start, goal, ties), goal, ties)
+    plan = planner.plan(start, goal, ties)
+    expect_legal_orders(start, plan.draft, goal, ties, Set())
+    expect_legal_orders(start, plan.steps, goal, ties, plan.lasting.groups)
   }
 }

@@ -39,3 +39,9 @@ awk -v n=$((mounts / 4)) '
   /^.peer/ { print $1, "private"; next }
   { print }' snapshot > desired
 expect_steps 'a long cycle with spare peers' $((mounts / 2))
+
+# These groups have no slaves, and each peer is listed before the one that replaces it.
+awk -v n="$mounts" 'BEGIN { for (i = 0; i < n; i++) print "/peer" i, "shared", i }' > snapshot
+awk -v n="$mounts" '{ print $1, $2, ($3 + n - 1) % n }' snapshot > desired
+expect_steps 'one long ring with no slaves' "$mounts"
+[ "$(tail -n 1 out)" = 'share /peer1 0' ]

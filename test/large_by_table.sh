@@ -47,3 +47,6 @@ expect_headings 'a hundred pairs of tables that wait for each other' 300 198
 
 tables '(m == 0 ? "shared:" : "master:") t' 'm == 0 ? "shared " (t + 1) % n : "slave " t'
 expect_headings 'one ring through all the tables' $((n + 1)) 0
+
+tables '"shared:" (t * 20 + m + 20)' '"shared " (t * 20 + m)'
+expect_headings 'each table waits for the next to take over its groups' "$n" 0
