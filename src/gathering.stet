@@ -2,7 +2,6 @@
 import ./lasting { Lasting }
 import ./listing
 import ./model { State, Step }
-import ./mounts
 import ./planner { Plan }
 import ./search
 import ./ties { Ties }
@@ -25,13 +24,12 @@ pub fn gather(start: State, plan: Plan, goal: State, ties: Ties) -> List<Step> {
   // otherwise.
   if have_same_steps(plan.draft, plan.steps)
       and arrange(start, plan.draft, goal, ties, Lasting.empty(start, goal)) is some(order)
-      and plan.lasting.may_empty(order.emptied) {
-    return order.steps
+      and plan.lasting.is_kept_by(order, proof_only(ties)) {
+    return order
   }
 
   // No plan is known to fail the checks here.
-  order = arrange(start, plan.steps, goal, ties, plan.lasting) else return copy plan.steps
-  order.steps
+  arrange(start, plan.steps, goal, ties, plan.lasting) else copy plan.steps
 }
 
 // A draft differs from its plan by more than the order if it has another stand-in.
@@ -41,44 +39,29 @@ fn have_same_steps(a: [Step], b: [Step]) -> Bool {
   a == b or a.sorted_by(step => step.mount[..]) == b.sorted_by(step => step.mount[..])
 }
 
-// `emptied` has the groups that the steps leave with no peer, if only for a while.
-data Order { steps: List<Step>, emptied: Set<Text> }
-
-fn arrange(start: State, steps: [Step], goal: State, ties: Ties, lasting: Lasting) -> Order? {
+fn arrange(start: State, steps: [Step], goal: State, ties: Ties, lasting: Lasting) -> List<Step>? {
   proved require model.is_sound(SpecMap.of(start), ties), model.have_same_mounts(start, goal)
+  proved require identical(lasting.start, start), identical(lasting.goal, goal)
   proved require every step in steps { start.has(step.mount) }
   claim if result is some(order) {
-    is_permutation(order.steps, steps)
-      and model.leads_to(SpecMap.of(start), order.steps, SpecMap.of(goal), ties)
-      and mounts.has_kept_others(start, order.steps, order.emptied, ties)
-      and lasting.allows(order.emptied)
+    is_permutation(order, steps)
+      and model.leads_to(SpecMap.of(start), order, SpecMap.of(goal), ties)
+      and (not lasting.covers(start, goal) or model.keeps_groups(start, goal, order, ties))
   }
 
   ranks = rank_tables(start)
   tables = steps.map(step => ranks[listing.label_in(step.mount)])
   positions = List.filled_by(steps.size, at => at)
   sorted = reorder(steps, positions.sorted_by(at => tables[at]))
-  if checked(start, sorted, goal, ties, lasting) is some(order) { return order }
+  if lasting.allows(sorted, ties) { return sorted }
 
   toured = tour.order(tables, ranks.size, waits.find(start, steps, goal, ties, lasting.groups))
   improved = search.improve(start, steps, ties, lasting, tables, toured)
 
   // That order isn't proved to be good, so it's checked.
   if improved.sorted() != positions { return none }
-  checked(start, reorder(steps, improved), goal, ties, lasting)
-}
-
-fn checked(
-  start: State,
-  take steps: List<Step>,
-  goal: State,
-  ties: Ties,
-  lasting: Lasting,
-) -> Order? {
-  proved require model.is_sound(SpecMap.of(start), ties)
-
-  emptied = try mounts.follow(start, steps, goal, ties)
-  if lasting.may_empty(emptied) { Order { steps, emptied } } else { none }
+  gathered = reorder(steps, improved)
+  if lasting.allows(gathered, ties) { gathered } else { none }
 }
 
 fn reorder(steps: [Step], order: [Int]) -> List<Step> {

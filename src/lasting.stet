@@ -3,7 +3,9 @@
 // A kernel forgets a group when its last peer leaves, so nothing could join it afterward. But a
 // ring of groups that trade their only peers can only be kept by an extra step. If one of them has
 // no slave that needs it, the ring is *open*: it's turned with one of its groups empty.
-import ./model { State }
+import ./model { State, Step }
+import ./mounts
+import ./ties { Ties }
 
 pub type Lasting {
   pub readonly start: read State,
@@ -52,24 +54,99 @@ pub fn Lasting.set_rings(edit self, take rings: Map<Text, Text>) {
   @rings = rings
 }
 
-// True if those of the groups that are to last are each in an open ring of their own.
-pub fn Lasting.may_empty(self, emptied: Set<Text>) -> Bool {
-  claim if result { @allows(emptied) }
+// True if the steps are legal, end at the goal and keep its groups.
+pub fn Lasting.allows(self, steps: [Step], ties: Ties) -> Bool {
+  proved require model.is_sound(SpecMap.of(@start), ties)
+  claim if result {
+    model.leads_to(SpecMap.of(@start), steps, SpecMap.of(@goal), ties)
+  }
 
-  var opened = Set<Text>()
-  for group in emptied {
-    if not @groups.has(group) { continue }
-    ring = @rings.get(group) else return false
-    if opened.has(ring) { return false }
-    opened.add(ring)
+  claim if result and @covers(@start, @goal) { model.keeps_groups(@start, @goal, steps, ties) }
+
+  @is_kept_by(steps, proof_only(ties)) and mounts.reaches(@start, steps, @goal, ties)
+}
+
+// True if the steps empty none of its groups, but for one in each open ring.
+pub fn Lasting.is_kept_by(self, steps: [Step], ties: ProofOnly<Ties>) -> Bool {
+  claim if result {
+    every group: Text {
+      if @groups.has(group) and not @rings.has(group) {
+        model.always_has_peer(SpecMap.of(@start), steps, group, ties)
+      }
+    }
+  }
+
+  if @groups.is_empty() { return true }
+  var state = copy @start, peers = count_peers(@start), opened = Set<Text>()
+  for done, step in steps {
+    invariant are_peer_counts(peers, state)
+    invariant every group: Text {
+      if @groups.has(group) and not @rings.has(group) { (peers.get(group) else 0) > 0 }
+    }
+
+    invariant every mount: Text {
+      state.get(mount) == model.state_after(SpecMap.of(@start), steps[..done]).get(mount)
+    }
+
+    invariant every group: Text {
+      if @groups.has(group) and not @rings.has(group) {
+        model.always_has_peer(SpecMap.of(@start), steps[..done], group, ties)
+      }
+    }
+
+    was = copy (state.get(step.mount) else return false)
+    state[step.mount] = match (step.action, was) {
+      (:share(group), _) => :shared(group)
+      (:slave, :shared(group)) => :slave(group)
+      (:slave, _) => return false
+      (:private, _) => :private
+    }
+
+    if step.action is :share(group) { peers.increment(group) }
+    if was is :shared(group) {
+      edit left = peers.get_or_insert(group, 0)
+      left -= 1
+      if left == 0 and @groups.has(group) {
+        opened.add(@ring_to_open(group, opened) else return false)
+      }
+    }
+
+    prove are_peer_counts(peers, state)
+    prove every group: Text {
+      if @groups.has(group) and not @rings.has(group) {
+        any peer: Text { state.get(peer) == :shared(group) }
+      }
+    }
   }
 
   true
 }
 
-pub spec fn Lasting.allows(self, emptied: Set<Text>) -> Bool {
+// Returns the ring whose one empty group this would be, or none if it may not be emptied.
+pub fn Lasting.ring_to_open(self, group: Text, opened: Set<Text>) -> Text? {
+  ring = try @rings.get(group)
+  if opened.has(ring) { none } else { ring }
+}
+
+fn count_peers(state: State) -> Map<Text, Int> {
+  claim are_peer_counts(result, state)
+
+  var peers = Map<Text, Int>()
+  for done in 0..state.size {
+    invariant every group: Text {
+      (peers.get(group) else 0)
+        == state.entry_list()[..done].count(entry => entry.value == :shared(group))
+    }
+
+    if state.value_at(done) is :shared(group) { peers.increment(group) }
+  }
+
+  peers
+}
+
+spec fn are_peer_counts(peers: Map<Text, Int>, state: State) -> Bool {
   every group: Text {
-    not (emptied.has(group) and @groups.has(group)) or @rings.has(group)
+    (peers.get(group) else 0) == state.entry_list().count(entry => entry.value == :shared(group))
   }
 }
 

@@ -108,15 +108,7 @@ pub fn Table.apply(edit self, step: Step) -> Bool {
   true
 }
 
-pub fn Table.has_peer(self, group: Text) -> Bool {
-  claim result
-    == (@ties.outside.has(group) or any peer: Text { @propagation(peer) == :shared(group) })
-
-  @ties.outside.has(group)
-    or (@groups.find(group) is some(id) and not @peers.members_of(id).is_empty())
-}
-
-fn Table.has_other_peer(self, group: Text, mount: Text) -> Bool {
+pub fn Table.has_other_peer(self, group: Text, mount: Text) -> Bool {
   claim result
     == (@ties.outside.has(group)
       or any peer: Text { peer != mount and @propagation(peer) == :shared(group) })
@@ -169,39 +161,23 @@ pub fn find_orphan(state: State, ties: Ties) -> Text? {
   none
 }
 
-// Returns the groups that the steps leave with no peer, if only for a while. Returns none unless
-// all are legal and they end at exactly `goal`.
-pub fn follow(start: State, steps: [Step], goal: State, ties: Ties) -> Set<Text>? {
+// Follows the steps, and returns true if all are legal and they end at exactly `goal`.
+pub fn reaches(start: State, steps: [Step], goal: State, ties: Ties) -> Bool {
   proved require model.is_sound(SpecMap.of(start), ties)
-  claim (result is not none) == model.leads_to(SpecMap.of(start), steps, SpecMap.of(goal), ties)
-  claim if result is some(emptied) { has_kept_others(start, steps, emptied, ties) }
+  claim result == model.leads_to(SpecMap.of(start), steps, SpecMap.of(goal), ties)
 
-  var table = Table.of(start, ties), emptied = Set<Text>()
+  var table = Table.of(start, ties)
   spec var state = SpecMap.of(start)
   for done, step in steps {
     invariant table.holds(state), model.is_sound(state, ties)
     invariant every mount: Text { state.has(mount) == start.has(mount) }
     invariant model.leads_to(SpecMap.of(start), steps, SpecMap.of(goal), ties)
       == model.leads_to(state, steps[done..], SpecMap.of(goal), ties)
-    invariant identical(state, model.state_after(SpecMap.of(start), steps[..done]))
-    invariant has_kept_others(start, steps[..done], emptied, ties)
 
-    was = table.propagation(step.mount)
-    if not table.apply(step) { return none }
-    if was is some(:shared(group)) and not table.has_peer(group) { emptied.add(group) }
+    if not table.apply(step) { return false }
     spec state = model.after(state, step, ties) else state
   }
 
-  is_exact = start.all((mount, _) => goal.has(mount))
+  start.all((mount, _) => goal.has(mount))
     and goal.all((mount, propagation) => table.propagation(mount) == propagation)
-  if is_exact { emptied } else { none }
-}
-
-// True if each of the start's groups has a peer after every step, but for the `emptied` ones.
-pub spec fn has_kept_others(start: State, steps: [Step], emptied: Set<Text>, ties: Ties) -> Bool {
-  every mount: Text {
-    if start.get(mount) is some(:shared(group)) and not emptied.has(group) {
-      model.always_has_peer(SpecMap.of(start), steps, group, ties)
-    }
-  }
 }

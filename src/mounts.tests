@@ -48,13 +48,8 @@ test "steps reach a goal only in a legal order, and only if nothing else differs
   start = state_of("a=g b<g c")
   leave = Step { mount: "a", action: :private }
   join = Step { mount: "c", action: :share("g") }
-  expect follow(start, [join, leave], state_of("a b<g c=g"), no_ties) == Set<Text>()
-  expect follow(start, [leave, join], state_of("a b<g c=g"), no_ties) is none
-  expect follow(start, [join], state_of("a b<g c=g"), no_ties) is none
-  expect follow(start, [join, leave], state_of("b<g c=g"), no_ties) is none
-}
-
-test "a group counts as emptied even if it gets another peer" {
-  steps = [Step { mount: "a", action: :private }, Step { mount: "b", action: :share("g") }]
-  expect follow(state_of("a=g b=h c=h"), steps, state_of("a b=g c=h"), no_ties) == Set.of(["g"])
+  expect reaches(start, [join, leave], state_of("a b<g c=g"), no_ties)
+  expect not reaches(start, [leave, join], state_of("a b<g c=g"), no_ties)
+  expect not reaches(start, [join], state_of("a b<g c=g"), no_ties)
+  expect not reaches(start, [join, leave], state_of("b<g c=g"), no_ties)
 }

@@ -125,6 +125,21 @@ pub fn after_all(start: State, steps: [Step], ties: Ties = Ties.empty()) -> Stat
   if world == World.of(world.state, ties) { world.state } else { none }
 }
 
+// Returns every order of the steps in which none leaves a slave without a group.
+pub fn legal_orders(start: State, steps: [Step], ties: Ties) -> List<List<Step>> {
+  if steps.is_empty() { return [[]] }
+
+  var orders = List<List<Step>>()
+  for at, step in steps {
+    next = after(start, step, ties) else continue
+    for rest in legal_orders(next, steps[..at] + steps[at + 1..], ties) {
+      orders.push([step] + rest)
+    }
+  }
+
+  orders
+}
+
 // Returns the groups that have a peer in the start and in the goal, but not after every step.
 pub fn emptied(start: State, steps: [Step], goal: State, ties: Ties) -> Set<Text> {
   lasting = start

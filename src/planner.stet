@@ -27,38 +27,25 @@ pub fn plan(start: State, goal: State, ties: Ties) -> Plan {
   if start == goal { return Plan { steps: [], draft: [], lasting } }
 
   // Holding a group's peers back moves other steps too, so that's only done if it has to be.
-  (draft, emptied) = checked_proposal(start, goal, ties, Set())
-  if lasting.may_empty(emptied) {
-    return Plan { steps: draft.steps, draft: draft.steps, lasting }
+  var proposal = schedule.propose(start, goal, ties, Set())
+  draft = copy proposal.steps
+  if not lasting.is_kept_by(draft, proof_only(ties)) {
+    careful = schedule.propose(start, goal, ties, lasting.groups)
+
+    // Only now are the open rings known, and they may excuse the draft.
+    lasting.set_rings(careful.open_rings)
+    if lasting.rings.is_empty() or not lasting.is_kept_by(draft, proof_only(ties)) {
+      proposal = careful
+    }
   }
-
-  (careful, _) = checked_proposal(start, goal, ties, lasting.groups)
-  lasting.set_rings(careful.open_rings)
-  steps = if lasting.may_empty(emptied) { copy draft.steps } else { careful.steps }
-  Plan { steps, draft: draft.steps, lasting }
-}
-
-// Also returns the groups that the steps empty.
-fn checked_proposal(
-  start: State,
-  goal: State,
-  ties: Ties,
-  lasting: Set<Text>,
-) -> (Proposal, Set<Text>) {
-  proved require model.is_sound(SpecMap.of(start), ties), model.is_sound(SpecMap.of(goal), ties)
-  proved require model.have_same_mounts(start, goal), model.respects_feeds(start, goal, ties)
-  proved require every group: Text {
-    not lasting.has(group) or model.is_lasting(start, goal, group)
-  }
-
-  proposal = schedule.propose(start, goal, ties, lasting)
 
   // These are proved to pass. They stay, since tests and development builds don't wait for a proof.
-  followed = mounts.follow(start, proposal.steps, goal, ties)
-  is_shortest = bound.fewest_steps(start, goal, proposal.rings, ties) == proposal.steps.size
-  prove followed is not none, is_shortest
-  emptied = followed else panic("the steps don't give the desired state")
+  Proposal { steps, rings, .. } = take proposal
+  is_exact = mounts.reaches(start, steps, goal, ties)
+  is_shortest = bound.fewest_steps(start, goal, rings, ties) == steps.size
+  prove is_exact, is_shortest
+  if not is_exact { panic("the steps don't give the desired state") }
   if not is_shortest { panic("the steps may not be the fewest") }
 
-  (proposal, emptied)
+  Plan { steps, draft, lasting }
 }

@@ -30,7 +30,7 @@ type Search {
   tables: [Int],
   lasting: read Lasting,
   mounts: Table,
-  emptied: List<Text> = [],  // the lasting groups that the steps so far have left with no peer
+  opened: Set<Text> = Set(),  // the rings in which a step has emptied a group
   work_left: Size = most_work,
 }
   claim @tables.size == @steps.size
@@ -155,31 +155,31 @@ fn Search.take_first_legal(edit self, left: [Int], edit undos: List<Undo>) -> In
   none
 }
 
-data Undo { mount: Text, was: Propagation, emptied_count: Size }
+// `ring` is the one that the step opened.
+data Undo { mount: Text, was: Propagation, ring: Text? }
 
 fn Search.try_step(edit self, at: Int, edit undos: List<Undo>) -> Bool {
   @spend(1)
   step = @steps[at]
   was = @mounts.propagation(step.mount) else return false
-  if not @mounts.apply(step) { return false }
-  undo = Undo { mount: step.mount, was, emptied_count: @emptied.size }
-  if was is :shared(group) and @lasting.groups.has(group) and not @mounts.has_peer(group) {
-    @spend(@emptied.size)
-    @emptied.push(group)
-    if not @lasting.may_empty(Set.of(@emptied)) {
-      @take_back([undo])
-      return false
-    }
+  var ring: Text? = none
+  if was is :shared(group)
+      and @lasting.groups.has(group)
+      and not @mounts.has_other_peer(group, step.mount) {
+    ring = @lasting.ring_to_open(group, @opened)
+    if ring is none { return false }
   }
 
-  undos.push(undo)
+  if not @mounts.apply(step) { return false }
+  if ring is some(name) { @opened.add(name) }
+  undos.push(Undo { mount: step.mount, was, ring })
   true
 }
 
 fn Search.take_back(edit self, undos: [Undo]) {
   for undo in reverse undos {
     @mounts.set(undo.mount, undo.was)
-    @emptied.truncate(undo.emptied_count)
+    if undo.ring is some(name) { _ = @opened.swap_remove(name) }
   }
 }
 
