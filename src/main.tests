@@ -735,3 +735,25 @@ test "the order of the tables gives way to a group that's to last" with scenario
       == CommandResult { stdout: "# box\nshare box:/srv 5\n# host\nprivate host:/srv\n" }
   })
 }
+
+test "a table with no mounts is refused before the editor opens" with scenarios {
+  with_tool(() => {
+    write_file("host", host_srv)
+    write_file("box", "")
+    write_file("want.txt", "host:/srv private\n")
+    write_file("edits", "host:/srv private\n")
+    expect run_command("--mountinfo host box {each("--to want.txt", "")}") == CommandResult {
+      exit_code: 2,
+      stderr: "propagation-planner: box: the table has no mounts\n",
+    }
+
+    expect read_file("opened") is none
+  })
+}
+
+test "a snapshot in the program's own format may have no mounts" with scenarios {
+  with_tool(() => {
+    write_file("snapshot", "")
+    expect run_with_list("") == CommandResult { stderr: "propagation-planner: nothing to change\n" }
+  })
+}
