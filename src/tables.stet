@@ -114,6 +114,11 @@ pub fn combine(files: [File]) -> Snapshot {
     is_snapshot_of(files, result) and listing.is_good_snapshot(result)
   }
 
+  // Every namespace has a mount, so a table that shows none isn't the whole of one.
+  claim if succeeds {
+    every file in files { not rows_in(file).is_empty() }
+  }
+
   claim never panics
 
   reject_bad_labels(files)

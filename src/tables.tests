@@ -131,7 +131,10 @@ test "tables are refused only for a reason, and otherwise can be listed and take
 ) {
   in_a = mounts.filter(mount => not mount.is_in_b)
   in_b = mounts.filter(mount => mount.is_in_b)
-  files = [drawn_file("a", in_a, 0), drawn_file("b", in_b, in_a.size)]
+  both = [drawn_file("a", in_a, 0), drawn_file("b", in_b, in_a.size)]
+  if in_a.is_empty() or in_b.is_empty() { expect refusal(both) is not none }
+
+  files = both.filter(table => not table.contents.is_empty())
   expect (refusal(files) is not none) == (peers_disagree(mounts) or feeds_circle(mounts))
 
   snapshot = combine(files) catch _ { return }
