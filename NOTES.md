@@ -37,6 +37,7 @@ None.
 
 ### The kernel's tables
 - A table needn't be UTF-8. Its lines end with LF or CR LF, and two spaces in a row have an empty field between them.
+- A table of nothing but empty lines has no mounts, and is refused too.
 - IDs and group numbers may have any number of digits, and are compared as written, so `5` and `05` differ. The parent's ID isn't looked at.
 - A label comes from the path as it was typed, so /proc/self/mountinfo gives `self`, and ./mountinfo gives `.`.
 - Points are compared once they're escaped, so a raw escape character and a written `\033` count as the same point.

@@ -87,12 +87,14 @@ Change `4312:/data` to `slave 5`, and you get:
 
 **Refusals.** The message names the file, and any line at fault, for:
 - a label that's repeated, or has anything but ASCII letters, digits, `.`, `_` and `-`
+- a table that has no mounts, as a failed copy leaves
 - a line that isn't in mountinfo's format
 - an ID that's seen twice, as when two processes of one namespace are given
 - peers that disagree about their master, or feeds that form a circle.
 
-**Two limits**
+**Three limits**
 - Peers and slaves in tables that you didn't give can't be seen. So a plan may take away the last peer that such a slave receives from.
+- A file that's cut short can still pass, if what's left of it is in the format. The mounts that it lost can't be seen either.
 - Replacing all the peers of a fed group or a feeder takes two runs. Add the new peers and carry out those steps, then read the tables again and remove the old ones.
 
 ## Table by table
@@ -132,7 +134,7 @@ The claims about a whole run are in src/main.stet, and those about reading its s
 
 **Proved of a run**
 - A valid snapshot in the program's own format is accepted.
-- If the kernel's tables are accepted, each of their mounts is listed once, in order, under a name of its own. Its propagation, the feeds and the outside groups are those that the tags give.
+- If the kernel's tables are accepted, each has a mount, and each of their mounts is listed once, in order, under a name of its own. Its propagation, the feeds and the outside groups are those that the tags give.
 - The editor opens with the snapshot as it is.
 - Every valid edit or prepared list gets a plan, unless the editor, a file or the output fails, or the run is interrupted.
 - Making sense of the lists and tables, planning, gathering and wording the steps can't crash. Planning and gathering always end.
@@ -147,7 +149,7 @@ Each run also follows its own steps and checks their number before it prints the
 
 **Only tested**
 - That a list that got no plan is kept, or printed if it can't be saved. The tests end a run in each way, fail each disk call in turn, send signals at each stage and cut the power afterward. `kill -9` or a power cut can still lose the list between the editor's exit and the save that follows at once.
-- Which of the kernel's tables are refused and which accepted.
+- Which of the kernel's tables are refused and which accepted, apart from empty ones.
 - That a name shows the right label and mount point, even an ordinary one. The proofs use the program's own code for turning a path into a label, and a point into part of a name.
 - That a ring has just one group emptied, and only if keeping it would take an extra step.
 - The comments in the list.

@@ -12,6 +12,7 @@ pub data Place { path: Text, line: Int }
 pub type Problem =
   | bad_label(path: Text)
   | repeated_label(path: Text, earlier: Text)
+  | empty(path: Text)
   | flawed(at: Place, flaw: mountinfo.Flaw)
   | repeated_id(at: Place, earlier: Place)
   | masters_differ(at: Place, earlier: Place, group: Text)
@@ -23,6 +24,7 @@ pub fn Problem.message(self) -> Text {
       "{path}: its label, \"{label_of(path)}\", may only have ASCII letters, digits, ., _ and -"
     :repeated_label(path, earlier) =>
       "{path}: its label, {label_of(path)}, is also that of {earlier}"
+    :empty(path) => "{path}: the table has no mounts"
     :flawed(at, flaw) => "{at.describe()}: {flaw.message}"
     :repeated_id(at, earlier) =>
       "{at.describe()}: the mount's ID was already seen ({earlier.describe()}), "
@@ -169,7 +171,9 @@ fn reject_bad_labels(files: [File]) {
 
 fn mounts_in(file: File) -> List<Mount> {
   proved require is_label(label_of(file.path))
-  claim if succeeds { result.map(mount => mount.row()) == rows_in(file) }
+  claim if succeeds {
+    result.map(mount => mount.row()) == rows_in(file) and not result.is_empty()
+  }
 
   label = label_of(file.path)
   var mounts = List<Mount>()
@@ -182,6 +186,7 @@ fn mounts_in(file: File) -> List<Mount> {
     mounts.push(Mount { path: file.path, line: index + 1, text: line, label, entry })
   }
 
+  if mounts.is_empty() { fail Problem.empty(file.path) }
   mounts
 }
 

@@ -18,11 +18,8 @@ fn refusal(files: [File]) -> Text? {
 }
 
 test "mounts are listed in the order read, and groups are common to all tables" {
-  snapshot = combine([
-    file("z", ["9 /b shared:5", "8 /a"]),
-    file("empty", []),
-    file("a", ["1 /b master:5", "2 /c shared:5"]),
-  ])
+  snapshot =
+    combine([file("z", ["9 /b shared:5", "8 /a"]), file("a", ["1 /b master:5", "2 /c shared:5"])])
 
   expect snapshot.state.entry_list() == state_of("z:/b=5 z:/a a:/b<5 a:/c=5").entry_list()
 }
@@ -45,12 +42,18 @@ test "each of the mounts that would share a name has its ID in it" {
 }
 
 test "a label that's odd or repeated is refused, even if its table is empty" {
-  expect refusal([file("my tables/A-z_0.9", [])]) is none
+  expect refusal([file("my tables/A-z_0.9", ["1 /"])]) is none
   label = each("a:b", "a b", "#a", "café")
   expect refusal([file("{label}/mountinfo", [])])
     == "{label}/mountinfo: its label, \"{label}\", may only have ASCII letters, digits, ., _ and -"
   expect refusal([file("x/a", []), file("b", []), file("a/mountinfo", [])])
     == "a/mountinfo: its label, a, is also that of x/a"
+}
+
+test "a table with no mounts is refused, even if it has empty lines" {
+  contents = copy each("", "\n", "\r\n\n").bytes
+  expect refusal([file("a", ["1 /"]), File { path: "x/b", contents }])
+    == "x/b: the table has no mounts"
 }
 
 test "empty lines are skipped, but count toward a flawed line's number" {

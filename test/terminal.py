@@ -38,9 +38,9 @@ expect_plan('cat snapshot | "$PROGRAM" /dev/stdin', keys)
 expect_plan('"$PROGRAM" /dev/stdin < snapshot', keys)
 
 # So they do if any of the kernel's tables came from there.
-Path("empty").touch()
+Path("other").write_text("3 0 0:1 / /c rw -\n")
 Path("table").write_text("1 0 0:1 / /a rw shared:1 -\n2 0 0:1 / /b rw master:1 -\n")
-expect_plan('cat table | "$PROGRAM" --mountinfo empty /dev/stdin', keys, "stdin:/b")
+expect_plan('cat table | "$PROGRAM" --mountinfo other /dev/stdin', keys, "stdin:/b")
 
 # Any other input is a script's way of typing.
 Path("keys").write_bytes(keys)
