@@ -642,8 +642,8 @@ test "the tables come as on the command line, not by name or as in the list" wit
       slave web2:/data
       # 4312
       share 4312:/data 5
-      private 4312:/cache
       slave 4312:/data
+      private 4312:/cache
       # web
       private web:/data
 
@@ -755,5 +755,27 @@ test "a snapshot in the program's own format may have no mounts" with scenarios 
   with_tool(() => {
     write_file("snapshot", "")
     expect run_with_list("") == CommandResult { stderr: "propagation-planner: nothing to change\n" }
+  })
+}
+
+test "a mount that's only to receive is demoted as soon as it has joined" with scenarios {
+  files: List<(Str, Str)> = [
+    ("host", host_srv),
+    ("box1", "27 1 8:2 / /srv rw - ext4 /dev/sda2 rw\n"),
+    ("box2", "28 1 8:2 / /srv rw - ext4 /dev/sda2 rw\n"),
+  ]
+  with_tool(() => {
+    expect run_on_tables(files, "host:/srv shared 5\nbox1:/srv slave 5\nbox2:/srv slave 5\n")
+      == CommandResult {
+        stdout: "share box1:/srv 5\nslave box1:/srv\nshare box2:/srv 5\nslave box2:/srv\n",
+      }
+  })
+}
+
+test "its demotion waits if the group has no peer yet that stays" with scenarios {
+  with_tool(() => {
+    write_file("snapshot", "a shared old\nb slave old\n")
+    expect run_with_list("a shared new\nb slave new\n")
+      == CommandResult { stdout: "share b new\nshare a new\nslave b\n" }
   })
 }
