@@ -779,3 +779,31 @@ test "its demotion waits if the group has no peer yet that stays" with scenarios
       == CommandResult { stdout: "share b new\nshare a new\nslave b\n" }
   })
 }
+
+test "in every plan, just the demotions that needn't wait come straight after their joins" {
+  set_time_limit(120s)
+  (text, tied) = each(
+    ("A:a=g A:b B:c B:d=h C:e<g", ""),
+    ("A:a=g A:b<g B:c=h B:d<h C:e", ""),
+    ("A:a A:b=g B:c<h B:d=g C:e", "h"),
+  )
+  (start, ties, by_table) = (plain.state_of(text), plain.ties_of(tied), each(false, true))
+  for goal in plain.every_state(start.keys(), ["g", "h", "i"], ties) {
+    plan = planner.plan(start, goal, ties)
+    printout = format_plan(Snapshot { state: start, ties }, plan, goal, by_table)
+    lines = printout.lines().filter(line => not line.starts_with("#"))
+    printed = plain.steps_of(lines.join("\n")) else panic("a line isn't a step: {printout}")
+    expect plain.after_all(start, printed, ties) == goal
+    expect plain.keeps_groups(start, printed, goal, ties)
+
+    prompt = plain.demotable_at_once(start, printed, goal, ties)
+      .map(mount => Step { mount, action: :slave })
+    for demotion in prompt {
+      expect printed.find(demotion) is some(at) and printed[at - 1].mount == demotion.mount
+    }
+
+    order = if by_table { gathering.gather(start, plan, goal, ties) } else { copy plan.steps }
+    expect printed.filter(step => not prompt.has(step))
+      == order.filter(step => not prompt.has(step))
+  }
+}

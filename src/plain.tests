@@ -181,6 +181,25 @@ pub fn keeps_groups(start: State, steps: [Step], goal: State, ties: Ties) -> Boo
   })
 }
 
+// Returns the mounts that join a group only to become its slave, at a time when it's an outside
+// group or has a peer that takes no further step.
+pub fn demotable_at_once(start: State, steps: [Step], goal: State, ties: Ties) -> List<Text> {
+  var state = copy start, found = List<Text>()
+  for at, step in steps {
+    state = after(state, step, ties) else panic("{step} isn't legal")
+    :share(group) = step.action else continue
+    has_resting_peer = state.any(
+      (mount, now) => now == :shared(group)
+        and not steps[at + 1..].any(later => later.mount == mount)
+    )
+    if goal[step.mount] == :slave(group) and (has_resting_peer or ties.outside.has(group)) {
+      found.push(step.mount)
+    }
+  }
+
+  found
+}
+
 // Returns the fewest steps to each state that can be reached, by a breadth-first search that keeps
 // track of the feeds. A state goes by its mounts' propagation, in order.
 pub fn distances_with_feeds(
