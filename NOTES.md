@@ -16,6 +16,7 @@ None.
 10. With `--by-table`, each step stands under the heading of its own mount's table.
 11. `--by-table` adds no step and drops none.
 12. No step empties a group that has a peer both in the snapshot and in my list, but for one group of each ring that it would take an extra step to keep.
+13. A mount that joins a group only to become its slave is demoted by the very next step, if by then the group has a peer that takes no further step, or is an outside group.
 
 ## Other rules
 - "Receive from it" in SPEC.md means the group: after a demotion, the former peers go on receiving from one another, as in Linux.
@@ -45,7 +46,8 @@ None.
 - A line with two different `shared:` tags, or two different `master:` tags, is refused with exit code 2.
 - If the tables have several faults, only one is reported.
 - A list names a group if it has a peer or a slave of it. If it both breaks a feed and leaves a slave without a group, the feed is what's reported.
-- Rules 1, 4, 9 and 12 outrank the gathering, so a table may come later than the command line has it, or its steps change order, or, failing those, it gets a second heading.
+- Rules 1, 4, 9, 12 and 13 outrank the gathering, so a table may come later than the command line has it, or its steps change order, or, failing those, it gets a second heading.
+- `--by-table` gathers the steps before any demotion is moved up. So a demotion may follow its join in the plain plan, and come later under its heading, if the peer that stays hasn't joined by then.
 - If `--by-table` can't simply sort the steps, it aims first for the fewest headings, then for the command line's order of the tables, and last for the order of each table's steps.
 - An unbindable mount is listed as private, so leaving it private takes no step.
 - A prepared list is read as the editor's is: bytes that aren't UTF-8 are a mistake in a name, and harmless in a comment.

@@ -36,6 +36,8 @@ If your list has a mistake, it's kept in a file, and you're asked whether to edi
 
 No step may leave a slave without a shared mount to receive from. So a group's last peer waits until its replacement has joined. When groups wait on each other in a ring, as when two swap their only peers, **another mount joins one of them for a moment** as a stand-in, and would share its events meanwhile. The stand-in is a mount that you're moving anyway, or else a slave of one of those groups.
 
+A mount that joins a group only to become its slave is demoted by the very next step, if by then the group has a peer that takes no further step, or is an outside group. Otherwise the demotion comes near the end, and **the mount is a full peer meanwhile**.
+
 A group that has a peer both in the snapshot and in your list has one after every step, with or without slaves, since a kernel forgets a group when its last peer leaves. **There's one limit.** If groups trade their only peers in a ring, and one of them has no slave that stays, keeping them all would take an extra step. The plan stays shortest, so one group of each such ring is empty for a while:
 
     share a h
@@ -130,6 +132,7 @@ The claims about a whole run are in src/main.stet, and those about reading its s
 - No step takes away a feeder's last peer while a group that it feeds has one.
 - A fed group that's still in your list keeps a peer that takes no step. So does its feeder, unless that's an outside group.
 - `--by-table` adds no step and drops none, and the rules above hold for its order too. That's because a new order is checked on every run. If it failed, you'd get the plain plan's order, with headings.
+- Moving demotions up is checked in the same way. If that failed, they'd stay where they were.
 - With `--by-table`, each step stands under the label of its mount's file, and there's a heading just where the table changes.
 
 **Proved of a run**
@@ -152,6 +155,7 @@ Each run also follows its own steps and checks their number before it prints the
 - Which of the kernel's tables are refused and which accepted, apart from empty ones.
 - That a name shows the right label and mount point, even an ordinary one. The proofs use the program's own code for turning a path into a label, and a point into part of a name.
 - That a ring has just one group emptied, and only if keeping it would take an extra step.
+- That a demotion comes straight after its join when it should.
 - The comments in the list.
 - That `--by-table` does gather the steps, and in which order. On small tables, that's compared with a search of every legal order.
 - The messages, their line numbers, the question, and which failure gets which exit code.

@@ -11,6 +11,7 @@ import system
 import tasks
 import terminal
 import user
+import ./demotions
 import ./editing
 import ./gathering
 import ./listing
@@ -226,8 +227,8 @@ fn format_plan(snapshot: Snapshot, plan: Plan, goal: State, by_table: Bool) -> T
   proved require is_best_way(snapshot, plan.steps, goal), plan.lasting.covers(snapshot.state, goal)
   proved require every step in plan.steps { wording.is_good_step(step) and goal.has(step.mount) }
 
-  // The option only changes the order of the steps, and adds the headings.
-  claim if not by_table { wording.spells(result, plan.steps) }
+  // The steps are the plan's either way. The option only changes their order, and adds the
+  // headings.
   claim any order: List<Step> {
     is_permutation(order, plan.steps)
       and is_best_way(snapshot, order, goal)
@@ -236,10 +237,16 @@ fn format_plan(snapshot: Snapshot, plan: Plan, goal: State, by_table: Bool) -> T
 
   claim never panics
 
-  if not by_table { return listing.format_steps(plan.steps) }
-  gathered = gathering.gather(snapshot.state, plan, goal, snapshot.ties)
-  proof is_as_good(snapshot, plan.steps, gathered, goal)
-  listing.format_steps_by_table(gathered)
+  arranged = if by_table {
+    gathering.gather(snapshot.state, plan, goal, snapshot.ties)
+  } else {
+    copy plan.steps
+  }
+
+  // This comes last, since it's the order that decides which demotions have to wait.
+  steps = demotions.move_up(snapshot.state, arranged, goal, snapshot.ties, plan.lasting)
+  proof is_as_good(snapshot, plan.steps, steps, goal)
+  if by_table { listing.format_steps_by_table(steps) } else { listing.format_steps(steps) }
 }
 
 // Any legal order of a plan's steps that keeps the groups is as good as its own.
