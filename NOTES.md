@@ -9,7 +9,7 @@ None.
 3. When a mount is demoted, its former peers stay together in their group, and it receives from them.
 4. No step changes a mount that it doesn't name, or leaves a slave with no group to receive from.
 5. If I change nothing, I get no steps.
-6. It runs nothing but my editor, and only reads my snapshot, my tables and my prepared list.
+6. It runs and signals nothing but my editor, and only reads my snapshot, my tables and my prepared list.
 7. A mistake in my edit gives me no steps, and doesn't cost me the edit. Nor does an interruption, or a failure to write the steps.
 8. Every mount in my tables is listed once, under a name of its own, with the propagation that its table gives.
 9. No step cuts a remaining group off from its feeder.
@@ -33,7 +33,8 @@ None.
 - If the editor exits with an error there are no steps, and anything that it saved is kept in a file that the message names.
 - If a list that has to be kept can't be saved, it's printed on standard error instead. A rejected one can still be edited again.
 - The editor and the question read standard input, so a script can answer them, and `xargs` needs `-o`. Only if the snapshot or a table came from there do they read the terminal instead.
-- While the editor is open, Ctrl-C is for the editor alone. A hang-up or SIGTERM hangs the editor up too, and what it had saved is kept.
+- While the editor is open, Ctrl-C is for the editor alone.
+- When the editor is hung up, so is any program that it has started on the list's file, and a script doesn't go on to its next command.
 - With no editor set, the program says so, and doesn't guess one.
 
 ### The kernel's tables

@@ -26,6 +26,14 @@ Only the steps go to standard output, so you can add `> plan.txt`. The exception
 
 If your list has a mistake, it's kept in a file, and you're asked whether to edit it again. It's kept too if the steps can't be written, or the run is interrupted. To plan from a kept list, run again with `--to FILE`.
 
+A SIGTERM or SIGHUP during the edit hangs up your editor too, with any shell or script that started it. It has a second to save, and is then killed. What it saved is kept, in a file that the message names. Other processes are left alone, even those that the editor or its script started on the side.
+
+**An editor can still outlive the run.** One that a shell or a script started is looked for in /proc, among the program's descendants, by the `.mounts` file on its command line. So it's missed if:
+- it has left its parent, belongs to a server, as with `emacsclient`, or runs as another user
+- it's only just starting, or there's no /proc
+- the signal has ended its shell too, and it ignores that signal
+- it was given another file, such as a copy. A shell script's children are then all hung up, but not killed, and any other wrapper's are left alone.
+
 `--to FILE` takes FILE as the saved list, so that a script can plan too. No editor opens, nothing is asked, the list isn't printed, and no file is written.
 
 | Step | What it does |
@@ -160,6 +168,7 @@ Each run also follows its own steps and checks their number before it prints the
 - That `--by-table` does gather the steps, and in which order. On small tables, that's compared with a search of every legal order.
 - The messages, their line numbers, the question, and which failure gets which exit code.
 - The command line, and keeping the editor on the terminal.
+- That a signal hangs up the editor, and no other process.
 - Speed: 100,000 mounts take under a second, even if they're all in one stack or one chain of feeds. In 5,000 tables, `--by-table` adds 0.05 to 0.15 s to a run of about 0.2 s.
 
 The tests also compare plans with a full search on small tables, and read the printed lines back and follow them, using a model of their own.

@@ -4,6 +4,7 @@ import system
 import terminal
 import user
 import ./drafts { Draft }
+import ./hanging_up
 import ./listing
 import ./model { Snapshot, State }
 import ./wording
@@ -82,8 +83,12 @@ fn wants_another_try() -> Bool {
   }
 }
 
+const extension: Literal = ".mounts"
+
 fn run_editor(text: Str) -> Text {
-  outcome = on_terminal(() => user.any_editor(text, io.temp_folder(), ".mounts")) catch e {
+  outcome = on_terminal(() => {
+    hanging_up.on_cancel(extension, () => user.any_editor(text, io.temp_folder(), extension))
+  }) catch e {
     fail Failure.io_failed(e)
   }
 

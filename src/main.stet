@@ -10,6 +10,7 @@ import sockets
 import system
 import tasks
 import terminal
+import unix { ProcessControl }
 import user
 import ./demotions
 import ./editing
@@ -20,8 +21,13 @@ import ./planner { Plan }
 import ./snapshots { Source }
 import ./wording
 
-// It runs nothing but the editor.
-claim never uses programs except [user.any_editor, terminal.take_over_input]
+// It runs nothing but the editor. The signals are for hanging that up.
+claim never uses programs except [
+  user.any_editor,
+  terminal.take_over_input,
+  ProcessControl.signal_exact,
+]
+
 claim never uses Exec.spawn except [user.any_editor]
 claim never uses Exec.replace
 
