@@ -188,3 +188,15 @@ fn count_visits(order: [Int], tables: [Int]) -> Int {
   visits.dedup()
   visits.size
 }
+
+test "a long chain of feeds through three tables takes three visits" {
+  groups = List.filled_by(251, at => at + 1)
+  in_table = groups.map(group => "{if group % 2 == 1 { "B" } else { "C" }}:m{group}={group}")
+  mounts = groups.map(group => "A:m{group}={group}")
+    + in_table.filter(mount => mount.starts_with("B"))
+    + in_table.filter(mount => mount.starts_with("C"))
+  start = state_of(mounts.join(" "))
+  goal = state_of(start.keys().join(" "))
+  ties = ties_of(groups[1..].map(group => "{group}<{group - 1}").join(" "))
+  expect visits_of(gather(start, planner.plan(start, goal, ties), goal, ties)) == "BCA"
+}

@@ -807,3 +807,34 @@ test "in every plan, just the demotions that needn't wait come straight after th
       == order.filter(step => not prompt.has(step))
   }
 }
+
+test "a table comes later if that spares another a second visit" with scenarios {
+  boxes = List.filled_by(12, at => "box{at + 1}")
+  tags: List<(Text, List<Text>)> = [
+    ("host", ["shared:1", "shared:2"]),
+    ("web", ["shared:1", "master:2"]),
+    ("db", ["master:1", "shared:2"]),
+  ] + boxes.map(box => (box, ["master:1"]))
+  with_tool(() => {
+    var list = "", id = 28
+    for (label, own) in tags {
+      var table = ""
+      for at, tag in own {
+        point = if at == 0 { "/a" } else { "/b" }
+        id += 1
+        table.add("{id} 1 8:2 / {point} rw {tag} - ext4 /dev/sda2 rw\n")
+        list.add("{label}:{point} private\n")
+      }
+
+      write_file(label, table)
+    }
+
+    write_file("want.txt", list)
+    expect run_command("--mountinfo host web db {boxes.join(" ")} --to want.txt --by-table")
+      == CommandResult {
+        stdout: "# web\nprivate web:/b\nprivate web:/a\n# db\nprivate db:/a\nprivate db:/b\n"
+          + boxes.map(box => "# {box}\nprivate {box}:/a\n").join("")
+          + "# host\nprivate host:/a\nprivate host:/b\n",
+      }
+  })
+}
