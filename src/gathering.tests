@@ -200,3 +200,59 @@ test "a long chain of feeds through three tables takes three visits" {
   ties = ties_of(groups[1..].map(group => "{group}<{group - 1}").join(" "))
   expect visits_of(gather(start, planner.plan(start, goal, ties), goal, ties)) == "BCA"
 }
+
+type Home = a | b | c | d | e
+data Drawn { home: Home, group: Small, is_peer: Bool }
+
+// The first four mounts are each a group's peer. With `is_fed`, a group is fed by the one before
+// it.
+fn drawn_tables(mounts: [Drawn], is_fed: [Bool; 3]) -> (State, Ties) {
+  var words = List<Text>()
+  for index, mount in mounts {
+    role = if index < 4 {
+      "={index}"
+    } else {
+      "{if mount.is_peer { "=" } else { "<" }}{mount.group}"
+    }
+
+    words.push("{mount.home.name}:m{index}{role}")
+  }
+
+  fed = List.filled_by(3, at => at).filter(at => is_fed[at]).map(at => "{at + 1}<{at}")
+  (state_of(words.sorted().join(" ")), ties_of(fed.join(" ")))
+}
+
+// Tries each order of the tables that are left, and returns the first that's legal.
+fn first_order_of_tables(world: plain.World, left: [Step], ties: Ties) -> Text? {
+  if left.is_empty() { return "" }
+
+  for table in Set.of(left.map(table_of).sorted()) {
+    var next: plain.World? = copy world
+    for step in left.filter(step => table_of(step) == table) { next = next?.after(step, ties) }
+    reached = next else continue
+    rest = first_order_of_tables(reached, left.filter(step => table_of(step) != table), ties)
+    if rest is some(tables) { return "{table}{tables}" }
+  }
+
+  none
+}
+
+// Table z has so many steps of its own that the plan is too long to be searched.
+test "a long plan with no share step visits each table once, if any order does" (
+  mounts: [Drawn; 12],
+  is_fed: [Bool; 3],
+) {
+  set_time_limit(120s)
+  (small, ties) = drawn_tables(mounts, is_fed)
+  var long = copy small
+  for at in 0..501 { long["z:m{at}"] = :shared("z") }
+  (small_goal, goal) = (state_of(small.keys().join(" ")), state_of(long.keys().join(" ")))
+  steps = gather(long, planner.plan(long, goal, ties), goal, ties)
+
+  own = steps.filter(step => small.has(step.mount))
+  expect plain.after_all(small, own, ties) == small_goal
+  plain_order = planner.plan(small, small_goal, ties).steps
+  if first_order_of_tables(plain.World.of(small, ties), plain_order, ties) is some(tables) {
+    expect visits_of(steps).size == tables.size + 1
+  }
+}
