@@ -17,6 +17,7 @@ None.
 11. `--by-table` adds no step and drops none.
 12. No step empties a group that has a peer both in the snapshot and in my list, but for one group of each ring that it would take an extra step to keep.
 13. A mount that joins a group only to become its slave is demoted by the very next step, if by then the group has a peer that takes no further step, or is an outside group.
+14. With `--by-table`, a plan with no `share` step gets just one heading for each table that has steps, whenever some legal order allows that.
 
 ## Other rules
 - "Receive from it" in SPEC.md means the group: after a demotion, the former peers go on receiving from one another, as in Linux.

@@ -118,7 +118,9 @@ That holds whenever it leaves every step legal, and empties no group that's to l
     # 1
     private 1:/srv
 
-If tables wait for each other, one of them gets **more than one heading**, and you have to enter it again. So always follow the steps from top to bottom. The number of headings is kept low, but isn't always the least possible, above all in a plan of hundreds of steps.
+If tables wait for each other, one of them gets **more than one heading**, and you have to enter it again. So always follow the steps from top to bottom.
+
+A plan with no `share` step, however long, gets just one heading for each table that has steps, whenever some legal order allows that. For other plans, the fewest headings are an aim and no promise, above all in a plan of hundreds of steps.
 
 ## How sure it is
 
@@ -165,7 +167,7 @@ Each run also follows its own steps and checks their number before it prints the
 - That a ring has just one group emptied, and only if keeping it would take an extra step.
 - That a demotion comes straight after its join when it should.
 - The comments in the list.
-- That `--by-table` does gather the steps, and in which order. On small tables, that's compared with a search of every legal order.
+- That `--by-table` does gather the steps, and in which order. On small tables, that's compared with a search of every legal order. So is the one heading for each table, in a plan with no `share` step.
 - The messages, their line numbers, the question, and which failure gets which exit code.
 - The command line, and keeping the editor on the terminal.
 - That a signal hangs up the editor, and no other process.

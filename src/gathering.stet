@@ -4,6 +4,7 @@ import ./listing
 import ./model { State, Step }
 import ./planner { Plan }
 import ./search
+import ./single_visits
 import ./ties { Ties }
 import ./tour
 import ./waits
@@ -56,12 +57,22 @@ fn arrange(start: State, steps: [Step], goal: State, ties: Ties, lasting: Lastin
   if lasting.allows(sorted, ties) { return sorted }
 
   toured = tour.order(tables, ranks.size, waits.find(start, steps, goal, ties, lasting.groups))
-  improved = search.improve(start, steps, ties, lasting, tables, toured)
+  var improved = search.improve(start, steps, ties, lasting, tables, toured)
+  if has_second_visit(improved, tables)
+      and single_visits.order(start, steps, goal, ties, tables, ranks.size) is some(order) {
+    improved = order
+  }
 
   // That order isn't proved to be good, so it's checked.
   if improved.sorted() != positions { return none }
   gathered = reorder(steps, improved)
   if lasting.allows(gathered, ties) { gathered } else { none }
+}
+
+fn has_second_visit(order: [Int], tables: [Int]) -> Bool {
+  var visits = order.filter_map(at => tables.get(at))
+  visits.dedup()
+  visits.size > Set.of(visits).size
 }
 
 fn reorder(steps: [Step], order: [Int]) -> List<Step> {

@@ -237,6 +237,30 @@ fn first_order_of_tables(world: plain.World, left: [Step], ties: Ties) -> Text? 
   none
 }
 
+test "single visits are found just if there are any, and in the best order" (
+  mounts: [Drawn; 12],
+  is_fed: [Bool; 3],
+  goals: [Bool; 12],
+) {
+  (start, ties) = drawn_tables(mounts, is_fed)
+
+  // Some mounts of group 0, which nothing feeds, are left as they are or demoted.
+  var goal = state_of(start.keys().join(" "))
+  for at, mount in start.keys() {
+    if goals[0] and goals[at] and start[mount].group() == "0" {
+      goal[mount] = if at % 2 == 0 { start[mount] } else { :slave("0") }
+    }
+  }
+
+  if plain.has_orphan(goal, ties) { goal = state_of(start.keys().join(" ")) }
+  steps = planner.plan(start, goal, ties).steps
+  tables = steps.map(step => Int(step.mount.bytes[0] - 'a'))
+  found = single_visits.order(start, steps, goal, ties, tables, Home.all.size)
+    .map(order => order.map(at => steps[at]))
+  expect found.map(visits_of) == first_order_of_tables(plain.World.of(start, ties), steps, ties)
+  if found is some(order) { expect plain.after_all(start, order, ties) == goal }
+}
+
 // Table z has so many steps of its own that the plan is too long to be searched.
 test "a long plan with no share step visits each table once, if any order does" (
   mounts: [Drawn; 12],

@@ -31,7 +31,7 @@ pub fn Lasting.of(start: State, goal: State) -> Lasting {
   Lasting { start, goal, groups: shared_groups(start).intersection(shared_groups(goal)) }
 }
 
-fn shared_groups(state: State) -> Set<Text> {
+pub fn shared_groups(state: State) -> Set<Text> {
   claim every group: Text {
     result.has(group) == any peer: Text { state.get(peer) == :shared(group) }
   }

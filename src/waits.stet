@@ -138,7 +138,7 @@ fn count_members(start: State, goal: State, ties: Ties, lasting: Set<Text>) -> M
 }
 
 // Returns the group that such a mount receives from, other than as a peer.
-fn source_of(propagation: Propagation, ties: Ties) -> read Text? {
+pub fn source_of(propagation: Propagation, ties: Ties) -> read Text? {
   match propagation {
     :shared(group) => ties.feeders.get(group)
     :slave(group) => group

@@ -50,3 +50,7 @@ expect_headings 'one ring through all the tables' $((n + 1)) 0
 
 tables '"shared:" (t * 20 + m + 20)' '"shared " (t * 20 + m)'
 expect_headings 'each table waits for the next to take over its groups' "$n" 0
+
+# Each of the others holds one of the first table's groups, and receives from another.
+tables '(t == 0 ? "shared:" m : m == 0 ? "shared:" t % 2 : "master:" (1 - t % 2))' '"private"'
+expect_headings 'only the first table can be the last to hold its groups' "$n" 0
