@@ -2,6 +2,7 @@
 //
 // The moves (see moves.stet) come first. Mounts that are to be slaves are demoted at the very end,
 // when every group has its peers. So the only thing that can hold up a move is a held group.
+// demotions.stet later moves up those that needn't have waited.
 import ./bound { Rings }
 import ./model { Action, Propagation, State, Step }
 import ./moves { Moves, FreePeer, move, move_of, passes_along }

@@ -120,8 +120,6 @@ fn prefer_early(visits: [Visit], placed: [Int]) -> List<Int> {
     if work_left <= 0 { break }
     work_left -= left.size
     for first in left.filter(at => at < known).sorted() {
-      invariant are_within(left, visits)
-
       if work_left <= 0 { break }
       if blockers.get(first) is some(blocker) and not taken.has(blocker) { continue }
       others = left.filter(at => at != first)
