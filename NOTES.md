@@ -9,7 +9,7 @@ None.
 3. When a mount is demoted, its former peers stay together in their group, and it receives from them.
 4. No step changes a mount that it doesn't name, or leaves a slave with no group to receive from.
 5. If I change nothing, I get no steps.
-6. It runs and signals nothing but my editor, and only reads my snapshot, my tables and my prepared list.
+6. It runs nothing but my editor, signals nothing else of mine, and only reads my snapshot, my tables and my prepared list.
 7. A mistake in my edit gives me no steps, and doesn't cost me the edit. Nor does an interruption, or a failure to write the steps.
 8. Every mount in my tables is listed once, under a name of its own, with the propagation that its table gives.
 9. No step cuts a remaining group off from its feeder.

@@ -26,7 +26,7 @@ Only the steps go to standard output, so you can add `> plan.txt`. The exception
 
 If your list has a mistake, it's kept in a file, and you're asked whether to edit it again. It's kept too if the steps can't be written, or the run is interrupted. To plan from a kept list, run again with `--to FILE`.
 
-A SIGTERM or SIGHUP during the edit hangs up your editor too, with any shell or script that started it. It has a second to save, and is then killed. What it saved is kept, in a file that the message names. Other processes are left alone, even those that the editor or its script started on the side.
+A SIGTERM or SIGHUP during the edit hangs up your editor too, with any shell or script that started it. It has a second to save, and is then killed. What it saved is kept, in a file that the message names. Other processes are left alone, even those that the editor or its script started on the side, unless they were given the list's file.
 
 **An editor can still outlive the run.** One that a shell or a script started is looked for in /proc, among the program's descendants, by the `.mounts` file on its command line. So it's missed if:
 - it has left its parent, belongs to a server, as with `emacsclient`, or runs as another user
@@ -109,7 +109,7 @@ Change `4312:/data` to `slave 5`, and you get:
 
 ## Table by table
 
-To carry out a step, you have to enter its mount's namespace. With `--mountinfo`, `--by-table` prints the same steps with each table's gathered under a heading, `# LABEL`. The tables come as on the command line, and each one's steps keep their order. A table with no steps gets no heading.
+To carry out a step, you have to enter its mount's namespace. With `--mountinfo`, `--by-table` prints the same steps with each table's gathered under a heading, `# LABEL`. The tables come as on the command line, and each one's steps keep their order. A table with no steps gets no heading. Whether a demotion or a group's last peer has to wait is decided for the gathered order, so those steps may stand elsewhere than in the plain plan.
 
 That holds whenever it leaves every step legal, and empties no group that's to last. If it doesn't, a table comes later, or its steps change order. Here the host comes first on the command line, but its mount is the last peer that the container's receives from:
 
@@ -125,7 +125,7 @@ A plan with no `share` step, however long, gets just one heading for each table 
 ## How sure it is
 
 The proofs rest on a few definitions:
-- what a step does, in src/model.stet
+- what a step does, and what a ring is, in src/model.stet
 - what a line of text means, in src/wording.stet, and which lists are valid, in src/listing.stet
 - what the kernel's tables mean, in src/mountinfo.stet (`says`) and src/tables.stet (`is_snapshot_of`).
 
@@ -171,6 +171,6 @@ Each run also follows its own steps and checks their number before it prints the
 - The messages, their line numbers, the question, and which failure gets which exit code.
 - The command line, and keeping the editor on the terminal.
 - That a signal hangs up the editor, and no other process.
-- Speed: 100,000 mounts take under a second, even if they're all in one stack or one chain of feeds. In 5,000 tables, `--by-table` adds 0.05 to 0.15 s to a run of about 0.2 s.
+- Speed: 100,000 mounts take under a second, even if they're all in one stack or one chain of feeds. In 5,000 tables, a run takes 0.2 to 0.6 s, and `--by-table` adds 0.05 to 0.3 s. The slowest are those in which every group has to wait for its new peer.
 
 The tests also compare plans with a full search on small tables, and read the printed lines back and follow them, using a model of their own.
