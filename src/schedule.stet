@@ -119,6 +119,7 @@ fn Schedule.send(edit self, moves: Moves, first: Text) {
 
     mount = ready[next]
     next += 1
+    proof can_move(self, moves, mount)
     action = @pending.swap_remove(mount) else continue
     @route.push(Step { mount, action })
     if action is :share(group) and @waiting.swap_remove(group) {
@@ -484,4 +485,14 @@ proof fn is_free_to_leave(schedule: Schedule, moves: Moves, peer: FreePeer) {
   }
 
   claim not schedule.pending.has(peer.mount) or schedule.route.can_leave(peer.mount)
+}
+
+// Any group that a pending move joins has its feeder, so all that can stop the move is its leaving.
+proof fn can_move(schedule: Schedule, moves: Moves, mount: Text) {
+  require schedule.is_valid(moves)
+  require not schedule.pending.has(mount) or schedule.route.can_leave(mount)
+  claim if schedule.pending.get(mount) is some(action) {
+    schedule.route.can_take(Step { mount, action })
+      and model.has_known_names(Step { mount, action }, moves.goal)
+  }
 }
