@@ -1,41 +1,45 @@
 # Notes
 
 ## Open questions
-None.
+- **Should a hang-up spare a process that only has ".mounts" on its command line?** Today it ends a script's `tail -f host.mounts` along with the editor, since the name of the list's file isn't known until the editor has gone. Rule 5 has an exception for that. A closer match would change behavior, so it's for the owner to decide.
 
 ## Rules that must always hold
 1. Following the steps in order gives exactly the list that I saved, in the editor or as a prepared list.
-2. No shorter list of legal steps does that.
+2. No shorter list of legal steps does that, so if I change nothing, I get no steps.
 3. When a mount is demoted, its former peers stay together in their group, and it receives from them.
-4. No step changes a mount that it doesn't name, or leaves a slave with no group to receive from.
-5. If I change nothing, I get no steps.
-6. It runs nothing but my editor, signals nothing else of mine, and only reads my snapshot, my tables and my prepared list.
-7. A mistake in my edit gives me no steps, and doesn't cost me the edit. Nor does an interruption, or a failure to write the steps.
-8. Every mount in my tables is listed once, under a name of its own, with the propagation that its table gives.
-9. No step cuts a remaining group off from its feeder.
-10. With `--by-table`, each step stands under the heading of its own mount's table.
-11. `--by-table` adds no step and drops none.
-12. No step empties a group that has a peer both in the snapshot and in my list, but for one group of each ring that it would take an extra step to keep.
-13. A mount that joins a group only to become its slave is demoted by the very next step, if by then the group has a peer that takes no further step, or is an outside group.
-14. With `--by-table`, a plan with no `share` step gets just one heading for each table that has steps, whenever some legal order allows that.
+4. No step changes a mount that it doesn't name, leaves a slave with no group to receive from, or cuts a remaining group off from its feeder.
+5. It runs nothing but my editor, and only reads my snapshot, my tables and my prepared list. It signals only the editor and what started it, and any process below those that has ".mounts" on its command line. If the editor can't be told from a shell's other children, they're all hung up.
+6. A mistake in my edit gives me no steps, and doesn't cost me the edit. Nor does an interruption, or a failure to write the steps.
+7. Every mount in my tables is listed once, under a name of its own, with the propagation that its table gives.
+8. No step empties a group that has a peer both in the snapshot and in my list, but for one group of each ring that it would take an extra step to keep.
+9. A mount that joins a group only to become its slave is demoted by the very next step, if by then the group has a peer that takes no further step, or is an outside group.
+10. `--by-table` prints the plan's steps and no others, each under the heading of its own mount's table.
+11. With `--by-table`, a plan with no `share` step gets just one heading for each table that has steps, whenever some legal order allows that.
 
 ## Other rules
+
+### Lists and snapshots
+- A name that only looks like another, such as `data` with a no-break space after it, is a different name, and isn't refused.
+- Names are compared exactly as written, so `/a` and `/a/` are two mounts, and stacked mounts in a snapshot need names of their own.
+- A list is refused if it names a mount twice, or has a control character in a name. So is a name with bytes that aren't UTF-8, or with U+FFFD, which stands for them. In a comment of an edited or a prepared list, such bytes are harmless.
+- A snapshot has to be UTF-8 throughout, even in its comments. A line ends with LF or CR LF, and a CR alone is a space.
+- The edited list may be in any order, but needs every mount of the snapshot and no other. Deleting a line is a mistake, and doesn't mean "unchanged".
+- A list names a group if it has a peer or a slave of it.
+- Only one mistake in a list, or one fault in the tables, is reported. In a list it's the first, but a broken feed comes before a slave that has no group.
+
+### Plans
 - "Receive from it" in SPEC.md means the group: after a demotion, the former peers go on receiving from one another, as in Linux.
 - A group's name is part of the state, so renaming a group moves each of its mounts.
 - One stand-in visits every ring that needs one, even those whose groups it has nothing to do with, since that's shortest.
-- A group only holds its peers back for its own sake if the plan would otherwise break rule 12. Then all such groups do, so other steps may move too. `--by-table` decides that again for its own order, and may leave another group of a ring empty.
-- A name that only looks like another, such as `data` with a no-break space after it, is a different name, and isn't refused.
-- Names are compared exactly as written, so `/a` and `/a/` are two mounts, and stacked mounts in a snapshot need names of their own.
-- A list is refused if it names a mount twice, or has a control character in a name. So is a name with bytes that aren't UTF-8, or with U+FFFD, which stands for them in the editor's text and in a kept list.
-- A snapshot has to be UTF-8 throughout, even in its comments. A line ends with LF or CR LF, and a CR alone is a space.
-- The edited list may be in any order, but needs every mount of the snapshot and no other. Deleting a line is a mistake, and doesn't mean "unchanged".
-- Only the first mistake in a list is reported.
+- A group only holds its peers back for its own sake if the plan would otherwise break rule 8. Then all such groups do, so other steps may move too.
+
+### The editor
 - At "Edit it again?", Enter means yes, and the end of the input means no.
 - If the editor exits with an error there are no steps, and anything that it saved is kept in a file that the message names.
-- If a list that has to be kept can't be saved, it's printed on standard error instead. A rejected one can still be edited again.
+- A rejected list that couldn't be saved can still be edited again.
 - The editor and the question read standard input, so a script can answer them, and `xargs` needs `-o`. Only if the snapshot or a table came from there do they read the terminal instead.
 - While the editor is open, Ctrl-C is for the editor alone.
-- When the editor is hung up, so is any program that it has started on the list's file, and a script doesn't go on to its next command.
+- When the editor is hung up, its script doesn't go on to its next command, unless the script catches or ignores SIGHUP.
 - With no editor set, the program says so, and doesn't guess one.
 
 ### The kernel's tables
@@ -46,10 +50,9 @@ None.
 - Points are compared once they're escaped, so a raw escape character and a written `\033` count as the same point.
 - A peer with no master disagrees with a peer that has one. A group that's its own master is a circle.
 - A line with two different `shared:` tags, or two different `master:` tags, is refused with exit code 2.
-- If the tables have several faults, only one is reported.
-- A list names a group if it has a peer or a slave of it. If it both breaks a feed and leaves a slave without a group, the feed is what's reported.
-- Rules 1, 4, 9, 12 and 13 outrank the gathering, so a table may come later than the command line has it, or its steps change order, or, failing those, it gets a second heading.
-- `--by-table` gathers the steps before any demotion is moved up. So a demotion may follow its join in the plain plan, and come later under its heading, if the peer that stays hasn't joined by then.
-- If `--by-table` can't simply sort the steps, it aims first for the fewest headings, then for the command line's order of the tables, and last for the order of each table's steps.
 - An unbindable mount is listed as private, so leaving it private takes no step.
-- A prepared list is read as the editor's is: bytes that aren't UTF-8 are a mistake in a name, and harmless in a comment.
+
+### `--by-table`
+- Rules 1, 4, 8 and 9 outrank the gathering. If it can't simply sort the steps, it aims first for the fewest headings, then for the command line's order of the tables, and last for the order of each table's steps.
+- It may leave another group of a ring empty than the plain plan does.
+- It gathers the steps before any demotion is moved up. So a demotion may follow its join in the plain plan, and come later under its heading, if the peer that stays hasn't joined by then.
