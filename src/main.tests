@@ -838,3 +838,97 @@ test "a table comes later if that spares another a second visit" with scenarios 
       }
   })
 }
+
+test "a mount that moves anyway stands in for a ring whose groups all keep a slave" with scenarios {
+  with_tool(() => {
+    write_file("snapshot", "a shared g\ns slave g\nb shared h\nt slave h\nx private\n")
+    expect run_with_list("a shared h\ns slave g\nb shared g\nt slave h\nx shared k\n")
+      == CommandResult { stdout: "share x g\nshare a h\nshare b g\nshare x k\n" }
+  })
+}
+
+test "in a ring with one slave, the group that has none is the one to be emptied" with scenarios {
+  with_tool(() => {
+    write_file("snapshot", "a shared g\ns slave g\nb shared h\n")
+    expect run_with_list("a shared h\ns slave g\nb shared g\n")
+      == CommandResult { stdout: "share b g\nshare a h\n" }
+  })
+}
+
+test "in a new group, only a slave that joins after the peer is demoted at once" with scenarios {
+  with_tool(() => {
+    write_file("snapshot", "a private\nb private\nc private\nd private\n")
+    expect run_with_list("a slave g\nb shared g\nc slave g\nd shared h\n")
+      == CommandResult { stdout: "share a g\nshare b g\nshare c g\nslave c\nshare d h\nslave a\n" }
+  })
+}
+
+test "a stand-in's table gets a second heading, for its way back" with scenarios {
+  host = """
+    31 1 8:2 / /a rw shared:5 - ext4 /dev/sda2 rw
+    32 1 8:2 / /s rw master:5 - ext4 /dev/sda2 rw
+    """
+  box = """
+    41 1 8:2 / /a rw shared:6 - ext4 /dev/sda2 rw
+    42 1 8:2 / /s rw master:6 - ext4 /dev/sda2 rw
+    """
+  list = "host:/a shared 6\nhost:/s slave 5\nbox:/a shared 5\nbox:/s slave 6\n"
+  with_tool(() => {
+    expect run_on_tables([("host", host), ("box", box)], list, "--by-table") == CommandResult {
+      stdout: "# host\nshare host:/s 5\nshare host:/a 6\n# box\nshare box:/a 5\n"
+        + "# host\nslave host:/s\n",
+    }
+  })
+}
+
+test "of two tables that receive from each other, the first gets a second heading" with scenarios {
+  host = """
+    31 1 8:2 / /a rw shared:5 - ext4 /dev/sda2 rw
+    32 1 8:2 / /b rw master:6 - ext4 /dev/sda2 rw
+    """
+  box = """
+    41 1 8:2 / /a rw shared:6 - ext4 /dev/sda2 rw
+    42 1 8:2 / /b rw master:5 - ext4 /dev/sda2 rw
+    """
+  list = "host:/a private\nhost:/b private\nbox:/a private\nbox:/b private\n"
+  with_tool(() => {
+    expect run_on_tables([("host", host), ("box", box)], list, "--by-table") == CommandResult {
+      stdout: "# host\nprivate host:/b\n# box\nprivate box:/b\nprivate box:/a\n"
+        + "# host\nprivate host:/a\n",
+    }
+  })
+}
+
+test "the files may come from another system, with comments and blank lines" with scenarios {
+  with_tool(() => {
+    write_file(
+      "snapshot",
+      "\u{feff}# saved on another system\r\n\r\n"
+        + "/srv\tshared data # the host\r\n/mnt#1  shared data\r\n",
+    )
+    expect run_with_list("/mnt#1 slave data #only receives\n\n  /srv shared data")
+      == CommandResult { stdout: "slave /mnt#1\n" }
+  })
+}
+
+test "a prepared list that leaves out a mount is a mistake that names it" with scenarios {
+  with_tool(() => {
+    write_file("snapshot", "/srv shared data\n/vault private\n")
+    expect run_with_list("/srv private\n") == CommandResult {
+      exit_code: 1,
+      stderr: "propagation-planner: the prepared list: /vault is in the snapshot, but has no line\n",
+    }
+  })
+}
+
+test "tables whose feeds form a circle are refused" with scenarios {
+  host = "31 1 8:2 / /a rw shared:5 master:6 - ext4 /dev/sda2 rw\n"
+  box = "41 1 8:2 / /a rw shared:6 master:5 - ext4 /dev/sda2 rw\n"
+  with_tool(() => {
+    expect run_on_tables([("host", host), ("box", box)], "host:/a private\nbox:/a private\n")
+      == CommandResult {
+        exit_code: 2,
+        stderr: "propagation-planner: host: line 1: the feeds of group 5 form a circle\n",
+      }
+  })
+}
