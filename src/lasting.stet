@@ -28,20 +28,8 @@ pub fn Lasting.empty(start: State, goal: State) -> Lasting { Lasting { start, go
 pub fn Lasting.of(start: State, goal: State) -> Lasting {
   claim result.covers(start, goal)
 
-  Lasting { start, goal, groups: shared_groups(start).intersection(shared_groups(goal)) }
-}
-
-pub fn shared_groups(state: State) -> Set<Text> {
-  claim every group: Text {
-    result.has(group) == any peer: Text { state.get(peer) == :shared(group) }
-  }
-
-  var groups = Set<Text>()
-  for _, propagation in state {
-    if propagation is :shared(group) { groups.add(group) }
-  }
-
-  groups
+  groups = model.shared_groups(start).intersection(model.shared_groups(goal))
+  Lasting { start, goal, groups }
 }
 
 pub fn Lasting.set_rings(edit self, take rings: Map<Text, Text>) {

@@ -19,6 +19,29 @@ pub fn Propagation.group(self) -> read Text? {
   }
 }
 
+// Returns the group that such a mount receives from, other than as a peer.
+pub fn Propagation.master(self, ties: Ties) -> read Text? {
+  match self {
+    :shared(group) => ties.feeders.get(group)
+    :slave(group) => group
+    :private => none
+  }
+}
+
+// Returns the groups that have a peer in the state.
+pub fn shared_groups(state: State) -> Set<Text> {
+  claim every group: Text {
+    result.has(group) == any peer: Text { state.get(peer) == :shared(group) }
+  }
+
+  var groups = Set<Text>()
+  for _, propagation in state {
+    if propagation is :shared(group) { groups.add(group) }
+  }
+
+  groups
+}
+
 pub type Action =
   | share(Text)  // joins this group, or starts it
   | slave        // demotes a peer to a slave of its own group

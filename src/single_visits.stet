@@ -6,10 +6,8 @@
 //
 // So the order is found from its end. A table can be put before those that are placed if they, or
 // it, hold all that it needs. Placing one never hinders another, so no choice has to be taken back.
-import ./lasting
 import ./model { State, Step }
 import ./ties { Ties }
-import ./waits
 
 // A step is known by its position in the plan, and a group by a number.
 type Visit { steps: List<Int> = [], holds: Set<Int> = Set(), needs: Set<Int> = Set() }
@@ -50,14 +48,14 @@ fn list_visits(
   proved require tables.size == steps.size, every table in tables { 0 <= table < table_count }
   proved require every step in steps { start.has(step.mount) }
 
-  kept = lasting.shared_groups(goal).union(ties.outside)
+  kept = model.shared_groups(goal).union(ties.outside)
   var visits = List.filled(table_count, Visit {}), numbers = Map<Text, Int>()
   for at, step in steps {
     edit visit = visits[tables[at]]
     visit.steps.push(at)
     was = start[step.mount]
     if was is :shared(group) { visit.holds.add(numbers.get_or_insert(group, numbers.size)) }
-    if waits.source_of(was, ties) is some(group) and not kept.has(group) {
+    if was.master(ties) is some(group) and not kept.has(group) {
       visit.needs.add(numbers.get_or_insert(group, numbers.size))
     }
   }

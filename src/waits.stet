@@ -83,7 +83,7 @@ fn leave(
     awaited = groups.get_or_insert(name, Group {}).lose_peer(step)
   }
 
-  if source_of(was, ties) is some(name) { groups.get_or_insert(name, Group {}).departures.push(at) }
+  if was.master(ties) is some(name) { groups.get_or_insert(name, Group {}).departures.push(at) }
   awaited
 }
 
@@ -131,19 +131,10 @@ fn count_members(start: State, goal: State, ties: Ties, lasting: Set<Text>) -> M
       if goal.get(mount) == was { group.keeps_a_peer = true }
     }
 
-    if source_of(was, ties) is some(name) { groups.get_or_insert(name, Group {}).receivers += 1 }
+    if was.master(ties) is some(name) { groups.get_or_insert(name, Group {}).receivers += 1 }
   }
 
   groups
-}
-
-// Returns the group that such a mount receives from, other than as a peer.
-pub fn source_of(propagation: Propagation, ties: Ties) -> read Text? {
-  match propagation {
-    :shared(group) => ties.feeders.get(group)
-    :slave(group) => group
-    :private => none
-  }
 }
 
 // True if the group has been through no more than the first `count` steps.
