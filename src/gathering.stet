@@ -1,10 +1,10 @@
 // Gathers each table's steps, as far as they stay legal and keep the groups that are to last.
 import ./lasting { Lasting }
-import ./listing
 import ./model { State, Step }
 import ./planner { Plan }
 import ./search
 import ./single_visits
+import ./tabled { TabledSteps }
 import ./ties { Ties }
 import ./tour
 import ./waits
@@ -50,44 +50,20 @@ fn arrange(start: State, steps: [Step], goal: State, ties: Ties, lasting: Lastin
       and (not lasting.covers(start, goal) or model.keeps_groups(start, goal, order, ties))
   }
 
-  ranks = rank_tables(start)
-  tables = steps.map(step => ranks[listing.label_in(step.mount)])
-  positions = List.filled_by(steps.size, at => at)
-  sorted = reorder(steps, positions.sorted_by(at => tables[at]))
+  tabled = TabledSteps.of(start, steps)
+  positions = tabled.positions()
+  sorted = tabled.in_order(tabled.sorted_by_table(positions))
   if lasting.allows(sorted, ties) { return sorted }
 
-  toured = tour.order(tables, ranks.size, waits.find(start, steps, goal, ties, lasting.groups))
-  var improved = search.improve(start, steps, ties, lasting, tables, toured)
-  if has_second_visit(improved, tables)
-      and single_visits.order(start, steps, goal, ties, tables, ranks.size) is some(order) {
+  toured = tour.order(tabled, waits.find(start, steps, goal, ties, lasting.groups))
+  var improved = search.improve(start, tabled, ties, lasting, toured)
+  if tabled.has_second_visit(improved)
+      and single_visits.order(start, tabled, goal, ties) is some(order) {
     improved = order
   }
 
   // That order isn't proved to be good, so it's checked.
   if improved.sorted() != positions { return none }
-  gathered = reorder(steps, improved)
+  gathered = tabled.in_order(improved)
   if lasting.allows(gathered, ties) { gathered } else { none }
-}
-
-fn has_second_visit(order: [Int], tables: [Int]) -> Bool {
-  var visits = order.filter_map(at => tables.get(at))
-  visits.dedup()
-  visits.size > Set.of(visits).size
-}
-
-fn reorder(steps: [Step], order: [Int]) -> List<Step> {
-  proved require is_permutation(order, range_list(0, steps.size))
-  claim is_permutation(result, steps)
-
-  order.map(at => steps[at])
-}
-
-// Numbers the labels from 0. The snapshot lists the tables as the command line does.
-fn rank_tables(start: State) -> Map<Text, Int> {
-  claim every mount, _ in start { result.has(listing.label_in(mount)) }
-  claim every _, rank in result { 0 <= rank < result.size }
-
-  var ranks = Map<Text, Int>()
-  for mount, _ in start { _ = ranks.get_or_insert(listing.label_in(mount), ranks.size) }
-  ranks
 }

@@ -1,4 +1,5 @@
 import ./plain { state_of, ties_of }
+import ./listing
 
 fn gathered(start: Str, goal: Str, ties: Ties = Ties.empty()) -> Text {
   (from, to) = (state_of(start), state_of(goal))
@@ -170,9 +171,9 @@ fn expect_good_orders(start: State, goal: State) {
 
 fn expect_good_orders_of(start: State, steps: [Step], goal: State, lasting: Lasting) {
   ties = Ties.empty()
-  tables = steps.map(step => Int(step.mount.bytes[0] - '0'))
-  toured = tour.order(tables, 4, waits.find(start, steps, goal, ties, lasting.groups))
-  improved = search.improve(start, steps, ties, lasting, tables, toured)
+  tabled = TabledSteps.of(start, steps)
+  toured = tour.order(tabled, waits.find(start, steps, goal, ties, lasting.groups))
+  improved = search.improve(start, tabled, ties, lasting, toured)
   for order in [toured, improved] {
     expect order.sorted() == List.filled_by(steps.size, at => at)
     reordered = order.map(at => steps[at])
@@ -180,7 +181,7 @@ fn expect_good_orders_of(start: State, steps: [Step], goal: State, lasting: Last
     expect lasting.groups.is_empty() or plain.keeps_groups(start, reordered, goal, ties)
   }
 
-  expect count_visits(improved, tables) <= count_visits(toured, tables)
+  expect count_visits(improved, tabled.tables) <= count_visits(toured, tabled.tables)
 }
 
 fn count_visits(order: [Int], tables: [Int]) -> Int {
@@ -254,8 +255,7 @@ test "single visits are found just if there are any, and in the best order" (
 
   if plain.has_orphan(goal, ties) { goal = state_of(start.keys().join(" ")) }
   steps = planner.plan(start, goal, ties).steps
-  tables = steps.map(step => Int(step.mount.bytes[0] - 'a'))
-  found = single_visits.order(start, steps, goal, ties, tables, Home.all.size)
+  found = single_visits.order(start, TabledSteps.of(start, steps), goal, ties)
     .map(order => order.map(at => steps[at]))
   expect found.map(visits_of) == first_order_of_tables(plain.World.of(start, ties), steps, ties)
   if found is some(order) { expect plain.after_all(start, order, ties) == goal }

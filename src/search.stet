@@ -4,8 +4,9 @@
 // might do as well. So it can visit a table twice where once is enough. This tries the visits on a
 // mount table instead. That can take exponential time, so it only does a fixed amount of work.
 import ./lasting { Lasting }
-import ./model { Propagation, State, Step }
+import ./model { Propagation, State }
 import ./mounts { Table }
+import ./tabled { TabledSteps }
 import ./ties { Ties }
 
 // Work is counted in the steps that are looked at. One lead can take as much as the square of their
@@ -24,41 +25,38 @@ data Lead {
 
 Lead is Ordered
 
-// A step is known by its position in the plan, and `tables` has the rank of each step's table.
 type Search {
-  steps: [Step],
-  tables: [Int],
+  tabled: read TabledSteps,
   lasting: read Lasting,
   mounts: Table,
   opened: Set<Text> = Set(),  // the rings in which a step has emptied a group
   work_left: Size = most_work,
 }
-  claim @tables.size == @steps.size
 
 // Returns the best order that it finds, which may be the `known` one.
 pub fn improve(
   start: State,
-  steps: [Step],
+  tabled: TabledSteps,
   ties: Ties,
   lasting: Lasting,
-  tables: [Int],
   known: [Int],
 ) -> List<Int> {
-  proved require tables.size == steps.size, are_steps(known, steps)
+  proved require tabled.has_positions(known)
+  claim tabled.has_positions(result)
   claim never panics
   claim terminates
 
-  if steps.size > most_steps { return copy known }
+  if tabled.steps.size > most_steps { return copy known }
 
-  var search = Search { steps, tables, lasting, mounts: Table.of(start, ties) }
+  var search = Search { tabled, lasting, mounts: Table.of(start, ties) }
   fallback = search.lead(known)
   var leads = Heap.of([search.lead([]), fallback], (a, b) => a < b), seen = Set<List<Int>>()
   while search.work_left > 0 {
-    invariant every each in leads.items() { are_steps(each.taken, steps) }
+    invariant every each in leads.items() { tabled.has_positions(each.taken) }
     decreases search.work_left
 
     lead = leads.pop((a, b) => a < b) else break
-    if lead.taken.size == steps.size { return lead.taken }
+    if lead.taken.size == tabled.steps.size { return lead.taken }
     spec before = search.work_left
     search.spend(1)
     prove search.work_left < before
@@ -78,44 +76,43 @@ pub fn improve(
 fn Search.spend(edit self, work: Size) { @work_left = max(@work_left - work, 0) }
 
 fn Search.lead(edit self, taken: [Int]) -> Lead {
-  proved require are_steps(taken, @steps)
+  proved require @tabled.has_positions(taken)
   claim result.taken == taken, @work_left <= old @work_left
 
-  @spend(@steps.size)
+  @spend(@tabled.steps.size)
   left = @left_after(taken)
-  var visits = taken.map(at => @tables[at])
-  visits.dedup()
+  visits = @tabled.visits(taken)
   Lead {
-    headings: visits.size + Set.of(left.map(at => @tables[at])).size,
+    headings: visits.size + Set.of(left.map(at => @tabled.tables[at])).size,
     visits,
-    by_table: (taken + left).sorted_by(at => @tables[at]),
+    by_table: @tabled.sorted_by_table(taken + left),
     taken: copy taken,
   }
 }
 
 fn Search.left_after(self, taken: [Int]) -> List<Int> {
-  claim are_steps(result, @steps)
+  claim @tabled.has_positions(result)
 
   done = Set.of(taken)
-  List.filled_by(@steps.size, at => at).filter(at => not done.has(at))
+  @tabled.positions().filter(at => not done.has(at))
 }
 
 // Returns the leads that add a visit to this one.
 fn Search.follow(edit self, lead: Lead, may_revisit: Bool) -> List<Lead> {
-  proved require are_steps(lead.taken, @steps)
-  claim every each in result { are_steps(each.taken, @steps) }
+  proved require @tabled.has_positions(lead.taken)
+  claim every each in result { @tabled.has_positions(each.taken) }
   claim @work_left <= old @work_left
 
   var leads = List<Lead>(), earlier = List<Undo>()
   for at in lead.taken { _ = @try_step(at, edit earlier) }
 
   left = @left_after(lead.taken)
-  for _, own in left.group_by(at => @tables[at]) {
-    invariant every each in leads { are_steps(each.taken, @steps) }
+  for _, own in left.group_by(at => @tabled.tables[at]) {
+    invariant every each in leads { @tabled.has_positions(each.taken) }
 
     visit = @try_visit(own)
     for count in 1..=visit.size {
-      invariant every each in leads { are_steps(each.taken, @steps) }
+      invariant every each in leads { @tabled.has_positions(each.taken) }
 
       // A visit may also stop before a step that would be out of its order.
       may_stop = count == visit.size or visit[count] != own[count]
@@ -131,8 +128,8 @@ fn Search.follow(edit self, lead: Lead, may_revisit: Bool) -> List<Lead> {
 
 // Returns as many of the steps as can be taken, always choosing the first that's legal.
 fn Search.try_visit(edit self, own: [Int]) -> List<Int> {
-  proved require are_steps(own, @steps)
-  claim are_steps(result, @steps), result.size <= own.size, @work_left <= old @work_left
+  proved require @tabled.has_positions(own)
+  claim @tabled.has_positions(result), result.size <= own.size, @work_left <= old @work_left
 
   var left = copy own, taken = List<Int>(), undos = List<Undo>()
   while @take_first_legal(left, edit undos) is some(index) { taken.push(left.remove(index)) }
@@ -142,14 +139,14 @@ fn Search.try_visit(edit self, own: [Int]) -> List<Int> {
 }
 
 fn Search.take_first_legal(edit self, left: [Int], edit undos: List<Undo>) -> Int? {
-  proved require are_steps(left, @steps)
+  proved require @tabled.has_positions(left)
   claim if result is some(index) { 0 <= index < left.size }
   claim @work_left <= old @work_left
 
   var held_up = Set<Text>()
   for index, at in left {
-    if not held_up.has(@steps[at].mount) and @try_step(at, edit undos) { return index }
-    held_up.add(@steps[at].mount)
+    if not held_up.has(@tabled.steps[at].mount) and @try_step(at, edit undos) { return index }
+    held_up.add(@tabled.steps[at].mount)
   }
 
   none
@@ -160,7 +157,7 @@ data Undo { mount: Text, was: Propagation, ring: Text? }
 
 fn Search.try_step(edit self, at: Int, edit undos: List<Undo>) -> Bool {
   @spend(1)
-  step = @steps[at]
+  step = @tabled.steps[at]
   was = @mounts.propagation(step.mount) else return false
   var ring: Text? = none
   if was is :shared(group)
@@ -181,8 +178,4 @@ fn Search.take_back(edit self, undos: [Undo]) {
     @mounts.set(undo.mount, undo.was)
     if undo.ring is some(name) { _ = @opened.swap_remove(name) }
   }
-}
-
-pub spec fn are_steps(positions: [Int], steps: [Step]) -> Bool {
-  every at in positions { 0 <= at < steps.size }
 }

@@ -6,52 +6,36 @@
 //
 // So the order is found from its end. A table can be put before those that are placed if they, or
 // it, hold all that it needs. Placing one never hinders another, so no choice has to be taken back.
-import ./model { State, Step }
+import ./model { State }
+import ./tabled { TabledSteps }
 import ./ties { Ties }
 
-// A step is known by its position in the plan, and a group by a number.
+// `steps` has positions, and a group is known by a number.
 type Visit { steps: List<Int> = [], holds: Set<Int> = Set(), needs: Set<Int> = Set() }
 
 // Work is counted in the tables and groups that are looked at. It only limits how closely the order
 // keeps to the command line's.
 const most_work = 1_000_000
 
-// `tables` has the rank of each step's table. Returns the steps' positions, in their new order.
-pub fn order(
-  start: State,
-  steps: [Step],
-  goal: State,
-  ties: Ties,
-  tables: [Int],
-  table_count: Size,
-) -> List<Int>? {
-  proved require tables.size == steps.size, every table in tables { 0 <= table < table_count }
-  proved require every step in steps { start.has(step.mount) }
+pub fn order(start: State, tabled: TabledSteps, goal: State, ties: Ties) -> List<Int>? {
+  proved require every step in tabled.steps { start.has(step.mount) }
   claim never panics
   claim terminates
 
-  if steps.any(step => step.action is :share(_)) { return none }
-  visits = list_visits(start, steps, goal, ties, tables, table_count)
+  if tabled.steps.any(step => step.action is :share(_)) { return none }
+  visits = list_visits(start, tabled, goal, ties)
   placed = place_from_end(visits, List.filled_by(visits.size, at => at))
   if placed.size < visits.size { return none }
   prefer_early(visits, placed).flat_map(at => copy visits[at].steps)
 }
 
-fn list_visits(
-  start: State,
-  steps: [Step],
-  goal: State,
-  ties: Ties,
-  tables: [Int],
-  table_count: Size,
-) -> List<Visit> {
-  proved require tables.size == steps.size, every table in tables { 0 <= table < table_count }
-  proved require every step in steps { start.has(step.mount) }
+fn list_visits(start: State, tabled: TabledSteps, goal: State, ties: Ties) -> List<Visit> {
+  proved require every step in tabled.steps { start.has(step.mount) }
 
   kept = model.shared_groups(goal).union(ties.outside)
-  var visits = List.filled(table_count, Visit {}), numbers = Map<Text, Int>()
-  for at, step in steps {
-    edit visit = visits[tables[at]]
+  var visits = List.filled(tabled.table_count, Visit {}), numbers = Map<Text, Int>()
+  for at, step in tabled.steps {
+    edit visit = visits[tabled.tables[at]]
     visit.steps.push(at)
     was = start[step.mount]
     if was is :shared(group) { visit.holds.add(numbers.get_or_insert(group, numbers.size)) }

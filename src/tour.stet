@@ -2,9 +2,10 @@
 //
 // It goes to the first table that can be finished. If there's none, some table needs two visits,
 // and it picks the one whose steps the others are waiting for most.
+import ./tabled { TabledSteps }
 import ./waits { Wait }
 
-// What's left to do in a table. A step is known by its position in the plan.
+// What's left to do in a table.
 type Backlog {
   blocked: Map<Int, Int> = Map(),  // how many waits each step has left
   ready: Heap<Int> = Heap(),       // the steps that a visit could take
@@ -16,16 +17,15 @@ data Candidate { is_partial: Bool, fewer_waits: Int, table: Int }
 
 Candidate is Ordered
 
-// `tables` has the rank of each step's table. Returns the steps' positions, in their new order.
-pub fn order(tables: [Int], table_count: Size, waits: [Wait]) -> List<Int> {
-  proved require every table in tables { 0 <= table < table_count }
-  proved require every wait in waits { 0 <= wait.earlier < wait.later < tables.size }
-  claim every step in result { 0 <= step < tables.size }
+pub fn order(tabled: TabledSteps, waits: [Wait]) -> List<Int> {
+  proved require every wait in waits { 0 <= wait.earlier < wait.later < tabled.steps.size }
+  claim tabled.has_positions(result)
   claim never panics
   claim terminates
 
+  tables = tabled.tables
   var followers = List.filled(tables.size, List<Int>())
-  var backlogs = List.filled(table_count, Backlog {})
+  var backlogs = List.filled(tabled.table_count, Backlog {})
 
   // Each step also waits for the tour to begin.
   for step, table in tables { backlogs[table].blocked[step] = 1 }
@@ -38,16 +38,16 @@ pub fn order(tables: [Int], table_count: Size, waits: [Wait]) -> List<Int> {
   }
 
   var taken = List<Int>(), candidates = Heap<Candidate>()
-  var released = List.filled_by(tables.size, step => step)
+  var released = tabled.positions()
   while taken.size < tables.size {
     invariant every backlog in backlogs { backlog.is_within(tables.size) }
     invariant every step in taken { 0 <= step < tables.size }
     invariant every step in released { 0 <= step < tables.size }
-    invariant every each in candidates.items() { 0 <= each.table < table_count }
+    invariant every each in candidates.items() { 0 <= each.table < tabled.table_count }
 
     for step in released {
       invariant every backlog in backlogs { backlog.is_within(tables.size) }
-      invariant every each in candidates.items() { 0 <= each.table < table_count }
+      invariant every each in candidates.items() { 0 <= each.table < tabled.table_count }
 
       table = tables[step]
       backlogs[table].end_wait(step, followers)

@@ -1,7 +1,11 @@
-// Each letter is the table of a step. Returns the steps' positions in the order of the tour.
+import ./model { Step }
+import ./plain { state_of }
+
+// Each letter, from a to d, is the table of a step. Returns the order of the tour.
 fn tour(tables: Str, waits: [(Int, Int)]) -> List<Int> {
-  ranks = tables.bytes.map(letter => Int(letter - 'a'))
-  order(ranks, 26, waits.map(((earlier, later)) => Wait { earlier, later }))
+  steps = tables.char_list().map(letter => Step { mount: "{letter}:m", action: :private })
+  tabled = TabledSteps.of(state_of("a:m b:m c:m d:m"), steps)
+  order(tabled, waits.map(((earlier, later)) => Wait { earlier, later }))
 }
 
 test "with no waits, the tables come in order, and so do their steps" {
@@ -25,16 +29,19 @@ test "a first visit doesn't take steps out of their order for nothing" {
   expect tour("abbaa", [(0, 2), (1, 3)]) == [0, 1, 2, 3, 4]
 }
 
-type Rank = Int where 0 <= it < 4
-type Ranks = List<Rank> where 1 <= it.size <= 12
+type Label = a | b | c | d
+type Labels = List<Label> where 1 <= it.size <= 12
 
-test "each step is taken once, after those that it waits for" (ranks: Ranks, pairs: [(u8, u8); 8]) {
+test "each step is taken once, after those that it waits for" (
+  labels: Labels,
+  pairs: [(u8, u8); 8],
+) {
   waits = pairs
-    .map(((a, b)) => Wait { earlier: Int(a) % ranks.size, later: Int(b) % ranks.size })
-    .filter(wait => wait.earlier < wait.later)
-  taken = order(ranks.map(rank => Int(rank)), 4, waits)
-  expect taken.sorted() == List.filled_by(ranks.size, at => at)
-  for wait in waits {
-    expect taken.find(wait.earlier) is some(at) and taken[at..].has(wait.later)
+    .map(((a, b)) => (Int(a) % labels.size, Int(b) % labels.size))
+    .filter(((earlier, later)) => earlier < later)
+  taken = tour(labels.map(label => label.name).join(""), waits)
+  expect taken.sorted() == List.filled_by(labels.size, at => at)
+  for (earlier, later) in waits {
+    expect taken.find(earlier) is some(at) and taken[at..].has(later)
   }
 }
