@@ -15,7 +15,7 @@ pub fn move_up(
   ties: Ties,
   lasting: Lasting,
 ) -> List<Step> {
-  proved require model.is_sound(SpecMap.of(start), ties), lasting.covers(start, goal)
+  proved require model.is_sound(SpecMap.of(start), ties), lasting.is_for(start, goal)
   proved require model.leads_to(SpecMap.of(start), steps, SpecMap.of(goal), ties)
   proved require model.keeps_groups(start, goal, steps, ties)
   claim is_permutation(result, steps)

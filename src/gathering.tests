@@ -165,20 +165,20 @@ test "the tour and the search are legal without the check, and the search loses 
 
 fn expect_good_orders(start: State, goal: State) {
   plan = planner.plan(start, goal, Ties.empty())
-  expect_good_orders_of(start, plan.draft, goal, Lasting.empty(start, goal))
+  expect_good_orders_of(start, plan.draft, goal, none)
   expect_good_orders_of(start, plan.steps, goal, plan.lasting)
 }
 
-fn expect_good_orders_of(start: State, steps: [Step], goal: State, lasting: Lasting) {
+fn expect_good_orders_of(start: State, steps: [Step], goal: State, lasting: read Lasting?) {
   ties = Ties.empty()
   tabled = TabledSteps.of(start, steps)
-  toured = tour.order(tabled, waits.find(start, steps, goal, ties, lasting.groups))
+  toured = tour.order(tabled, waits.find(start, steps, goal, ties, lasting))
   improved = search.improve(start, tabled, ties, lasting, toured)
   for order in [toured, improved] {
     expect order.sorted() == List.filled_by(steps.size, at => at)
     reordered = order.map(at => steps[at])
     expect plain.after_all(start, reordered) == goal
-    expect lasting.groups.is_empty() or plain.keeps_groups(start, reordered, goal, ties)
+    expect lasting is none or plain.keeps_groups(start, reordered, goal, ties)
   }
 
   expect count_visits(improved, tabled.tables) <= count_visits(toured, tabled.tables)

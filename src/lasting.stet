@@ -10,23 +10,18 @@ import ./ties { Ties }
 pub type Lasting {
   pub readonly start: read State,
   pub readonly goal: read State,
-  pub readonly groups: Set<Text> = Set(),
+  pub readonly groups: Set<Text>,
   // For each group in an open ring, the one that the ring is named after.
   pub readonly rings: Map<Text, Text> = Map(),
 }
-  claim every group: Text {
-    not @groups.has(group) or model.is_lasting(@start, @goal, group)
-  }
+  claim every group: Text { @groups.has(group) == model.is_lasting(@start, @goal, group) }
   claim every group: Text {
     not @rings.has(group) or model.is_in_ring(@start, @goal, group)
   }
 
-// Looks after no group.
-pub fn Lasting.empty(start: State, goal: State) -> Lasting { Lasting { start, goal } }
-
-// Looks after all of them, but knows of no ring yet.
+// Knows of no ring yet.
 pub fn Lasting.of(start: State, goal: State) -> Lasting {
-  claim result.covers(start, goal)
+  claim result.is_for(start, goal)
 
   groups = model.shared_groups(start).intersection(model.shared_groups(goal))
   Lasting { start, goal, groups }
@@ -47,9 +42,8 @@ pub fn Lasting.allows(self, steps: [Step], ties: Ties) -> Bool {
   proved require model.is_sound(SpecMap.of(@start), ties)
   claim if result {
     model.leads_to(SpecMap.of(@start), steps, SpecMap.of(@goal), ties)
+      and model.keeps_groups(@start, @goal, steps, ties)
   }
-
-  claim if result and @covers(@start, @goal) { model.keeps_groups(@start, @goal, steps, ties) }
 
   @is_kept_by(steps, proof_only(ties)) and mounts.reaches(@start, steps, @goal, ties)
 }
@@ -138,9 +132,6 @@ spec fn are_peer_counts(peers: Map<Text, Int>, state: State) -> Bool {
   }
 }
 
-// True if it looks after every group that's to last from the start to the goal.
-pub spec fn Lasting.covers(self, start: State, goal: State) -> Bool {
-  identical(@start, start) and identical(@goal, goal) and every group: Text {
-    @groups.has(group) or not model.is_lasting(start, goal, group)
-  }
+pub spec fn Lasting.is_for(self, start: State, goal: State) -> Bool {
+  identical(@start, start) and identical(@goal, goal)
 }

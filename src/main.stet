@@ -230,7 +230,7 @@ fn run_prepared(source: Source, list: Path, by_table: Bool) -> u8 {
 
 fn format_plan(snapshot: Snapshot, plan: Plan, goal: State, by_table: Bool) -> Text {
   proved require listing.is_good_snapshot(snapshot), model.have_same_mounts(snapshot.state, goal)
-  proved require is_best_way(snapshot, plan.steps, goal), plan.lasting.covers(snapshot.state, goal)
+  proved require is_best_way(snapshot, plan.steps, goal), plan.lasting.is_for(snapshot.state, goal)
   proved require every step in plan.steps { wording.is_good_step(step) and goal.has(step.mount) }
 
   // The steps are the plan's either way. The option only changes their order, and adds the

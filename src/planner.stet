@@ -16,7 +16,7 @@ pub fn plan(start: State, goal: State, ties: Ties) -> Plan {
   claim model.leads_to(SpecMap.of(start), result.steps, SpecMap.of(goal), ties)
   claim model.takes_at_least(start, goal, result.steps.size, ties)
   claim model.preserves_feeds(start, goal, result.steps, ties)
-  claim model.keeps_groups(start, goal, result.steps, ties), result.lasting.covers(start, goal)
+  claim model.keeps_groups(start, goal, result.steps, ties), result.lasting.is_for(start, goal)
   claim if start == goal { result.steps.is_empty() }
   claim model.spares_bystanders(start, goal, result.steps)
   claim every step in result.steps { model.has_known_names(step, goal) }

@@ -27,18 +27,19 @@ Lead is Ordered
 
 type Search {
   tabled: read TabledSteps,
-  lasting: read Lasting,
+  lasting: read Lasting?,
   mounts: Table,
   opened: Set<Text> = Set(),  // the rings in which a step has emptied a group
   work_left: Size = most_work,
 }
 
-// Returns the best order that it finds, which may be the `known` one.
+// Returns the best order that it finds, which may be the `known` one. With no `lasting`, an order
+// only has to be legal.
 pub fn improve(
   start: State,
   tabled: TabledSteps,
   ties: Ties,
-  lasting: Lasting,
+  lasting: read Lasting?,
   known: [Int],
 ) -> List<Int> {
   proved require tabled.has_positions(known)
@@ -161,9 +162,10 @@ fn Search.try_step(edit self, at: Int, edit undos: List<Undo>) -> Bool {
   was = @mounts.propagation(step.mount) else return false
   var ring: Text? = none
   if was is :shared(group)
-      and @lasting.groups.has(group)
+      and @lasting is some(lasting)
+      and lasting.groups.has(group)
       and not @mounts.has_other_peer(group, step.mount) {
-    ring = @lasting.ring_to_open(group, @opened)
+    ring = lasting.ring_to_open(group, @opened)
     if ring is none { return false }
   }
 

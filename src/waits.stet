@@ -5,6 +5,7 @@
 // the peers of the groups that it feeds) to leave, or else for a new peer, as it always does in a
 // group that's to last. A demotion waits for a *successor*, which is a new peer that stays, and so
 // does a peer that's only passing through.
+import ./lasting { Lasting }
 import ./model { Propagation, State, Step }
 import ./ties { Ties }
 
@@ -21,14 +22,14 @@ type Group {
   successor: Int? = none,
 }
 
-// Any order of the steps that keeps to these waits is legal, and the plan's own order does. Of the
-// `lasting` groups, it empties none that the plan's own doesn't.
+// Any order of the steps that keeps to these waits is legal, and the plan's own order does. With
+// `lasting`, it empties none of those groups that the plan's own doesn't.
 pub fn find(
   start: State,
   steps: [Step],
   goal: State,
   ties: Ties,
-  lasting: Set<Text>,
+  lasting: read Lasting?,
 ) -> List<Wait> {
   proved require every step in steps { start.has(step.mount) and goal.has(step.mount) }
   claim every wait in result { 0 <= wait.earlier < wait.later < steps.size }
@@ -106,7 +107,12 @@ fn Group.lose_peer(edit self, step: Step) -> List<Int> {
   copy @departures
 }
 
-fn count_members(start: State, goal: State, ties: Ties, lasting: Set<Text>) -> Map<Text, Group> {
+fn count_members(
+  start: State,
+  goal: State,
+  ties: Ties,
+  lasting: read Lasting?,
+) -> Map<Text, Group> {
   claim every _, group in result { group.is_within(0) }
 
   var groups = Map<Text, Group>()
@@ -127,7 +133,7 @@ fn count_members(start: State, goal: State, ties: Ties, lasting: Set<Text>) -> M
     if was is :shared(name) {
       edit group = groups.get_or_insert(name, Group {})
       group.peers += 1
-      group.is_lasting = lasting.has(name)
+      group.is_lasting = lasting is some(given) and given.groups.has(name)
       if goal.get(mount) == was { group.keeps_a_peer = true }
     }
 

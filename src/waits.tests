@@ -7,7 +7,7 @@ fn waits_between(start: Str, goal: Str, ties: Ties = Ties.empty()) -> Text {
   plan = planner.plan(from, to, ties)
   printed = listing.format_steps(plan.steps)
   lines = printed.lines()
-  find(from, plan.steps, to, ties, plan.lasting.groups)
+  find(from, plan.steps, to, ties, plan.lasting)
     .map(wait => "{lines[wait.earlier]} < {lines[wait.later]}")
     .join(", ")
 }
@@ -38,9 +38,15 @@ test "a stand-in stays until its ring has turned" {
 }
 
 // Tries every order of the steps that keeps to the waits.
-fn expect_legal_orders(start: State, steps: [Step], goal: State, ties: Ties, lasting: Set<Text>) {
+fn expect_legal_orders(
+  start: State,
+  steps: [Step],
+  goal: State,
+  ties: Ties,
+  lasting: read Lasting?,
+) {
   waits = find(start, steps, goal, ties, lasting)
-  kept = lasting.difference(plain.emptied(start, steps, goal, ties))
+  kept = (lasting?.groups else Set()).difference(plain.emptied(start, steps, goal, ties))
   expect waits.all(wait => wait.earlier < wait.later)
 
   // The state depends only on which steps are done, so each such set is tried once.
@@ -74,7 +80,7 @@ test "every order that keeps to the waits is legal, for every edit of these tabl
   for goal in plain.every_state(start.keys(), ["g", "h", "i"], ties) {
     if not plain.respects_feeds(start, goal, ties) { continue }
     plan = planner.plan(start, goal, ties)
-    expect_legal_orders(start, plan.draft, goal, ties, Set())
-    expect_legal_orders(start, plan.steps, goal, ties, plan.lasting.groups)
+    expect_legal_orders(start, plan.draft, goal, ties, none)
+    expect_legal_orders(start, plan.steps, goal, ties, plan.lasting)
   }
 }
