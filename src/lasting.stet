@@ -1,8 +1,8 @@
 // The groups that are to last, and which of them a plan may leave empty for a while.
 //
 // A kernel forgets a group when its last peer leaves, so nothing could join it afterward. But a
-// ring of groups that trade their only peers can only be kept by an extra step. If one of them has
-// no slave that needs it, the ring is *open*: it's turned with one of its groups empty.
+// ring (see model.stet) can only be kept by an extra step. A locked ring takes that step anyway. An
+// open ring doesn't, so it's turned with one of its groups empty.
 import ./model { State, Step }
 import ./mounts
 import ./ties { Ties }
@@ -12,14 +12,14 @@ pub type Lasting {
   pub readonly goal: read State,
   pub readonly groups: Set<Text>,
   // For each group in an open ring, the one that the ring is named after.
-  pub readonly rings: Map<Text, Text> = Map(),
+  pub readonly open_rings: Map<Text, Text> = Map(),
 }
   claim every group: Text { @groups.has(group) == model.is_lasting(@start, @goal, group) }
   claim every group: Text {
-    not @rings.has(group) or model.is_in_ring(@start, @goal, group)
+    not @open_rings.has(group) or model.is_in_ring(@start, @goal, group)
   }
 
-// Knows of no ring yet.
+// Knows of no open ring yet.
 pub fn Lasting.of(start: State, goal: State) -> Lasting {
   claim result.is_for(start, goal)
 
@@ -27,14 +27,14 @@ pub fn Lasting.of(start: State, goal: State) -> Lasting {
   Lasting { start, goal, groups }
 }
 
-pub fn Lasting.set_rings(edit self, take rings: Map<Text, Text>) {
+pub fn Lasting.set_open_rings(edit self, take open_rings: Map<Text, Text>) {
   proved require every group: Text {
-    not rings.has(group) or model.is_in_ring(@start, @goal, group)
+    not open_rings.has(group) or model.is_in_ring(@start, @goal, group)
   }
 
-  claim identical(self, Lasting { ..old self, rings })
+  claim identical(self, Lasting { ..old self, open_rings })
 
-  @rings = rings
+  @open_rings = open_rings
 }
 
 // True if the steps are legal, end at the goal and keep its groups.
@@ -52,18 +52,18 @@ pub fn Lasting.allows(self, steps: [Step], ties: Ties) -> Bool {
 pub fn Lasting.is_kept_by(self, steps: [Step], ties: ProofOnly<Ties>) -> Bool {
   claim if result {
     every group: Text {
-      if @groups.has(group) and not @rings.has(group) {
+      if @groups.has(group) and not @open_rings.has(group) {
         model.always_has_peer(SpecMap.of(@start), steps, group, ties)
       }
     }
   }
 
   if @groups.is_empty() { return true }
-  var state = copy @start, peers = count_peers(@start), opened = Set<Text>()
+  var state = copy @start, peers = count_peers(@start), turned = Set<Text>()
   for done, step in steps {
     invariant are_peer_counts(peers, state)
     invariant every group: Text {
-      if @groups.has(group) and not @rings.has(group) { (peers.get(group) else 0) > 0 }
+      if @groups.has(group) and not @open_rings.has(group) { (peers.get(group) else 0) > 0 }
     }
 
     invariant every mount: Text {
@@ -71,7 +71,7 @@ pub fn Lasting.is_kept_by(self, steps: [Step], ties: ProofOnly<Ties>) -> Bool {
     }
 
     invariant every group: Text {
-      if @groups.has(group) and not @rings.has(group) {
+      if @groups.has(group) and not @open_rings.has(group) {
         model.always_has_peer(SpecMap.of(@start), steps[..done], group, ties)
       }
     }
@@ -89,13 +89,13 @@ pub fn Lasting.is_kept_by(self, steps: [Step], ties: ProofOnly<Ties>) -> Bool {
       edit left = peers.get_or_insert(group, 0)
       left -= 1
       if left == 0 and @groups.has(group) {
-        opened.add(@ring_to_open(group, opened) else return false)
+        turned.add(@ring_to_turn(group, turned) else return false)
       }
     }
 
     prove are_peer_counts(peers, state)
     prove every group: Text {
-      if @groups.has(group) and not @rings.has(group) {
+      if @groups.has(group) and not @open_rings.has(group) {
         any peer: Text { state.get(peer) == :shared(group) }
       }
     }
@@ -104,10 +104,10 @@ pub fn Lasting.is_kept_by(self, steps: [Step], ties: ProofOnly<Ties>) -> Bool {
   true
 }
 
-// Returns the ring whose one empty group this would be, or none if it may not be emptied.
-pub fn Lasting.ring_to_open(self, group: Text, opened: Set<Text>) -> Text? {
-  ring = try @rings.get(group)
-  if opened.has(ring) { none } else { ring }
+// Returns the open ring whose one empty group this would be, or none if it may not be emptied.
+pub fn Lasting.ring_to_turn(self, group: Text, turned: Set<Text>) -> Text? {
+  ring = try @open_rings.get(group)
+  if turned.has(ring) { none } else { ring }
 }
 
 fn count_peers(state: State) -> Map<Text, Int> {

@@ -166,6 +166,10 @@ pub spec fn state_after(start: SpecState, steps: [Step]) -> SpecState {
   before.with_entry(step.mount, outcome(current, step.action) else current)
 }
 
+// In a *ring*, groups trade their only peers. There are two kinds:
+// - A ring is *locked* if each of its groups has a slave that stays. No peer can legally move
+//   first, so it takes an extra step, by a stand-in, and no group is ever empty.
+// - Any other ring is *open*. It takes no extra step, but one of its groups is empty for a while.
 pub spec fn is_in_ring(start: State, goal: State, group: Text) -> Bool {
   any groups: Set<Text> { groups.has(group) and trade_only_peers(start, goal, groups) }
 }

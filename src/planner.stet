@@ -33,16 +33,16 @@ pub fn plan(start: State, goal: State, ties: Ties) -> Plan {
     careful = schedule.propose(start, goal, ties, lasting.groups)
 
     // Only now are the open rings known, and they may excuse the draft.
-    lasting.set_rings(careful.open_rings)
-    if lasting.rings.is_empty() or not lasting.is_kept_by(draft, proof_only(ties)) {
+    lasting.set_open_rings(careful.open_rings)
+    if lasting.open_rings.is_empty() or not lasting.is_kept_by(draft, proof_only(ties)) {
       proposal = careful
     }
   }
 
   // These are proved to pass. They stay, since tests and development builds don't wait for a proof.
-  Proposal { steps, rings, .. } = take proposal
+  Proposal { steps, locked_rings, .. } = take proposal
   is_exact = mounts.reaches(start, steps, goal, ties)
-  is_shortest = bound.fewest_steps(start, goal, rings, ties) == steps.size
+  is_shortest = bound.fewest_steps(start, goal, locked_rings, ties) == steps.size
   prove is_exact, is_shortest
   if not is_exact { panic("the steps don't give the desired state") }
   if not is_shortest { panic("the steps may not be the fewest") }

@@ -1,50 +1,53 @@
-// Finds the rings among the groups that are still waiting when nothing else can move.
-//
-// A *ring* is a cycle in which every group has just one peer, and that no other mount is going to
-// join.
-import ./bound { RingGroup, Rings }
+// Finds the locked rings (see model.stet). They're the groups that are still waiting once nothing
+// else can move, and the open rings have been turned.
+import ./bound { RingGroup, LockedRings }
 import ./model
 import ./moves { Moves, move_of, passes_along }
 
 // Returns each ring's trail, and the same rings as bound.stet takes them.
-pub fn find_rings(moves: Moves, waiting: Set<Text>) -> (List<List<Text>>, Rings) {
-  proved require are_all_in_rings(moves, waiting), all_keep_slaves(moves, waiting)
+pub fn find_locked_rings(moves: Moves, waiting: Set<Text>) -> (List<List<Text>>, LockedRings) {
+  proved require are_all_in_rings(moves, waiting), are_all_locked(moves, waiting)
   claim are_rings(moves, result.0, waiting), covers(result.0, waiting)
   claim result.1.are_real(moves.start, moves.goal, moves.ties),
     result.1.intact.size == result.0.size
   claim result.1.need_volunteer(SpecMap.of(moves.start), SpecMap.of(moves.goal))
     == (result.0.size > 0 and only_rings_move(moves, waiting))
 
-  var trails = List<List<Text>>(), rings = Rings {}
+  var trails = List<List<Text>>(), locked = LockedRings {}
   for first, _ in moves.held_peers {
-    invariant every trail in trails { rings.groups.has(trail[0]) }
+    invariant every trail in trails { locked.groups.has(trail[0]) }
     invariant every group: Text {
-      if rings.groups.has(group) {
+      if locked.groups.has(group) {
         any trail in trails { trail.has(group) }
       }
     }
 
     invariant every group: Text {
-      if waiting.has(group) { _rest.has(group) or rings.groups.has(group) }
+      if waiting.has(group) { _rest.has(group) or locked.groups.has(group) }
     }
 
-    if not waiting.has(first) or rings.groups.has(first) { continue }
+    if not waiting.has(first) or locked.groups.has(first) { continue }
     trail = moves.trail_from(first, proof_only(waiting))
-    add_ring(edit rings, moves, trail, proof_only(waiting))
+    add_locked_ring(edit locked, moves, trail, proof_only(waiting))
     trails.push(trail)
   }
 
-  proof are_stuck(moves, rings, waiting)
-  (trails, rings)
+  proof are_stuck(moves, locked, waiting)
+  (trails, locked)
 }
 
-fn add_ring(edit rings: Rings, moves: Moves, trail: [Text], waiting: ProofOnly<Set<Text>>) {
-  proved require are_all_in_rings(moves, waiting), describes(moves, rings, waiting)
-  proved require is_ring(moves, trail, waiting), not rings.groups.has(trail[0])
-  proved require all_keep_slaves(moves, waiting)
-  claim describes(moves, rings, waiting), rings.intact.size == (old rings).intact.size + 1
+fn add_locked_ring(
+  edit locked: LockedRings,
+  moves: Moves,
+  trail: [Text],
+  waiting: ProofOnly<Set<Text>>,
+) {
+  proved require are_all_in_rings(moves, waiting), describes(moves, locked, waiting)
+  proved require is_ring(moves, trail, waiting), not locked.groups.has(trail[0])
+  proved require are_all_locked(moves, waiting)
+  claim describes(moves, locked, waiting), locked.intact.size == (old locked).intact.size + 1
   claim every group: Text {
-    rings.groups.has(group) == ((old rings).groups.has(group) or trail.has(group))
+    locked.groups.has(group) == ((old locked).groups.has(group) or trail.has(group))
   }
 
   // Each group's peer is bound for the one before it in the trail.
@@ -53,28 +56,28 @@ fn add_ring(edit rings: Rings, moves: Moves, trail: [Text], waiting: ProofOnly<S
   }
 
   // A ring's only peers are bound for that ring, so this trail can't run into an earlier one.
-  prove every i in 0..trail.size { not rings.groups.has(trail[i]) } by {
+  prove every i in 0..trail.size { not locked.groups.has(trail[i]) } by {
     prove every j in 1..trail.size { destination(moves, trail[j]) == trail[j - 1] } by {
       only_peer(moves, trail[j - 1], trail[j])
     }
 
-    passes_along(trail, group => not rings.groups.has(group), 0, i)
+    passes_along(trail, group => not locked.groups.has(group), 0, i)
   }
 
-  rings.intact.add(trail[0])
-  spec named = rings.intact
+  locked.intact.add(trail[0])
+  spec named = locked.intact
   for done, group in trail {
-    invariant identical(rings.intact, named)
+    invariant identical(locked.intact, named)
     invariant every each: Text {
-      rings.groups.get(each)
+      locked.groups.get(each)
         == if trail[..done].has(each) {
           some(ring_group(moves, trail[0], each))
         } else {
-          (old rings).groups.get(each)
+          (old locked).groups.get(each)
         }
     }
 
-    rings.groups[group] = ring_group(moves, trail[0], group)
+    locked.groups[group] = ring_group(moves, trail[0], group)
   }
 }
 
@@ -95,7 +98,7 @@ pub spec fn are_all_in_rings(moves: Moves, waiting: Set<Text>) -> Bool {
     }
 }
 
-pub spec fn all_keep_slaves(moves: Moves, waiting: Set<Text>) -> Bool {
+pub spec fn are_all_locked(moves: Moves, waiting: Set<Text>) -> Bool {
   every group: Text { not waiting.has(group) or moves.kept_slaves.has(group) }
 }
 
@@ -147,30 +150,32 @@ proof fn only_peer(moves: Moves, group: Text, source: Text) {
   prove moves.held_peers[source].has(moves.replacements[group])
 }
 
-// True if `rings` has only whole rings of waiting groups.
-spec fn describes(moves: Moves, rings: Rings, waiting: Set<Text>) -> Bool {
+// True if `locked` has only whole rings of waiting groups.
+spec fn describes(moves: Moves, locked: LockedRings, waiting: Set<Text>) -> Bool {
   are_named = every ring: Text {
-    if rings.intact.has(ring) { rings.groups.get(ring) is some(entry) and entry.ring == ring }
+    if locked.intact.has(ring) {
+      locked.groups.get(ring) is some(entry) and entry.ring == ring
+    }
   }
 
   are_named and every group: Text {
-    if rings.groups.get(group) is some(entry) {
+    if locked.groups.get(group) is some(entry) {
       waiting.has(group)
-        and rings.intact.has(entry.ring)
+        and locked.intact.has(entry.ring)
         and moves.held_peers.get(group) is some([peer])
         and entry.peer == peer
         and moves.kept_slaves.get(group) == entry.slave
         and destination(moves, group) is some(to)
-        and rings.groups.get(to) is some(next)
+        and locked.groups.get(to) is some(next)
         and next.ring == entry.ring
     }
   }
 }
 
-proof fn are_stuck(moves: Moves, rings: Rings, waiting: Set<Text>) {
-  require are_all_in_rings(moves, waiting), describes(moves, rings, waiting)
-  require every group: Text { rings.groups.has(group) == waiting.has(group) }
-  claim rings.are_real(moves.start, moves.goal, moves.ties)
-  claim rings.need_volunteer(SpecMap.of(moves.start), SpecMap.of(moves.goal))
-    == (rings.intact.size > 0 and only_rings_move(moves, waiting))
+proof fn are_stuck(moves: Moves, locked: LockedRings, waiting: Set<Text>) {
+  require are_all_in_rings(moves, waiting), describes(moves, locked, waiting)
+  require every group: Text { locked.groups.has(group) == waiting.has(group) }
+  claim locked.are_real(moves.start, moves.goal, moves.ties)
+  claim locked.need_volunteer(SpecMap.of(moves.start), SpecMap.of(moves.goal))
+    == (locked.intact.size > 0 and only_rings_move(moves, waiting))
 }

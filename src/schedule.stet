@@ -3,10 +3,12 @@
 // The moves (see moves.stet) come first. Mounts that are to be slaves are demoted at the very end,
 // when every group has its peers. So the only thing that can hold up a move is a held group.
 // demotions.stet later moves up those that needn't have waited.
-import ./bound { Rings }
+import ./bound { LockedRings }
 import ./model { Action, Propagation, State, Step }
 import ./moves { Moves, FreePeer, move, move_of, passes_along }
-import ./rings { all_keep_slaves, are_all_in_rings, are_rings, covers, find_rings, only_rings_move }
+import ./rings {
+  are_all_locked, are_all_in_rings, are_rings, covers, find_locked_rings, only_rings_move,
+}
 import ./route { Route, has_no_receivers, has_other_peer }
 import ./ties { Ties }
 
@@ -17,9 +19,9 @@ type Schedule {
   stand_in: ProofOnly<Text?> = proof_only(none),
 }
 
-// `rings` is the reason why there are more steps than the mounts would each need alone.
+// `locked_rings` are the reason why there are more steps than the mounts would each need alone.
 // `open_rings` cost no step, and are as lasting.stet has them.
-pub data Proposal { steps: List<Step>, rings: Rings, open_rings: Map<Text, Text> }
+pub data Proposal { steps: List<Step>, locked_rings: LockedRings, open_rings: Map<Text, Text> }
 
 // Only the first group of an open ring is ever emptied, of those in `lasting`.
 pub fn propose(start: State, goal: State, ties: Ties, lasting: Set<Text>) -> Proposal {
@@ -30,8 +32,9 @@ pub fn propose(start: State, goal: State, ties: Ties, lasting: Set<Text>) -> Pro
   }
 
   claim model.leads_to(SpecMap.of(start), result.steps, SpecMap.of(goal), ties)
-  claim result.rings.are_real(start, goal, ties)
-  claim result.steps.size == bound.steps_left(SpecMap.of(start), SpecMap.of(goal), result.rings)
+  claim result.locked_rings.are_real(start, goal, ties)
+  claim result.steps.size
+    == bound.steps_left(SpecMap.of(start), SpecMap.of(goal), result.locked_rings)
   claim model.takes_at_least(start, goal, result.steps.size, ties)
   claim model.spares_bystanders(start, goal, result.steps)
   claim every step in result.steps { model.has_known_names(step, goal) }
@@ -50,14 +53,14 @@ pub fn propose(start: State, goal: State, ties: Ties, lasting: Set<Text>) -> Pro
   schedule.send_free_mounts(moves)
   schedule.send_spare_peers(moves)
   open_rings = schedule.turn_open_rings(moves)
-  (trails, evidence) = find_rings(moves, schedule.waiting)
+  (trails, locked_rings) = find_locked_rings(moves, schedule.waiting)
   prove schedule.route.steps.is_empty() == only_rings_move(moves, schedule.waiting)
-  schedule.break_rings(moves, trails)
+  schedule.break_locked_rings(moves, trails)
   demote(edit schedule.route, moves)
-  proof bound.is_lower_bound(start, goal, evidence, ties)
+  proof bound.is_lower_bound(start, goal, locked_rings, ties)
   proof own_steps_add_up(moves)
   proof route.leads_to(schedule.route, SpecMap.of(goal))
-  Proposal { steps: schedule.route.steps, rings: evidence, open_rings }
+  Proposal { steps: schedule.route.steps, locked_rings, open_rings }
 }
 
 fn Schedule.new(moves: Moves) -> Schedule {
@@ -193,7 +196,7 @@ fn Schedule.send_spare_peers(edit self, moves: Moves) {
 fn Schedule.turn_open_rings(edit self, moves: Moves) -> Map<Text, Text> {
   proved require @is_stuck(moves), @stand_in is none, are_all_in_rings(moves, @waiting)
   claim @is_stuck(moves), @stand_in is none, are_all_in_rings(moves, @waiting)
-  claim all_keep_slaves(moves, @waiting)
+  claim are_all_locked(moves, @waiting)
   claim @route.steps.size + @pending.size == old @route.steps.size + old @pending.size
   claim every group: Text {
     not result.has(group) or model.is_in_ring(moves.start, moves.goal, group)
@@ -251,11 +254,12 @@ fn Schedule.free_trail(edit self, moves: Moves, trail: [Text]) {
   }
 }
 
-// A ring takes a stand-in, who joins one of its groups for a moment. One stand-in visits them all.
-fn Schedule.break_rings(edit self, moves: Moves, trails: [List<Text>]) {
+// A locked ring takes a stand-in, who joins one of its groups for a moment. One stand-in visits
+// them all.
+fn Schedule.break_locked_rings(edit self, moves: Moves, trails: [List<Text>]) {
   proved require @is_stuck(moves), @stand_in is none
   proved require are_rings(moves, trails, @waiting), covers(trails, @waiting)
-  proved require all_keep_slaves(moves, @waiting)
+  proved require are_all_locked(moves, @waiting)
   claim @is_valid(moves), identical(@route.kept, (old @route).kept)
   claim if @stand_in is some(mount) {
     move_of(moves.start, moves.goal, mount) is not none or moves.start.get(mount) is some(:slave(_))

@@ -29,7 +29,7 @@ type Search {
   tabled: read TabledSteps,
   lasting: read Lasting?,
   mounts: Table,
-  opened: Set<Text> = Set(),  // the rings in which a step has emptied a group
+  turned: Set<Text> = Set(),  // the open rings in which a step has emptied a group
   work_left: Size = most_work,
 }
 
@@ -153,7 +153,7 @@ fn Search.take_first_legal(edit self, left: [Int], edit undos: List<Undo>) -> In
   none
 }
 
-// `ring` is the one that the step opened.
+// `ring` is the open ring in which the step emptied a group.
 data Undo { mount: Text, was: Propagation, ring: Text? }
 
 fn Search.try_step(edit self, at: Int, edit undos: List<Undo>) -> Bool {
@@ -165,12 +165,12 @@ fn Search.try_step(edit self, at: Int, edit undos: List<Undo>) -> Bool {
       and @lasting is some(lasting)
       and lasting.groups.has(group)
       and not @mounts.has_other_peer(group, step.mount) {
-    ring = lasting.ring_to_open(group, @opened)
+    ring = lasting.ring_to_turn(group, @turned)
     if ring is none { return false }
   }
 
   if not @mounts.apply(step) { return false }
-  if ring is some(name) { @opened.add(name) }
+  if ring is some(name) { @turned.add(name) }
   undos.push(Undo { mount: step.mount, was, ring })
   true
 }
@@ -178,6 +178,6 @@ fn Search.try_step(edit self, at: Int, edit undos: List<Undo>) -> Bool {
 fn Search.take_back(edit self, undos: [Undo]) {
   for undo in reverse undos {
     @mounts.set(undo.mount, undo.was)
-    if undo.ring is some(name) { _ = @opened.swap_remove(name) }
+    if undo.ring is some(name) { _ = @turned.swap_remove(name) }
   }
 }
