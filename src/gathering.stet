@@ -38,8 +38,8 @@ pub fn gather(start: State, plan: Plan, goal: State, ties: Ties) -> List<Step> {
   // As in the plain plan, the groups that are to last only get a say if they'd be emptied
   // otherwise, since holding their peers back moves other steps too. So the first try asks only for
   // a legal order, and stands if it happens to keep them.
-  if have_same_steps(plan.draft, plan.steps)
-      and arrange(start, plan.draft, goal, ties, lasting: none) is some(order)
+  if have_same_steps(plan.hasty_steps, plan.steps)
+      and arrange(start, plan.hasty_steps, goal, ties, lasting: none) is some(order)
       and plan.lasting.is_kept_by(order, proof_only(ties)) {
     return order
   }
@@ -48,7 +48,7 @@ pub fn gather(start: State, plan: Plan, goal: State, ties: Ties) -> List<Step> {
   arrange(start, plan.steps, goal, ties, plan.lasting) else copy plan.steps
 }
 
-// A draft differs from its plan by more than the order if it has another stand-in.
+// The hasty steps differ from the plan's by more than their order if they have another stand-in.
 fn have_same_steps(a: [Step], b: [Step]) -> Bool {
   claim if result { is_permutation(a, b) }
 

@@ -114,7 +114,7 @@ test "for every edit of these tables, each is visited once and in the best order
     expect change.allows(reordered)
     expect reordered.map(step => "{step}").sorted() == steps.map(step => "{step}").sorted()
 
-    sorted = [plan.draft, steps].map(order => order.sorted_by(table_of))
+    sorted = [plan.hasty_steps, steps].map(order => order.sorted_by(table_of))
     if sorted.first_where(order => change.allows(order)) is some(good) { expect reordered == good }
 
     if change.first_single_visits(plain.World.of(start, ties), [], steps) is some(best) {
@@ -165,7 +165,7 @@ test "the tour and the search are legal without the check, and the search loses 
 
 fn expect_good_orders(start: State, goal: State) {
   plan = planner.plan(start, goal, Ties.empty())
-  expect_good_orders_of(start, plan.draft, goal, none)
+  expect_good_orders_of(start, plan.hasty_steps, goal, none)
   expect_good_orders_of(start, plan.steps, goal, plan.lasting)
 }
 

@@ -1,9 +1,8 @@
 // Works out which mounts have to move, and which groups hold their peers back.
 //
 // A mount that changes first *moves*: it becomes private, or a peer in the group that it's to share
-// with or receive from. A group is *held* if all its peers move, and either one of its slaves
-// doesn't or it's among the `lasting` groups, since its last peer can't leave until a *replacement*
-// has come. An outside group is never held.
+// with or receive from. Any other mount *stays*, though it may be demoted. The last peer of a
+// *held* group (see `is_held`) can't leave until a *replacement* has come.
 import ./model { Action, Propagation, State }
 import ./ties { Ties }
 
@@ -13,7 +12,7 @@ pub type Moves {
   pub readonly ties: read Ties,
   pub readonly lasting: read Set<Text>,
   // These go by the group's name.
-  pub readonly kept_slaves: Map<Text, Text>,
+  pub readonly staying_slaves: Map<Text, Text>,
   pub readonly replacements: Map<Text, Text>,
   pub readonly held_peers: Map<Text, List<Text>>,
 }
@@ -23,7 +22,7 @@ pub type Moves {
     not @lasting.has(group) or model.is_lasting(@start, @goal, group)
   }
   claim every group: Text {
-    if @kept_slaves.get(group) is some(slave) { is_kept_slave(@start, @goal, slave, group) }
+    if @staying_slaves.get(group) is some(slave) { is_staying_slave(@start, @goal, slave, group) }
   }
   claim every group: Text {
     if @replacements.get(group) is some(mount) { move_of(@start, @goal, mount) == :share(group) }
@@ -47,17 +46,17 @@ pub type Moves {
   }
 
   claim every slave: Text {
-    if @start.get(slave) is some(:slave(group)) and is_kept_slave(@start, @goal, slave, group) {
-      @kept_slaves.has(group)
+    if @start.get(slave) is some(:slave(group)) and is_staying_slave(@start, @goal, slave, group) {
+      @staying_slaves.has(group)
     }
   }
 
   // Any other group that keeps a slave, or is to last, keeps a peer.
   claim every group: Text {
-    if @kept_slaves.has(group) or @lasting.has(group) {
+    if @staying_slaves.has(group) or @lasting.has(group) {
       @held_peers.has(group)
         or @ties.outside.has(group)
-        or any peer: Text { is_kept_peer(@start, @goal, peer, group) }
+        or any peer: Text { is_staying_peer(@start, @goal, peer, group) }
     }
   }
 
@@ -71,15 +70,15 @@ pub fn Moves.of(start: State, goal: State, ties: Ties, lasting: Set<Text>) -> Mo
   claim identical(result.start, start), identical(result.goal, goal), identical(result.ties, ties)
   claim identical(result.lasting, lasting)
 
-  var kept_peers = Map<Text, Text>(), kept_slaves = Map<Text, Text>()
+  var staying_peers = Map<Text, Text>(), staying_slaves = Map<Text, Text>()
   var replacements = Map<Text, Text>()
   for mount, current in start {
     invariant every group: Text {
-      if kept_peers.get(group) is some(peer) { is_kept_peer(start, goal, peer, group) }
+      if staying_peers.get(group) is some(peer) { is_staying_peer(start, goal, peer, group) }
     }
 
     invariant every group: Text {
-      if kept_slaves.get(group) is some(slave) { is_kept_slave(start, goal, slave, group) }
+      if staying_slaves.get(group) is some(slave) { is_staying_slave(start, goal, slave, group) }
     }
 
     invariant every group: Text {
@@ -89,8 +88,8 @@ pub fn Moves.of(start: State, goal: State, ties: Ties, lasting: Set<Text>) -> Mo
     invariant every done: Text {
       if not _rest.has(done) and start.get(done) is some(was) {
         match (was, move_of(start, goal, done)) {
-          (:shared(group), none) => kept_peers.has(group)
-          (:slave(group), none) => kept_slaves.has(group)
+          (:shared(group), none) => staying_peers.has(group)
+          (:slave(group), none) => staying_slaves.has(group)
           (_, some(:share(group))) => replacements.has(group)
           else => true
         }
@@ -98,8 +97,8 @@ pub fn Moves.of(start: State, goal: State, ties: Ties, lasting: Set<Text>) -> Mo
     }
 
     match (current, move(current, goal[mount])) {
-      (:shared(group), none) => _ = kept_peers.get_or_insert(group, mount)
-      (:slave(group), none) => _ = kept_slaves.get_or_insert(group, mount)
+      (:shared(group), none) => _ = staying_peers.get_or_insert(group, mount)
+      (:slave(group), none) => _ = staying_slaves.get_or_insert(group, mount)
       (_, some(:share(group))) => _ = replacements.get_or_insert(group, mount)
       else => {}
     }
@@ -109,9 +108,7 @@ pub fn Moves.of(start: State, goal: State, ties: Ties, lasting: Set<Text>) -> Mo
   for mount, current in start {
     invariant every group: Text {
       if held_peers.get(group) is some(peers) {
-        (kept_slaves.has(group) or lasting.has(group))
-          and not kept_peers.has(group)
-          and not ties.outside.has(group)
+        is_held(group, staying_peers, staying_slaves, lasting, ties)
           and are_peers(start, group, peers)
           and not _rest.has(peers[0])
       }
@@ -119,23 +116,30 @@ pub fn Moves.of(start: State, goal: State, ties: Ties, lasting: Set<Text>) -> Mo
 
     invariant every done: Text {
       if not _rest.has(done) and start.get(done) is some(:shared(group)) {
-        if (kept_slaves.has(group) or lasting.has(group))
-            and not kept_peers.has(group)
-            and not ties.outside.has(group) {
+        if is_held(group, staying_peers, staying_slaves, lasting, ties) {
           held_peers.get(group) is some(peers) and peers.has(done)
         }
       }
     }
 
-    if current is :shared(group)
-        and (kept_slaves.has(group) or lasting.has(group))
-        and not kept_peers.has(group)
-        and not ties.outside.has(group) {
+    if current is :shared(group) and is_held(group, staying_peers, staying_slaves, lasting, ties) {
       held_peers.get_or_insert(group, []).push(mount)
     }
   }
 
-  Moves { start, goal, ties, lasting, kept_slaves, replacements, held_peers }
+  Moves { start, goal, ties, lasting, staying_slaves, replacements, held_peers }
+}
+
+// True if the group always needs a peer, for a slave or for its own sake, but all its peers move.
+fn is_held(
+  group: Text,
+  staying_peers: Map<Text, Text>,
+  staying_slaves: Map<Text, Text>,
+  lasting: Set<Text>,
+  ties: Ties,
+) -> Bool {
+  needs_peer = staying_slaves.has(group) or lasting.has(group)
+  needs_peer and not staying_peers.has(group) and not ties.outside.has(group)
 }
 
 // Returns none if the mount is already as it should be, or only has to be demoted.
@@ -231,11 +235,11 @@ pub spec fn move_of(start: State, goal: State, mount: Text) -> Action? {
   move(try start.get(mount), try goal.get(mount))
 }
 
-pub spec fn is_kept_peer(start: State, goal: State, mount: Text, group: Text) -> Bool {
+pub spec fn is_staying_peer(start: State, goal: State, mount: Text, group: Text) -> Bool {
   start.get(mount) == :shared(group) and move_of(start, goal, mount) is none
 }
 
-pub spec fn is_kept_slave(start: State, goal: State, mount: Text, group: Text) -> Bool {
+pub spec fn is_staying_slave(start: State, goal: State, mount: Text, group: Text) -> Bool {
   start.get(mount) == :slave(group) and goal.get(mount) == :slave(group)
 }
 

@@ -6,8 +6,8 @@ import ./mounts
 import ./schedule { Proposal }
 import ./ties { Ties }
 
-// `draft` has the steps as they're scheduled with no regard for the groups that are to last.
-pub data Plan { steps: List<Step>, draft: List<Step>, lasting: Lasting }
+// `hasty_steps` are as they're scheduled with no regard for the groups that are to last.
+pub data Plan { steps: List<Step>, hasty_steps: List<Step>, lasting: Lasting }
 
 // Returns the shortest list of legal steps that turns `start` into `goal`.
 pub fn plan(start: State, goal: State, ties: Ties) -> Plan {
@@ -24,17 +24,17 @@ pub fn plan(start: State, goal: State, ties: Ties) -> Plan {
   claim terminates
 
   var lasting = Lasting.of(start, goal)
-  if start == goal { return Plan { steps: [], draft: [], lasting } }
+  if start == goal { return Plan { steps: [], hasty_steps: [], lasting } }
 
   // Holding a group's peers back moves other steps too, so that's only done if it has to be.
   var proposal = schedule.propose(start, goal, ties, Set())
-  draft = copy proposal.steps
-  if not lasting.is_kept_by(draft, proof_only(ties)) {
+  hasty_steps = copy proposal.steps
+  if not lasting.is_kept_by(hasty_steps, proof_only(ties)) {
     careful = schedule.propose(start, goal, ties, lasting.groups)
 
-    // Only now are the open rings known, and they may excuse the draft.
+    // Only now are the open rings known, and they may excuse the hasty steps.
     lasting.set_open_rings(careful.open_rings)
-    if lasting.open_rings.is_empty() or not lasting.is_kept_by(draft, proof_only(ties)) {
+    if lasting.open_rings.is_empty() or not lasting.is_kept_by(hasty_steps, proof_only(ties)) {
       proposal = careful
     }
   }
@@ -47,5 +47,5 @@ pub fn plan(start: State, goal: State, ties: Ties) -> Plan {
   if not is_exact { panic("the steps don't give the desired state") }
   if not is_shortest { panic("the steps may not be the fewest") }
 
-  Plan { steps, draft, lasting }
+  Plan { steps, hasty_steps, lasting }
 }

@@ -82,7 +82,7 @@ fn add_locked_ring(
 }
 
 fn ring_group(moves: Moves, ring: Text, group: Text) -> RingGroup {
-  RingGroup { ring, peer: moves.held_peers[group][0], slave: moves.kept_slaves[group] }
+  RingGroup { ring, peer: moves.held_peers[group][0], slave: moves.staying_slaves[group] }
 }
 
 // The rest is for the proof.
@@ -99,7 +99,7 @@ pub spec fn are_all_in_rings(moves: Moves, waiting: Set<Text>) -> Bool {
 }
 
 pub spec fn are_all_locked(moves: Moves, waiting: Set<Text>) -> Bool {
-  every group: Text { not waiting.has(group) or moves.kept_slaves.has(group) }
+  every group: Text { not waiting.has(group) or moves.staying_slaves.has(group) }
 }
 
 pub proof fn are_in_rings(moves: Moves, waiting: Set<Text>) {
@@ -164,7 +164,7 @@ spec fn describes(moves: Moves, locked: LockedRings, waiting: Set<Text>) -> Bool
         and locked.intact.has(entry.ring)
         and moves.held_peers.get(group) is some([peer])
         and entry.peer == peer
-        and moves.kept_slaves.get(group) == entry.slave
+        and moves.staying_slaves.get(group) == entry.slave
         and destination(moves, group) is some(to)
         and locked.groups.get(to) is some(next)
         and next.ring == entry.ring

@@ -2,27 +2,28 @@
 import ./model { Propagation, SpecState, State, Step }
 import ./ties { Ties }
 
-// `state` is where the steps have got to. No step may empty one of the `kept` groups.
+// `state` is where the steps have got to. `lasting` has the groups that are to last, less any that
+// were given up, and no step may empty one of them.
 pub type Route {
   pub readonly steps: List<Step>,
   pub readonly start: ProofOnly<SpecState>,
   pub readonly state: ProofOnly<SpecState>,
   pub readonly ties: ProofOnly<Ties>,
-  pub readonly kept: ProofOnly<Set<Text>>,
+  pub readonly lasting: ProofOnly<Set<Text>>,
 }
   claim model.is_sound(@start, @ties), identical(end_of(@start, @steps, @ties), some(@state))
   claim model.is_sound(@state, @ties), not @steps.is_empty() or identical(@state, @start)
   claim every group: Text {
-    not @kept.has(group) or model.always_has_peer(@start, @steps, group, @ties)
+    not @lasting.has(group) or model.always_has_peer(@start, @steps, group, @ties)
   }
 
-pub fn Route.new(start: State, ties: Ties, kept: Set<Text>) -> Route {
+pub fn Route.new(start: State, ties: Ties, lasting: Set<Text>) -> Route {
   proved require model.is_sound(SpecMap.of(start), ties)
   proved require every group: Text {
-    not kept.has(group) or model.has_peer(SpecMap.of(start), group, ties)
+    not lasting.has(group) or model.has_peer(SpecMap.of(start), group, ties)
   }
 
-  claim result.steps.is_empty(), identical(result.ties, ties), identical(result.kept, kept)
+  claim result.steps.is_empty(), identical(result.ties, ties), identical(result.lasting, lasting)
   claim identical(result.start, SpecMap.of(start)), identical(result.state, SpecMap.of(start))
 
   Route {
@@ -30,16 +31,18 @@ pub fn Route.new(start: State, ties: Ties, kept: Set<Text>) -> Route {
     start: proof_only(SpecMap.of(start)),
     state: proof_only(SpecMap.of(start)),
     ties: proof_only(ties),
-    kept: proof_only(kept),
+    lasting: proof_only(lasting),
   }
 }
 
 // Lets later steps empty the group.
 pub fn Route.give_up(edit self, group: Text) {
-  claim identical(self, Route { ..old self, kept: @kept })
-  claim every each: Text { @kept.has(each) == ((old @kept).has(each) and each != group) }
+  claim identical(self, Route { ..old self, lasting: @lasting })
+  claim every each: Text {
+    @lasting.has(each) == ((old @lasting).has(each) and each != group)
+  }
 
-  @kept = proof_only(without(@kept, group))
+  @lasting = proof_only(without(@lasting, group))
 }
 
 spec fn without(groups: Set<Text>, group: Text) -> Set<Text> {
@@ -48,11 +51,12 @@ spec fn without(groups: Set<Text>, group: Text) -> Set<Text> {
   rest
 }
 
-// True if the mount isn't the last peer of a group that's kept, or that anything receives from.
+// True if the mount isn't the last peer of one of the `lasting` groups, or of one that anything
+// receives from.
 pub spec fn Route.can_leave(self, mount: Text) -> Bool {
   if @state.get(mount) is some(:shared(group)) {
     has_other_peer(@state, group, mount, @ties)
-      or (not @kept.has(group) and has_no_receivers(@state, group, @ties))
+      or (not @lasting.has(group) and has_no_receivers(@state, group, @ties))
   } else {
     true
   }
@@ -95,7 +99,7 @@ pub fn Route.push(edit self, step: Step) {
   proved require @can_take(step)
   claim @steps == old @steps + [step], identical(@start, old @start), identical(@ties, old @ties)
   claim differs_by(old @state, step, @state), identical(@previous_state(), old @state)
-  claim identical(@kept, old @kept)
+  claim identical(@lasting, old @lasting)
 
   @state = proof_only(@state.with_entry(step.mount, outcome(@state, step) else :private))
   @steps.push(step)
@@ -109,7 +113,7 @@ pub spec fn Route.previous_state(self) -> SpecState {
 // Takes back the last step.
 pub fn Route.pop(edit self) -> Step? {
   claim result == (old @steps).last(), identical(@start, old @start), identical(@ties, old @ties)
-  claim identical(@kept, old @kept)
+  claim identical(@lasting, old @lasting)
   claim if result is some(step) {
     identical(@state, (old self).previous_state())
       and @steps + [step] == old @steps

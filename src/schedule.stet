@@ -66,7 +66,7 @@ pub fn propose(start: State, goal: State, ties: Ties, lasting: Set<Text>) -> Pro
 fn Schedule.new(moves: Moves) -> Schedule {
   claim result.is_valid(moves), result.holds_back_peers(moves), result.stand_in is none
   claim result.route.steps.is_empty(), result.pending.size == move_count(moves)
-  claim identical(result.route.kept, moves.lasting)
+  claim identical(result.route.lasting, moves.lasting)
 
   var pending = Map<Text, Action>()
   for mount, current in moves.start {
@@ -203,7 +203,7 @@ fn Schedule.turn_open_rings(edit self, moves: Moves) -> Map<Text, Text> {
   }
 
   claim every group: Text {
-    @route.kept.has(group) or result.has(group) or not (old @route).kept.has(group)
+    @route.lasting.has(group) or result.has(group) or not (old @route).lasting.has(group)
   }
 
   proof rings.are_in_rings(moves, @waiting)
@@ -216,14 +216,14 @@ fn Schedule.turn_open_rings(edit self, moves: Moves) -> Map<Text, Text> {
     }
 
     invariant every group: Text {
-      if @waiting.has(group) { _rest.has(group) or moves.kept_slaves.has(group) }
+      if @waiting.has(group) { _rest.has(group) or moves.staying_slaves.has(group) }
     }
 
     invariant every group: Text {
-      @route.kept.has(group) or turned.has(group) or not (old @route).kept.has(group)
+      @route.lasting.has(group) or turned.has(group) or not (old @route).lasting.has(group)
     }
 
-    if not @waiting.has(first) or moves.kept_slaves.has(first) { continue }
+    if not @waiting.has(first) or moves.staying_slaves.has(first) { continue }
     ring = moves.trail_from(first, proof_only(@waiting))
     @route.give_up(first)
     prove has_no_receivers(@route.state, first, moves.ties)
@@ -260,7 +260,7 @@ fn Schedule.break_locked_rings(edit self, moves: Moves, trails: [List<Text>]) {
   proved require @is_stuck(moves), @stand_in is none
   proved require are_rings(moves, trails, @waiting), covers(trails, @waiting)
   proved require are_all_locked(moves, @waiting)
-  claim @is_valid(moves), identical(@route.kept, (old @route).kept)
+  claim @is_valid(moves), identical(@route.lasting, (old @route).lasting)
   claim if @stand_in is some(mount) {
     move_of(moves.start, moves.goal, mount) is not none or moves.start.get(mount) is some(:slave(_))
   }
@@ -277,7 +277,7 @@ fn Schedule.break_locked_rings(edit self, moves: Moves, trails: [List<Text>]) {
 
   // A mount that has to move anyway can make the visits on its way. Failing that, a slave of the
   // last group that's visited has the shortest way back.
-  last_step = @route.pop() else Step { mount: moves.kept_slaves[last_ring[0]], action: :slave }
+  last_step = @route.pop() else Step { mount: moves.staying_slaves[last_ring[0]], action: :slave }
   stand_in = last_step.mount
   @stand_in = proof_only(stand_in)
   spec first_state = @route.state.get(stand_in)
@@ -285,7 +285,9 @@ fn Schedule.break_locked_rings(edit self, moves: Moves, trails: [List<Text>]) {
   spec planned = @route.steps.size + @pending.size
   for done, ring in trails {
     invariant @route.steps.size + @pending.size == planned + done
-    invariant @is_stuck(moves), @stand_in == stand_in, identical(@route.kept, (old @route).kept)
+    invariant @is_stuck(moves),
+      @stand_in == stand_in,
+      identical(@route.lasting, (old @route).lasting)
     invariant every group: Text { not @waiting.has(group) or (old @waiting).has(group) }
     invariant every trail in trails[..done] {
       every group in trail { not @waiting.has(group) }
@@ -313,7 +315,7 @@ fn Schedule.visit(edit self, moves: Moves, stand_in: Text, ring: [Text]) {
   proved require @route.state.get(stand_in) is some(now) and now != :shared(ring[0])
   proved require moves.replacements[ring[0]] != stand_in,
     moves.replacements[ring[ring.size - 1]] != stand_in
-  claim @is_stuck(moves), @stand_in == stand_in, identical(@route.kept, (old @route).kept)
+  claim @is_stuck(moves), @stand_in == stand_in, identical(@route.lasting, (old @route).lasting)
   claim every group: Text { not @waiting.has(group) or (old @waiting).has(group) }
   claim @route.steps.size + @pending.size == old @route.steps.size + old @pending.size + 1
   claim every group in ring { not @waiting.has(group) }
@@ -331,7 +333,7 @@ fn demote(edit route: Route, moves: Moves) {
   proved require every mount: Text { route.state.get(mount) == moved(moves, mount) }
   claim every mount: Text { route.state.get(mount) == moves.goal.get(mount) }
   claim identical(route.start, (old route).start), identical(route.ties, (old route).ties)
-  claim identical(route.kept, (old route).kept)
+  claim identical(route.lasting, (old route).lasting)
   claim route.steps.size == (old route).steps.size + demotion_count(moves)
   claim every step in route.steps {
     (old route).steps.has(step)
@@ -340,7 +342,7 @@ fn demote(edit route: Route, moves: Moves) {
 
   for mount, current in moves.start {
     invariant identical(route.start, (old route).start), identical(route.ties, (old route).ties)
-    invariant identical(route.kept, (old route).kept)
+    invariant identical(route.lasting, (old route).lasting)
     invariant every each: Text {
       route.state.get(each)
         == if _rest.has(each) { moved(moves, each) } else { moves.goal.get(each) }
@@ -403,7 +405,7 @@ spec fn Schedule.is_valid(self, moves: Moves) -> Bool {
     }
   }
 
-  stand_in_is_no_kept_peer = if @stand_in is some(mount) {
+  stand_in_is_no_staying_peer = if @stand_in is some(mount) {
     move_of(moves.start, moves.goal, mount) is not none or moves.start.get(mount) is some(:slave(_))
   } else {
     true
@@ -425,9 +427,9 @@ spec fn Schedule.is_valid(self, moves: Moves) -> Bool {
 
   identical(@route.start, SpecMap.of(moves.start))
     and identical(@route.ties, moves.ties)
-    and (every group: Text { not @route.kept.has(group) or moves.lasting.has(group) })
+    and (every group: Text { not @route.lasting.has(group) or moves.lasting.has(group) })
     and are_placed
-    and stand_in_is_no_kept_peer
+    and stand_in_is_no_staying_peer
     and are_awaited
     and last_step_is_first
     and (every step in @route.steps { model.has_known_names(step, moves.goal) })
@@ -464,7 +466,7 @@ spec fn Schedule.is_stuck(self, moves: Moves) -> Bool {
 spec fn Schedule.follows(self, earlier: Schedule) -> Bool {
   @route.steps.size + @pending.size == earlier.route.steps.size + earlier.pending.size
     and @stand_in == earlier.stand_in
-    and identical(@route.kept, earlier.route.kept)
+    and identical(@route.lasting, earlier.route.lasting)
     and (every group: Text { not @waiting.has(group) or earlier.waiting.has(group) })
     and every mount: Text {
       earlier.pending.has(mount)

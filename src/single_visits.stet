@@ -32,14 +32,14 @@ pub fn order(start: State, tabled: TabledSteps, goal: State, ties: Ties) -> List
 fn list_visits(start: State, tabled: TabledSteps, goal: State, ties: Ties) -> List<Visit> {
   proved require every step in tabled.steps { start.has(step.mount) }
 
-  kept = model.shared_groups(goal).union(ties.outside)
+  remaining = model.shared_groups(goal).union(ties.outside)
   var visits = List.filled(tabled.table_count, Visit {}), numbers = Map<Text, Int>()
   for at, step in tabled.steps {
     edit visit = visits[tabled.tables[at]]
     visit.steps.push(at)
     was = start[step.mount]
     if was is :shared(group) { visit.holds.add(numbers.get_or_insert(group, numbers.size)) }
-    if was.master(ties) is some(group) and not kept.has(group) {
+    if was.master(ties) is some(group) and not remaining.has(group) {
       visit.needs.add(numbers.get_or_insert(group, numbers.size))
     }
   }

@@ -13,9 +13,9 @@ import ./ties { Ties }
 pub data Wait { earlier: Int, later: Int }
 
 type Group {
-  peers: Int = 0,      // the snapshot's peers that haven't left
-  receivers: Int = 0,  // the snapshot's receivers
-  keeps_a_peer: Bool = false,
+  peers: Int = 0,                   // the snapshot's peers that haven't left
+  receivers: Int = 0,               // the snapshot's receivers
+  has_unedited_peer: Bool = false,  // as an outside group always has
   is_lasting: Bool = false,
   departures: List<Int> = [],  // the steps by which they left
   newcomer: Int? = none,
@@ -95,13 +95,13 @@ fn Group.welcome(edit self, at: Int, stays: Bool) {
 
 // Returns the step after which the group has a peer for good, unless it has had one all along.
 fn Group.relief(self) -> List<Int> {
-  if not @keeps_a_peer and @successor is some(step) { [step] } else { [] }
+  if not @has_unedited_peer and @successor is some(step) { [step] } else { [] }
 }
 
 fn Group.lose_peer(edit self, step: Step) -> List<Int> {
   @peers -= 1
   if step.action is :slave { return @relief() }
-  if @keeps_a_peer or @peers > 0 { return [] }
+  if @has_unedited_peer or @peers > 0 { return [] }
   is_needed = @is_lasting or @departures.size < @receivers
   if is_needed and (@successor else @newcomer) is some(earlier) { return [earlier] }
   copy @departures
@@ -121,7 +121,7 @@ fn count_members(
       group.is_within(0) and group.peers == 0 and group.receivers == 0
     }
 
-    groups[name] = Group { keeps_a_peer: true }
+    groups[name] = Group { has_unedited_peer: true }
   }
 
   for done in 0..start.size {
@@ -134,7 +134,7 @@ fn count_members(
       edit group = groups.get_or_insert(name, Group {})
       group.peers += 1
       group.is_lasting = lasting is some(given) and given.groups.has(name)
-      if goal.get(mount) == was { group.keeps_a_peer = true }
+      if goal.get(mount) == was { group.has_unedited_peer = true }
     }
 
     if was.master(ties) is some(name) { groups.get_or_insert(name, Group {}).receivers += 1 }

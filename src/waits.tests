@@ -80,7 +80,7 @@ test "every order that keeps to the waits is legal, for every edit of these tabl
   for goal in plain.every_state(start.keys(), ["g", "h", "i"], ties) {
     if not plain.respects_feeds(start, goal, ties) { continue }
     plan = planner.plan(start, goal, ties)
-    expect_legal_orders(start, plan.draft, goal, ties, none)
+    expect_legal_orders(start, plan.hasty_steps, goal, ties, none)
     expect_legal_orders(start, plan.steps, goal, ties, plan.lasting)
   }
 }
