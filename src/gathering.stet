@@ -15,7 +15,7 @@
 import ./lasting { Lasting }
 import ./model { State, Step }
 import ./mounts
-import ./planner { Plan }
+import ./shortest { Plan }
 import ./search
 import ./single_visits
 import ./tabled { TabledSteps }

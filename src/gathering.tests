@@ -3,7 +3,7 @@ import ./listing
 
 fn gathered(start: Str, goal: Str, ties: Ties = Ties.empty()) -> Text {
   (from, to) = (state_of(start), state_of(goal))
-  steps = gather(from, planner.plan(from, to, ties), to, ties)
+  steps = gather(from, shortest.plan(from, to, ties), to, ties)
   listing.format_steps_by_table(steps).lines().join(", ")
 }
 
@@ -107,7 +107,7 @@ test "for every edit of these tables, each is visited once and in the best order
   (start, ties) = (state_of(text), ties_of(tied))
   for goal in plain.every_state(start.keys(), ["g", "h"], ties) {
     if not plain.respects_feeds(start, goal, ties) { continue }
-    plan = planner.plan(start, goal, ties)
+    plan = shortest.plan(start, goal, ties)
     steps = plan.steps
     reordered = gather(start, plan, goal, ties)
     change = Change { start, goal, ties }
@@ -164,7 +164,7 @@ test "the tour and the search are legal without the check, and the search loses 
 }
 
 fn expect_good_orders(start: State, goal: State) {
-  plan = planner.plan(start, goal, Ties.empty())
+  plan = shortest.plan(start, goal, Ties.empty())
   expect_good_orders_of(start, plan.hasty_steps, goal, none)
   expect_good_orders_of(start, plan.steps, goal, plan.lasting)
 }
@@ -199,7 +199,7 @@ test "a long chain of feeds through three tables takes three visits" {
   start = state_of(mounts.join(" "))
   goal = state_of(start.keys().join(" "))
   ties = ties_of(groups[1..].map(group => "{group}<{group - 1}").join(" "))
-  expect visits_of(gather(start, planner.plan(start, goal, ties), goal, ties)) == "BCA"
+  expect visits_of(gather(start, shortest.plan(start, goal, ties), goal, ties)) == "BCA"
 }
 
 type Home = a | b | c | d | e
@@ -254,7 +254,7 @@ test "single visits are found just if there are any, and in the best order" (
   }
 
   if plain.has_orphan(goal, ties) { goal = state_of(start.keys().join(" ")) }
-  steps = planner.plan(start, goal, ties).steps
+  steps = shortest.plan(start, goal, ties).steps
   found = single_visits.order(start, TabledSteps.of(start, steps), goal, ties)
     .map(order => order.map(at => steps[at]))
   expect found.map(visits_of) == first_order_of_tables(plain.World.of(start, ties), steps, ties)
@@ -271,11 +271,11 @@ test "a long plan with no share step visits each table once, if any order does" 
   var long = copy small
   for at in 0..501 { long["z:m{at}"] = :shared("z") }
   (small_goal, goal) = (state_of(small.keys().join(" ")), state_of(long.keys().join(" ")))
-  steps = gather(long, planner.plan(long, goal, ties), goal, ties)
+  steps = gather(long, shortest.plan(long, goal, ties), goal, ties)
 
   own = steps.filter(step => small.has(step.mount))
   expect plain.after_all(small, own, ties) == small_goal
-  plain_order = planner.plan(small, small_goal, ties).steps
+  plain_order = shortest.plan(small, small_goal, ties).steps
   if first_order_of_tables(plain.World.of(small, ties), plain_order, ties) is some(tables) {
     expect visits_of(steps).size == tables.size + 1
   }

@@ -10,31 +10,35 @@ import ./ties { Ties }
 pub type Lasting {
   pub readonly start: read State,
   pub readonly goal: read State,
-  pub readonly groups: Set<Text>,
+  pub readonly groups: Frozen<Set<Text>>,
   // For each group in an open ring, the one that the ring is named after.
-  pub readonly open_rings: Map<Text, Text> = Map(),
+  pub readonly open_rings: Map<Text, Text>,
 }
   claim every group: Text { @groups.has(group) == model.is_lasting(@start, @goal, group) }
   claim every group: Text {
     not @open_rings.has(group) or model.is_in_ring(@start, @goal, group)
   }
 
-// Knows of no open ring yet.
-pub fn Lasting.of(start: State, goal: State) -> Lasting {
-  claim result.is_for(start, goal)
+pub fn find_groups(start: State, goal: State) -> Set<Text> {
+  claim every group: Text { result.has(group) == model.is_lasting(start, goal, group) }
 
-  groups = model.shared_groups(start).intersection(model.shared_groups(goal))
-  Lasting { start, goal, groups }
+  model.shared_groups(start).intersection(model.shared_groups(goal))
 }
 
-pub fn Lasting.set_open_rings(edit self, take open_rings: Map<Text, Text>) {
+pub fn Lasting.new(
+  start: State,
+  goal: State,
+  take groups: Frozen<Set<Text>>,
+  take open_rings: Map<Text, Text>,
+) -> Lasting {
+  proved require every group: Text { groups.has(group) == model.is_lasting(start, goal, group) }
   proved require every group: Text {
-    not open_rings.has(group) or model.is_in_ring(@start, @goal, group)
+    not open_rings.has(group) or model.is_in_ring(start, goal, group)
   }
 
-  claim identical(self, Lasting { ..old self, open_rings })
+  claim result.is_for(start, goal), identical(result.open_rings, open_rings)
 
-  @open_rings = open_rings
+  Lasting { start, goal, groups, open_rings }
 }
 
 // True if the steps are legal, end at the goal and keep its groups.
@@ -49,6 +53,10 @@ pub fn Lasting.allows(self, steps: [Step], ties: Ties) -> Bool {
 }
 
 // True if the steps empty none of its groups, but for one in each open ring.
+//
+// This doesn't ask whether they're legal, so it only counts each group's peers, and needs no
+// mounts.Table. It's asked of several orders for one plan, and following them all on tables made
+// the worst plans take twice as long.
 pub fn Lasting.is_kept_by(self, steps: [Step], ties: ProofOnly<Ties>) -> Bool {
   claim if result {
     every group: Text {

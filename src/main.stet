@@ -17,7 +17,7 @@ import ./editing
 import ./gathering
 import ./listing
 import ./model { Snapshot, State, Step }
-import ./planner { Plan }
+import ./shortest { Plan }
 import ./snapshots { Source }
 import ./wording
 
@@ -162,7 +162,7 @@ fn run(source: Source, by_table: Bool) -> u8 {
     listing.is_good_edit(saved, snapshot, snapshot.state) and desired == snapshot.state
   }
 
-  plan = planner.plan(snapshot.state, desired, snapshot.ties)
+  plan = shortest.plan(snapshot.state, desired, snapshot.ties)
   if plan.steps.is_empty() {
     draft.discard()
     return report(0, "nothing to change")
@@ -219,7 +219,7 @@ fn run_prepared(source: Source, list: Path, by_table: Bool) -> u8 {
     return report(1, "the prepared list: {e.message()}")
   }
 
-  plan = planner.plan(snapshot.state, desired, snapshot.ties)
+  plan = shortest.plan(snapshot.state, desired, snapshot.ties)
   if plan.steps.is_empty() { return report(0, "nothing to change") }
   io.write_stdout(format_plan(snapshot, plan, desired, by_table)) catch e {
     return report(3, "the steps are incomplete: {e.text()}")

@@ -789,7 +789,7 @@ test "in every plan, just the demotions that needn't wait come straight after th
   )
   (start, ties, by_table) = (plain.state_of(text), plain.ties_of(tied), each(false, true))
   for goal in plain.every_state(start.keys(), ["g", "h", "i"], ties) {
-    plan = planner.plan(start, goal, ties)
+    plan = shortest.plan(start, goal, ties)
     printout = format_plan(Snapshot { state: start, ties }, plan, goal, by_table)
     lines = printout.lines().filter(line => not line.starts_with("#"))
     printed = plain.steps_of(lines.join("\n")) else panic("a line isn't a step: {printout}")

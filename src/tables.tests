@@ -1,4 +1,4 @@
-import ./planner
+import ./shortest
 import ./plain { state_of }
 
 // Makes a table from lines such as "31 /srv shared:5", which have just an ID, a point and any tags.
@@ -145,6 +145,6 @@ test "tables are refused only for a reason, and otherwise can be listed and take
   expect listing.parse_desired(listing.format_editable(snapshot), snapshot) == snapshot.state
 
   goal = state_of(snapshot.state.keys().join(" "))
-  steps = planner.plan(snapshot.state, goal, snapshot.ties).steps
+  steps = shortest.plan(snapshot.state, goal, snapshot.ties).steps
   expect plain.after_all(snapshot.state, steps, snapshot.ties) == goal
 }

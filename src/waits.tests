@@ -1,10 +1,10 @@
 import ./listing
 import ./plain { state_of, ties_of }
-import ./planner
+import ./shortest
 
 fn waits_between(start: Str, goal: Str, ties: Ties = Ties.empty()) -> Text {
   (from, to) = (state_of(start), state_of(goal))
-  plan = planner.plan(from, to, ties)
+  plan = shortest.plan(from, to, ties)
   printed = listing.format_steps(plan.steps)
   lines = printed.lines()
   find(from, plan.steps, to, ties, plan.lasting)
@@ -46,7 +46,8 @@ fn expect_legal_orders(
   lasting: read Lasting?,
 ) {
   waits = find(start, steps, goal, ties, lasting)
-  kept = (lasting?.groups else Set()).difference(plain.emptied(start, steps, goal, ties))
+  emptied = plain.emptied(start, steps, goal, ties)
+  kept = if lasting is some(given) { given.groups.difference(emptied) } else { Set<Text>() }
   expect waits.all(wait => wait.earlier < wait.later)
 
   // The state depends only on which steps are done, so each such set is tried once.
@@ -79,7 +80,7 @@ test "every order that keeps to the waits is legal, for every edit of these tabl
   (start, ties) = (state_of(text), ties_of(tied))
   for goal in plain.every_state(start.keys(), ["g", "h", "i"], ties) {
     if not plain.respects_feeds(start, goal, ties) { continue }
-    plan = planner.plan(start, goal, ties)
+    plan = shortest.plan(start, goal, ties)
     expect_legal_orders(start, plan.hasty_steps, goal, ties, none)
     expect_legal_orders(start, plan.steps, goal, ties, plan.lasting)
   }
