@@ -12,12 +12,10 @@ import tasks
 import terminal
 import unix { ProcessControl }
 import user
-import ./demotions
 import ./editing
-import ./gathering
 import ./listing
 import ./model { Snapshot, State, Step }
-import ./shortest { Plan }
+import ./planner
 import ./snapshots { Source }
 import ./wording
 
@@ -72,6 +70,8 @@ fn Options.source(self) -> Source {
 }
 
 fn report(exit_code: u8, message: Str) -> u8 {
+  claim result == exit_code
+
   io.report(exit_code, "propagation-planner: {system.unquoted_line(message)}")
 }
 
@@ -97,20 +97,12 @@ spec fn is_plan(snapshot: Snapshot, saved: [u8], printed: [u8], by_table: Bool) 
   any goal: State, steps: List<Step> {
     listing.is_good_edit(saved, snapshot, goal)
       and is_printout(printed, steps, by_table)
-      and is_best_way(snapshot, steps, goal)
+      and model.is_best_way(snapshot, steps, goal)
   }
 }
 
 spec fn is_printout(printed: [u8], steps: [Step], by_table: Bool) -> Bool {
   wording.spells(printed, steps) and (not by_table or printed == wording.headed(steps))
-}
-
-spec fn is_best_way(snapshot: Snapshot, steps: [Step], goal: State) -> Bool {
-  model.leads_to(SpecMap.of(snapshot.state), steps, SpecMap.of(goal), snapshot.ties)
-    and model.takes_at_least(snapshot.state, goal, steps.size, snapshot.ties)
-    and model.spares_bystanders(snapshot.state, goal, steps)
-    and model.preserves_feeds(snapshot.state, goal, steps, snapshot.ties)
-    and model.keeps_groups(snapshot.state, goal, steps, snapshot.ties)
 }
 
 fn run(source: Source, by_table: Bool) -> u8 {
@@ -162,21 +154,16 @@ fn run(source: Source, by_table: Bool) -> u8 {
     listing.is_good_edit(saved, snapshot, snapshot.state) and desired == snapshot.state
   }
 
-  plan = shortest.plan(snapshot.state, desired, snapshot.ties)
-  if plan.steps.is_empty() {
-    draft.discard()
-    return report(0, "nothing to change")
+  outcome = print_plan(snapshot, desired, by_table)
+  prove if desired == snapshot.state { outcome is :nothing_to_change and io.printed() == "" }
+  prove if outcome is not :incomplete(_) {
+    last user.any_editor returned :saved(saved)
+      and io.printed() is some(printed)
+      and is_plan(snapshot, saved, printed, by_table)
   }
 
-  printout = format_plan(snapshot, plan, desired, by_table)
-  prove last user.any_editor returned :saved(saved) and is_plan(snapshot, saved, printout, by_table)
-  io.write_stdout(printout) catch e {
-    draft.hand_back()
-    return report(3, "the steps are incomplete: {e.text()}")
-  }
-
-  draft.discard()
-  0
+  if outcome is :incomplete(_) { draft.hand_back() } else { draft.discard() }
+  outcome.report()
 }
 
 fn run_prepared(source: Source, list: Path, by_table: Bool) -> u8 {
@@ -219,49 +206,50 @@ fn run_prepared(source: Source, list: Path, by_table: Bool) -> u8 {
     return report(1, "the prepared list: {e.message()}")
   }
 
-  plan = shortest.plan(snapshot.state, desired, snapshot.ties)
-  if plan.steps.is_empty() { return report(0, "nothing to change") }
-  io.write_stdout(format_plan(snapshot, plan, desired, by_table)) catch e {
-    return report(3, "the steps are incomplete: {e.text()}")
-  }
-
-  0
+  print_plan(snapshot, desired, by_table).report()
 }
 
-fn format_plan(snapshot: Snapshot, plan: Plan, goal: State, by_table: Bool) -> Text {
-  proved require listing.is_good_snapshot(snapshot), model.have_same_mounts(snapshot.state, goal)
-  proved require is_best_way(snapshot, plan.steps, goal), plan.lasting.is_for(snapshot.state, goal)
-  proved require every step in plan.steps { wording.is_good_step(step) and goal.has(step.mount) }
+type Outcome = printed | nothing_to_change | incomplete(io.Error)
 
-  // The steps are the plan's either way. The option only changes their order, and adds the
-  // headings.
-  claim any order: List<Step> {
-    is_permutation(order, plan.steps)
-      and is_best_way(snapshot, order, goal)
-      and is_printout(result, order, by_table)
+// Says what there is to say, and returns the exit code.
+fn Outcome.report(self) -> u8 {
+  claim (result != 0) == (self is :incomplete(_))
+
+  match self {
+    :printed => 0
+    :nothing_to_change => report(0, "nothing to change")
+    :incomplete(e) => report(3, "the steps are incomplete: {e.text()}")
+  }
+}
+
+fn print_plan(snapshot: Snapshot, goal: State, by_table: Bool) -> Outcome {
+  proved require listing.is_good_snapshot(snapshot), wording.has_good_names(goal)
+  proved require model.is_sound(SpecMap.of(goal), snapshot.ties)
+  proved require model.have_same_mounts(snapshot.state, goal)
+  proved require model.respects_feeds(snapshot.state, goal, snapshot.ties)
+
+  // It prints the planner's steps as they are, unless the output fails.
+  spec planned = planner.ordered_steps(snapshot, goal, by_table)
+  claim if result is :incomplete(_) {
+    io.write_stdout failed _
+  } else {
+    io.printed() is some(printed)
+      and is_printout(printed, planned, by_table)
+      and model.is_best_way(snapshot, planned, goal)
   }
 
+  claim if snapshot.state == goal { result is :nothing_to_change and io.printed() == "" }
+
+  steps = planner.ordered_steps(snapshot, goal, by_table)
+  if steps.is_empty() { return :nothing_to_change }
+  io.write_stdout(format_plan(steps, by_table)) catch e { return :incomplete(e) }
+  :printed
+}
+
+fn format_plan(steps: [Step], by_table: Bool) -> Text {
+  proved require every step in steps { wording.is_good_step(step) }
+  claim is_printout(result, steps, by_table)
   claim never panics
 
-  arranged = if by_table {
-    gathering.gather(snapshot.state, plan, goal, snapshot.ties)
-  } else {
-    copy plan.steps
-  }
-
-  // This comes last, since it's the order that decides which demotions have to wait.
-  steps = demotions.move_up(snapshot.state, arranged, goal, snapshot.ties, plan.lasting)
-  proof is_as_good(snapshot, plan.steps, steps, goal)
   if by_table { listing.format_steps_by_table(steps) } else { listing.format_steps(steps) }
-}
-
-// Any legal order of a plan's steps that keeps the groups is as good as its own.
-proof fn is_as_good(snapshot: Snapshot, steps: [Step], order: [Step], goal: State) {
-  require is_best_way(snapshot, steps, goal), is_permutation(order, steps)
-  require model.leads_to(SpecMap.of(snapshot.state), order, SpecMap.of(goal), snapshot.ties)
-  require model.keeps_groups(snapshot.state, goal, order, snapshot.ties)
-  claim is_best_way(snapshot, order, goal)
-
-  permutation_has_same_items(order, steps)
-  permutation_size(order, steps)
 }

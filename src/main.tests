@@ -9,6 +9,8 @@ import server/scenarios {
 }
 import ./model { Propagation, State }
 import ./plain
+import ./shortest
+import ./gathering
 
 const snapshot = "/a shared g\n/b slave g\n/c private\n"
 
@@ -790,7 +792,8 @@ test "in every plan, just the demotions that needn't wait come straight after th
   (start, ties, by_table) = (plain.state_of(text), plain.ties_of(tied), each(false, true))
   for goal in plain.every_state(start.keys(), ["g", "h", "i"], ties) {
     plan = shortest.plan(start, goal, ties)
-    printout = format_plan(Snapshot { state: start, ties }, plan, goal, by_table)
+    steps = planner.ordered_steps(Snapshot { state: start, ties }, goal, by_table)
+    printout = format_plan(steps, by_table)
     lines = printout.lines().filter(line => not line.starts_with("#"))
     printed = plain.steps_of(lines.join("\n")) else panic("a line isn't a step: {printout}")
     expect plain.after_all(start, printed, ties) == goal

@@ -216,6 +216,15 @@ pub spec fn spares_bystanders(start: State, goal: State, steps: [Step]) -> Bool 
   }
 }
 
+// All that's promised of a plan's steps.
+pub spec fn is_best_way(snapshot: Snapshot, steps: [Step], goal: State) -> Bool {
+  leads_to(SpecMap.of(snapshot.state), steps, SpecMap.of(goal), snapshot.ties)
+    and takes_at_least(snapshot.state, goal, steps.size, snapshot.ties)
+    and spares_bystanders(snapshot.state, goal, steps)
+    and preserves_feeds(snapshot.state, goal, steps, snapshot.ties)
+    and keeps_groups(snapshot.state, goal, steps, snapshot.ties)
+}
+
 // True if the step names a mount of the goal, and no group but one of the goal's.
 pub spec fn has_known_names(step: Step, goal: State) -> Bool {
   goal.has(step.mount)
