@@ -8,8 +8,6 @@ import server/scenarios {
 }
 import ./model { Propagation, State }
 import ./plain
-import ./shortest
-import ./gathering
 
 const snapshot = "/a shared g\n/b slave g\n/c private\n"
 
@@ -114,24 +112,6 @@ test "the printed lines lead from the snapshot to what was saved, by the shortes
   })
 }
 
-test "a bad snapshot is refused before the editor opens" with scenarios {
-  with_tool(() => {
-    write_file("bad", "/a shared\n")
-    expect run_command("bad") == CommandResult {
-      exit_code: 2,
-      stderr: "propagation-planner: the snapshot: line 1: "
-        + "expected MOUNT shared GROUP, MOUNT slave GROUP or MOUNT private\n",
-    }
-
-    expect run_command("x") == CommandResult {
-      exit_code: 2,
-      stderr: "propagation-planner: \"x\": no such file or folder\n",
-    }
-
-    expect read_file("opened") is none
-  })
-}
-
 // Returns the contents of the file that the last message about the list's whereabouts names.
 pub fn draft_of(outcome: CommandResult) -> Text? {
   line = try outcome.stderr.lines().last_where(each => each.contains("Your list is in "))
@@ -147,7 +127,7 @@ pub fn draft_names() -> List<Text> {
   names.filter(name => name.contains("drafts/") and not name.ends_with("/other"))
 }
 
-fn run_with_list(list: [u8]) -> CommandResult {
+pub fn run_with_list(list: [u8]) -> CommandResult {
   write_file("want.txt", list)
   run_command("snapshot --to want.txt", input: "y\n")
 }
@@ -211,7 +191,7 @@ pub const host_srv = "31 22 8:2 / /srv rw shared:5 - ext4 /dev/sda2 rw\n"
 pub const svc_srv = "211 200 8:2 / /srv rw shared:6 master:5 - ext4 /dev/sda2 rw\n"
 
 // Plans from tables, each a path and its contents, and checks that the files are only read.
-fn run_on_tables(files: [(Str, Str)], list: Str, options: Str = "") -> CommandResult {
+pub fn run_on_tables(files: [(Str, Str)], list: Str, options: Str = "") -> CommandResult {
   for (path, contents) in files { write_file(path, contents) }
   write_file("want.txt", list)
   paths = files.map(file => file.0).join(" ")
@@ -219,75 +199,6 @@ fn run_on_tables(files: [(Str, Str)], list: Str, options: Str = "") -> CommandRe
   expect files.all(((path, contents)) => read_file(path) == contents)
   expect read_file("want.txt") == list and draft_names().is_empty()
   outcome
-}
-
-test "a container's mount becomes a slave of the host's" with scenarios {
-  host = """
-    22 1 8:1 / / rw,relatime shared:1 - ext4 /dev/sda1 rw
-    31 22 8:2 / /srv rw,relatime shared:5 - ext4 /dev/sda2 rw
-    32 22 8:3 / /vault rw unbindable - ext4 /dev/sda3 rw
-    """
-  box = """
-    410 400 0:52 / / rw,relatime - tmpfs shared:7 rw
-    411 410 8:2 / /data rw,relatime - ext4 /dev/sda2 rw
-    412 410 8:1 /var/log /log ro future:9 master:1 - ext4 /dev/sda1 rw
-    """
-  list = "host:/ shared 1\nhost:/srv shared 5\nhost:/vault private\n"
-    + "4312:/ private\n4312:/data slave 5\n4312:/log slave 1\n"
-  with_tool(() => {
-    expect run_on_tables([("host", host), ("proc/4312/mountinfo", box)], list)
-      == CommandResult { stdout: "share 4312:/data 5\nslave 4312:/data\n" }
-  })
-}
-
-test "a container's table can be planned without the host's" with scenarios {
-  box = """
-    410 400 0:52 / / rw - overlay overlay rw
-    411 410 8:2 / /data rw shared:200 master:5 - ext4 /dev/sda2 rw
-    412 410 8:1 /var/log /log ro master:1 - ext4 /dev/sda1 rw
-    """
-  with_tool(() => {
-    expect run_on_tables([("box", box)], "box:/ private\nbox:/data slave 5\nbox:/log slave 1\n")
-      == CommandResult { stdout: "share box:/data 5\nslave box:/data\n" }
-  })
-}
-
-test "stacked mounts and odd points can be named in the list" with scenarios {
-  host = """
-    22 1 8:1 / / rw shared:1 - ext4 /dev/sda1 rw
-    40 22 0:40 / /mnt/my\\040disk rw shared:8 - autofs systemd-1 rw
-    57 40 8:17 / /mnt/my\\040disk rw shared:9 - ext4 /dev/sdb1 rw
-
-    58 22 0:41 / /mnt/a\u{1b}#b rw - tmpfs # rw
-    """
-  list = """
-    host:/ shared 1
-    host:40:/mnt/my\\040disk shared 8
-    host:57:/mnt/my\\040disk private
-    host:/mnt/a\\033#b private
-    """
-  with_tool(() => {
-    expect run_on_tables([("host", host)], list)
-      == CommandResult { stdout: "private host:57:/mnt/my\\040disk\n" }
-  })
-}
-
-test "a chain of feeds is taken apart from its far end" with scenarios {
-  box = "411 400 8:2 / /srv rw master:6 - ext4 /dev/sda2 rw\n"
-  list = "host:/srv private\nsvc:/srv private\nbox:/srv private\n"
-  with_tool(() => {
-    expect run_on_tables([("host", host_srv), ("svc", svc_srv), ("box", box)], list)
-      == CommandResult { stdout: "private box:/srv\nprivate svc:/srv\nprivate host:/srv\n" }
-  })
-}
-
-test "a fed group's peer can be demoted while another stays" with scenarios {
-  svc = svc_srv + "212 200 8:2 / /export rw shared:6 master:5 - ext4 /dev/sda2 rw\n"
-  list = "host:/srv shared 5\nsvc:/srv slave 6\nsvc:/export shared 6\n"
-  with_tool(() => {
-    expect run_on_tables([("host", host_srv), ("svc", svc)], list)
-      == CommandResult { stdout: "slave svc:/srv\n" }
-  })
 }
 
 test "a list that cuts a feed is a mistake that names both groups" with scenarios {
@@ -300,30 +211,6 @@ test "a list that cuts a feed is a mistake that names both groups" with scenario
         stderr: "propagation-planner: the prepared list: line 2: group 640 is still in the list "
           + "and 517 feeds it, so each has to keep one of its shared mounts unedited\n",
       }
-  })
-}
-
-test "two processes of one namespace are refused" with scenarios {
-  root = "410 400 0:52 / / rw - overlay overlay rw\n"
-  files = [("proc/4312/mountinfo", root), ("proc/4377/mountinfo", root)]
-  with_tool(() => {
-    expect run_on_tables(files, "4312:/ private\n4377:/ private\n") == CommandResult {
-      exit_code: 2,
-      stderr: "propagation-planner: proc/4377/mountinfo: line 1: the mount's ID was already seen "
-        + "(proc/4312/mountinfo: line 1), so one namespace may have been given twice\n",
-    }
-  })
-}
-
-test "a table that can't be read is refused before the editor opens" with scenarios {
-  with_tool(() => {
-    write_file("host", host_srv)
-    expect run_command("--mountinfo host x") == CommandResult {
-      exit_code: 2,
-      stderr: "propagation-planner: \"x\": no such file or folder\n",
-    }
-
-    expect read_file("opened") is none
   })
 }
 
@@ -446,29 +333,6 @@ test "the order of the tables gives way to a slave or a fed group" with scenario
   })
 }
 
-test "a group's last peer waits for its new one, even if the group has no slave" with scenarios {
-  host = """
-    21 1 8:2 / /a rw shared:5 - ext4 /dev/sda2 rw
-    22 1 8:2 / /b rw shared:6 - ext4 /dev/sda2 rw
-    """
-  with_tool(() => {
-    expect run_on_tables([("host", host)], "host:/a private\nhost:/b shared 5\n")
-      == CommandResult { stdout: "share host:/b 5\nprivate host:/a\n" }
-
-    write_file("snapshot", "a shared g\nb shared h\nc shared k\n")
-    expect run_with_list("a private\nb shared g\nc shared h\n")
-      == CommandResult { stdout: "share c h\nshare b g\nprivate a\n" }
-  })
-}
-
-test "two groups with no slaves swap their only peers with no extra step" with scenarios {
-  with_tool(() => {
-    write_file("snapshot", "a shared g\nb shared h\n")
-    expect run_with_list("a shared h\nb shared g\n")
-      == CommandResult { stdout: "share a h\nshare b g\n" }
-  })
-}
-
 test "the order of the tables gives way to a group that's to last" with scenarios {
   box = "24 1 8:2 / /srv rw - ext4 /dev/sda2 rw\n"
   list = "host:/srv private\nbox:/srv shared 5\n"
@@ -476,79 +340,6 @@ test "the order of the tables gives way to a group that's to last" with scenario
     expect run_on_tables([("host", host_srv), ("box", box)], list, "--by-table")
       == CommandResult { stdout: "# box\nshare box:/srv 5\n# host\nprivate host:/srv\n" }
   })
-}
-
-test "a table with no mounts is refused before the editor opens" with scenarios {
-  with_tool(() => {
-    write_file("host", host_srv)
-    write_file("box", "")
-    write_file("want.txt", "host:/srv private\n")
-    write_file("edits", "host:/srv private\n")
-    expect run_command("--mountinfo host box {each("--to want.txt", "")}") == CommandResult {
-      exit_code: 2,
-      stderr: "propagation-planner: box: the table has no mounts\n",
-    }
-
-    expect read_file("opened") is none
-  })
-}
-
-test "a snapshot in the program's own format may have no mounts" with scenarios {
-  with_tool(() => {
-    write_file("snapshot", "")
-    expect run_with_list("") == CommandResult { stderr: "propagation-planner: nothing to change\n" }
-  })
-}
-
-test "a mount that's only to receive is demoted as soon as it has joined" with scenarios {
-  files: List<(Str, Str)> = [
-    ("host", host_srv),
-    ("box1", "27 1 8:2 / /srv rw - ext4 /dev/sda2 rw\n"),
-    ("box2", "28 1 8:2 / /srv rw - ext4 /dev/sda2 rw\n"),
-  ]
-  with_tool(() => {
-    expect run_on_tables(files, "host:/srv shared 5\nbox1:/srv slave 5\nbox2:/srv slave 5\n")
-      == CommandResult {
-        stdout: "share box1:/srv 5\nslave box1:/srv\nshare box2:/srv 5\nslave box2:/srv\n",
-      }
-  })
-}
-
-test "its demotion waits if the group has no peer yet that stays" with scenarios {
-  with_tool(() => {
-    write_file("snapshot", "a shared old\nb slave old\n")
-    expect run_with_list("a shared new\nb slave new\n")
-      == CommandResult { stdout: "share b new\nshare a new\nslave b\n" }
-  })
-}
-
-test "in every plan, just the demotions that needn't wait come straight after their joins" {
-  set_time_limit(120s)
-  (text, tied) = each(
-    ("A:a=g A:b B:c B:d=h C:e<g", ""),
-    ("A:a=g A:b<g B:c=h B:d<h C:e", ""),
-    ("A:a A:b=g B:c<h B:d=g C:e", "h"),
-  )
-  (start, ties, by_table) = (plain.state_of(text), plain.ties_of(tied), each(false, true))
-  for goal in plain.every_state(start.keys(), ["g", "h", "i"], ties) {
-    plan = shortest.plan(start, goal, ties)
-    steps = planner.ordered_steps(Snapshot { state: start, ties }, goal, by_table)
-    printout = format_plan(steps, by_table)
-    lines = printout.lines().filter(line => not line.starts_with("#"))
-    printed = plain.steps_of(lines.join("\n")) else panic("a line isn't a step: {printout}")
-    expect plain.after_all(start, printed, ties) == goal
-    expect plain.keeps_groups(start, printed, goal, ties)
-
-    prompt = plain.demotable_at_once(start, printed, goal, ties)
-      .map(mount => Step { mount, action: :slave })
-    for demotion in prompt {
-      expect printed.find(demotion) is some(at) and printed[at - 1].mount == demotion.mount
-    }
-
-    order = if by_table { gathering.gather(start, plan, goal, ties) } else { copy plan.steps }
-    expect printed.filter(step => not prompt.has(step))
-      == order.filter(step => not prompt.has(step))
-  }
 }
 
 test "a table comes later if that spares another a second visit" with scenarios {
@@ -579,30 +370,6 @@ test "a table comes later if that spares another a second visit" with scenarios 
           + boxes.map(box => "# {box}\nprivate {box}:/a\n").join("")
           + "# host\nprivate host:/a\nprivate host:/b\n",
       }
-  })
-}
-
-test "a mount that moves anyway stands in for a ring whose groups all keep a slave" with scenarios {
-  with_tool(() => {
-    write_file("snapshot", "a shared g\ns slave g\nb shared h\nt slave h\nx private\n")
-    expect run_with_list("a shared h\ns slave g\nb shared g\nt slave h\nx shared k\n")
-      == CommandResult { stdout: "share x g\nshare a h\nshare b g\nshare x k\n" }
-  })
-}
-
-test "in a ring with one slave, the group that has none is the one to be emptied" with scenarios {
-  with_tool(() => {
-    write_file("snapshot", "a shared g\ns slave g\nb shared h\n")
-    expect run_with_list("a shared h\ns slave g\nb shared g\n")
-      == CommandResult { stdout: "share b g\nshare a h\n" }
-  })
-}
-
-test "in a new group, only a slave that joins after the peer is demoted at once" with scenarios {
-  with_tool(() => {
-    write_file("snapshot", "a private\nb private\nc private\nd private\n")
-    expect run_with_list("a slave g\nb shared g\nc slave g\nd shared h\n")
-      == CommandResult { stdout: "share a g\nshare b g\nshare c g\nslave c\nshare d h\nslave a\n" }
   })
 }
 
@@ -642,18 +409,6 @@ test "of two tables that receive from each other, the first gets a second headin
   })
 }
 
-test "the files may come from another system, with comments and blank lines" with scenarios {
-  with_tool(() => {
-    write_file(
-      "snapshot",
-      "\u{feff}# saved on another system\r\n\r\n"
-        + "/srv\tshared data # the host\r\n/mnt#1  shared data\r\n",
-    )
-    expect run_with_list("/mnt#1 slave data #only receives\n\n  /srv shared data")
-      == CommandResult { stdout: "slave /mnt#1\n" }
-  })
-}
-
 test "a prepared list that leaves out a mount is a mistake that names it" with scenarios {
   with_tool(() => {
     write_file("snapshot", "/srv shared data\n/vault private\n")
@@ -664,14 +419,7 @@ test "a prepared list that leaves out a mount is a mistake that names it" with s
   })
 }
 
-test "tables whose feeds form a circle are refused" with scenarios {
-  host = "31 1 8:2 / /a rw shared:5 master:6 - ext4 /dev/sda2 rw\n"
-  box = "41 1 8:2 / /a rw shared:6 master:5 - ext4 /dev/sda2 rw\n"
-  with_tool(() => {
-    expect run_on_tables([("host", host), ("box", box)], "host:/a private\nbox:/a private\n")
-      == CommandResult {
-        exit_code: 2,
-        stderr: "propagation-planner: host: line 1: the feeds of group 5 form a circle\n",
-      }
-  })
+// Returns what a run would print, with no machine to run it on.
+pub fn printout_for(start: Snapshot, goal: State, by_table: Bool) -> Text {
+  format_plan(planner.ordered_steps(start, goal, by_table), by_table)
 }
