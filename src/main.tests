@@ -1,11 +1,8 @@
-// These tests run the real main on a simulated machine.
+// These tests run the real main on a simulated machine. Other modules' tests do too, with the
+// helpers that come first here.
 import io
-import system { FakeDisk }
 import tasks
-import server/scenarios {
-  CommandResult, becomes_true, main_host, power_loss, read_file, run_command, start_command,
-  write_file,
-}
+import server/scenarios { CommandResult, main_host, read_file, run_command, write_file }
 import ./model { Propagation, State }
 import ./plain
 
@@ -14,6 +11,12 @@ const snapshot = "/a shared g\n/b slave g\n/c private\n"
 pub const shown = listing.format_editable(Snapshot {
   state: listing.parse_snapshot(snapshot) catch _ { panic("invalid") },
 })
+
+pub const mistaken = "/a private\n/b slave g\n/c private\n"
+pub const corrected = "/a private\n/b slave g\n/c shared g\n"
+
+pub const host_srv = "31 22 8:2 / /srv rw shared:5 - ext4 /dev/sda2 rw\n"
+pub const svc_srv = "211 200 8:2 / /srv rw shared:6 master:5 - ext4 /dev/sda2 rw\n"
 
 // Stands in for the editor. The file `edits` has what it saves each time that it's opened, with a
 // line of dashes after each but the last. It exits with 1 if it has none left, or has saved
@@ -48,6 +51,41 @@ pub fn run_with_edits(edits: [Str], input: Str = "") -> CommandResult {
   write_file("edits", edits.join("---\n"))
   run_command("snapshot", input: input)
 }
+
+pub fn run_with_list(list: [u8]) -> CommandResult {
+  write_file("want.txt", list)
+  run_command("snapshot --to want.txt", input: "y\n")
+}
+
+// Plans from tables, each a path and its contents, and checks that the files are only read.
+pub fn run_on_tables(files: [(Str, Str)], list: Str, options: Str = "") -> CommandResult {
+  for (path, contents) in files { write_file(path, contents) }
+  write_file("want.txt", list)
+  paths = files.map(file => file.0).join(" ")
+  outcome = run_command("--mountinfo {paths} --to want.txt {options}")
+  expect files.all(((path, contents)) => read_file(path) == contents)
+  expect read_file("want.txt") == list and draft_names().is_empty()
+  outcome
+}
+
+// Returns what a run would print, with no machine to run it on.
+pub fn printout_for(start: Snapshot, goal: State, by_table: Bool) -> Text {
+  format_plan(planner.ordered_steps(start, goal, by_table), by_table)
+}
+
+pub fn draft_names() -> List<Text> {
+  var names = List<Text>()
+  main_host().edit_disk(disk => { names = disk.files.keys() })
+  names.filter(name => name.contains("drafts/") and not name.ends_with("/other"))
+}
+
+// Returns the contents of the file that the last message about the list's whereabouts names.
+pub fn draft_of(outcome: CommandResult) -> Text? {
+  line = try outcome.stderr.lines().last_where(each => each.contains("Your list is in "))
+  read_file(try line.words().last())
+}
+
+// A run with the editor.
 
 test "the list is printed and opened, and the edit becomes steps" with scenarios {
   with_tool(() => {
@@ -112,25 +150,7 @@ test "the printed lines lead from the snapshot to what was saved, by the shortes
   })
 }
 
-// Returns the contents of the file that the last message about the list's whereabouts names.
-pub fn draft_of(outcome: CommandResult) -> Text? {
-  line = try outcome.stderr.lines().last_where(each => each.contains("Your list is in "))
-  read_file(try line.words().last())
-}
-
-pub const mistaken = "/a private\n/b slave g\n/c private\n"
-pub const corrected = "/a private\n/b slave g\n/c shared g\n"
-
-pub fn draft_names() -> List<Text> {
-  var names = List<Text>()
-  main_host().edit_disk(disk => { names = disk.files.keys() })
-  names.filter(name => name.contains("drafts/") and not name.ends_with("/other"))
-}
-
-pub fn run_with_list(list: [u8]) -> CommandResult {
-  write_file("want.txt", list)
-  run_command("snapshot --to want.txt", input: "y\n")
-}
+// A run with a prepared list.
 
 test "a prepared list is planned with no editor, and is only read" with scenarios {
   with_tool(() => {
@@ -139,6 +159,14 @@ test "a prepared list is planned with no editor, and is only read" with scenario
     expect read_file("snapshot") == snapshot and read_file("want.txt") == corrected
     expect run_with_list(shown)
       == CommandResult { stderr: "propagation-planner: nothing to change\n" }
+  })
+}
+
+test "README.md's first snapshot can be planned from a prepared list" with scenarios {
+  with_tool(() => {
+    write_file("snapshot", "host:/srv shared data\nbox1:/srv slave data\nbox2:/srv private\n")
+    expect run_with_list("host:/srv slave data\nbox1:/srv slave data\nbox2:/srv shared data\n")
+      == CommandResult { stdout: "share box2:/srv data\nslave host:/srv\n" }
   })
 }
 
@@ -151,6 +179,29 @@ test "a mistake in a prepared list gives no steps, no question and no draft" wit
     }
 
     expect read_file("opened") is none and draft_names().is_empty()
+  })
+}
+
+test "a prepared list that leaves out a mount is a mistake that names it" with scenarios {
+  with_tool(() => {
+    write_file("snapshot", "/srv shared data\n/vault private\n")
+    expect run_with_list("/srv private\n") == CommandResult {
+      exit_code: 1,
+      stderr: "propagation-planner: the prepared list: /vault is in the snapshot, but has no line\n",
+    }
+  })
+}
+
+test "a list that cuts a feed is a mistake that names both groups" with scenarios {
+  host = "31 22 8:2 / /srv rw shared:517 - ext4 /dev/sda2 rw\n"
+  svc = "211 200 8:2 / /srv rw shared:640 master:517 - ext4 /dev/sda2 rw\n"
+  with_tool(() => {
+    expect run_on_tables([("host", host), ("svc", svc)], "host:/srv private\nsvc:/srv shared 640\n")
+      == CommandResult {
+        exit_code: 1,
+        stderr: "propagation-planner: the prepared list: line 2: group 640 is still in the list "
+          + "and 517 feeds it, so each has to keep one of its shared mounts unedited\n",
+      }
   })
 }
 
@@ -174,6 +225,8 @@ test "a prepared list that can't be read gives no steps" with scenarios {
   })
 }
 
+// The command line.
+
 test "several files, or a kernel's table, need --mountinfo" with scenarios {
   with_tool(() => {
     expect run_command("snapshot snapshot") == CommandResult {
@@ -184,129 +237,6 @@ test "several files, or a kernel's table, need --mountinfo" with scenarios {
     write_file("host", host_srv)
     expect run_command("host").exit_code == 2
     expect run_command("--mountinfo").exit_code == 2
-  })
-}
-
-pub const host_srv = "31 22 8:2 / /srv rw shared:5 - ext4 /dev/sda2 rw\n"
-pub const svc_srv = "211 200 8:2 / /srv rw shared:6 master:5 - ext4 /dev/sda2 rw\n"
-
-// Plans from tables, each a path and its contents, and checks that the files are only read.
-pub fn run_on_tables(files: [(Str, Str)], list: Str, options: Str = "") -> CommandResult {
-  for (path, contents) in files { write_file(path, contents) }
-  write_file("want.txt", list)
-  paths = files.map(file => file.0).join(" ")
-  outcome = run_command("--mountinfo {paths} --to want.txt {options}")
-  expect files.all(((path, contents)) => read_file(path) == contents)
-  expect read_file("want.txt") == list and draft_names().is_empty()
-  outcome
-}
-
-test "a list that cuts a feed is a mistake that names both groups" with scenarios {
-  host = "31 22 8:2 / /srv rw shared:517 - ext4 /dev/sda2 rw\n"
-  svc = "211 200 8:2 / /srv rw shared:640 master:517 - ext4 /dev/sda2 rw\n"
-  with_tool(() => {
-    expect run_on_tables([("host", host), ("svc", svc)], "host:/srv private\nsvc:/srv shared 640\n")
-      == CommandResult {
-        exit_code: 1,
-        stderr: "propagation-planner: the prepared list: line 2: group 640 is still in the list "
-          + "and 517 feeds it, so each has to keep one of its shared mounts unedited\n",
-      }
-  })
-}
-
-test "README.md's first snapshot can be planned from a prepared list" with scenarios {
-  with_tool(() => {
-    write_file("snapshot", "host:/srv shared data\nbox1:/srv slave data\nbox2:/srv private\n")
-    expect run_with_list("host:/srv slave data\nbox1:/srv slave data\nbox2:/srv shared data\n")
-      == CommandResult { stdout: "share box2:/srv data\nslave host:/srv\n" }
-  })
-}
-
-const host_root = "22 1 8:2 / / rw shared:1 - ext4 /dev/sda2 rw\n"
-
-test "--by-table gathers steps that would otherwise hop between the tables" with scenarios {
-  box0 = """
-    110 1 8:2 / / rw shared:1 - ext4 /dev/sda2 rw
-    111 1 8:2 / /srv rw shared:5 - ext4 /dev/sda2 rw
-    """
-  box1 = """
-    210 1 8:2 / / rw shared:1 - ext4 /dev/sda2 rw
-    211 1 8:2 / /srv rw shared:5 - ext4 /dev/sda2 rw
-    """
-  host = host_root + host_srv
-  files: List<(Str, Str)> = [("host", host), ("box0", box0), ("box1", box1)]
-  list = "host:/ shared 1\nhost:/srv shared 5\n"
-    + "box0:/ slave 1\nbox0:/srv private\nbox1:/ slave 1\nbox1:/srv private\n"
-  with_tool(() => {
-    expect run_on_tables(files, list) == CommandResult {
-      stdout: "private box0:/srv\nprivate box1:/srv\nslave box0:/\nslave box1:/\n",
-    }
-
-    expect run_on_tables(files, list, "--by-table") == CommandResult {
-      stdout: "# box0\nprivate box0:/srv\nslave box0:/\n# box1\nprivate box1:/srv\nslave box1:/\n",
-    }
-  })
-}
-
-test "the tables come as on the command line, not by name or as in the list" with scenarios {
-  with_tool(() => {
-    write_file("web2", "110 1 8:2 / /data rw - ext4 /dev/sda2 rw\n")
-    write_file(
-      "proc/4312/mountinfo",
-      """
-        410 1 8:2 / /data rw - ext4 /dev/sda2 rw
-        411 1 8:2 / /cache rw master:9 - ext4 /dev/sda2 rw
-        """,
-    )
-    write_file("web", "210 1 8:2 / /data rw master:5 - ext4 /dev/sda2 rw\n")
-    list = "web:/data private\n4312:/cache private\n4312:/data slave 5\nweb2:/data slave 9\n"
-    write_file("want.txt", list)
-    write_file("edits", list)
-
-    source = each("--to want.txt", "")
-    outcome = run_command("--by-table --mountinfo web2 proc/4312/mountinfo web {source}")
-    expect outcome.exit_code == 0 and outcome.stdout == """
-      # web2
-      share web2:/data 9
-      slave web2:/data
-      # 4312
-      share 4312:/data 5
-      slave 4312:/data
-      private 4312:/cache
-      # web
-      private web:/data
-
-      """
-  })
-}
-
-test "neither an ID nor a colon in a point is taken for a label" with scenarios {
-  host = host_root + """
-    40 1 8:2 / /mnt/a:b rw shared:8 - ext4 /dev/sda2 rw
-    57 1 8:2 / /mnt/a:b rw shared:8 - ext4 /dev/sda2 rw
-    """
-  box = "310 1 8:2 / /log rw master:1 - ext4 /dev/sda2 rw\n"
-  list = "host:/ shared 1\nhost:40:/mnt/a:b shared 8\nhost:57:/mnt/a:b slave 8\n57:/log private\n"
-  with_tool(() => {
-    expect run_on_tables([("host", host), ("57", box)], list, "--by-table")
-      == CommandResult { stdout: "# host\nslave host:57:/mnt/a:b\n# 57\nprivate 57:/log\n" }
-  })
-}
-
-test "a lone table gets a heading, but an empty plan or a mistake gets none" with scenarios {
-  host = host_root + host_srv
-  files: List<(Str, Str)> = [("host", host)]
-  with_tool(() => {
-    expect run_on_tables(files, "host:/ shared 1\nhost:/srv private\n", "--by-table")
-      == CommandResult { stdout: "# host\nprivate host:/srv\n" }
-    expect run_on_tables(files, "host:/ shared 1\nhost:/srv shared 5\n", "--by-table")
-      == CommandResult { stderr: "propagation-planner: nothing to change\n" }
-    expect run_on_tables(files, "host:/ private\nhost:/srv slave 77\n", "--by-table")
-      == CommandResult {
-        exit_code: 1,
-        stderr: "propagation-planner: the prepared list: "
-          + "line 2: host:/srv is a slave of a group that has no shared mount\n",
-      }
   })
 }
 
@@ -322,104 +252,4 @@ test "--by-table needs --mountinfo" with scenarios {
 
     expect read_file("opened") is none
   })
-}
-
-test "the order of the tables gives way to a slave or a fed group" with scenarios {
-  box = each("211 200 8:2 / /srv rw master:5 - ext4 /dev/sda2 rw\n", svc_srv)
-  list = "host:/srv private\nbox:/srv private\n"
-  with_tool(() => {
-    expect run_on_tables([("host", host_srv), ("box", box)], list, "--by-table")
-      == CommandResult { stdout: "# box\nprivate box:/srv\n# host\nprivate host:/srv\n" }
-  })
-}
-
-test "the order of the tables gives way to a group that's to last" with scenarios {
-  box = "24 1 8:2 / /srv rw - ext4 /dev/sda2 rw\n"
-  list = "host:/srv private\nbox:/srv shared 5\n"
-  with_tool(() => {
-    expect run_on_tables([("host", host_srv), ("box", box)], list, "--by-table")
-      == CommandResult { stdout: "# box\nshare box:/srv 5\n# host\nprivate host:/srv\n" }
-  })
-}
-
-test "a table comes later if that spares another a second visit" with scenarios {
-  boxes = List.filled_by(12, at => "box{at + 1}")
-  tags: List<(Text, List<Text>)> = [
-    ("host", ["shared:1", "shared:2"]),
-    ("web", ["shared:1", "master:2"]),
-    ("db", ["master:1", "shared:2"]),
-  ] + boxes.map(box => (box, ["master:1"]))
-  with_tool(() => {
-    var list = "", id = 28
-    for (label, own) in tags {
-      var table = ""
-      for at, tag in own {
-        point = if at == 0 { "/a" } else { "/b" }
-        id += 1
-        table.add("{id} 1 8:2 / {point} rw {tag} - ext4 /dev/sda2 rw\n")
-        list.add("{label}:{point} private\n")
-      }
-
-      write_file(label, table)
-    }
-
-    write_file("want.txt", list)
-    expect run_command("--mountinfo host web db {boxes.join(" ")} --to want.txt --by-table")
-      == CommandResult {
-        stdout: "# web\nprivate web:/b\nprivate web:/a\n# db\nprivate db:/a\nprivate db:/b\n"
-          + boxes.map(box => "# {box}\nprivate {box}:/a\n").join("")
-          + "# host\nprivate host:/a\nprivate host:/b\n",
-      }
-  })
-}
-
-test "a stand-in's table gets a second heading, for its way back" with scenarios {
-  host = """
-    31 1 8:2 / /a rw shared:5 - ext4 /dev/sda2 rw
-    32 1 8:2 / /s rw master:5 - ext4 /dev/sda2 rw
-    """
-  box = """
-    41 1 8:2 / /a rw shared:6 - ext4 /dev/sda2 rw
-    42 1 8:2 / /s rw master:6 - ext4 /dev/sda2 rw
-    """
-  list = "host:/a shared 6\nhost:/s slave 5\nbox:/a shared 5\nbox:/s slave 6\n"
-  with_tool(() => {
-    expect run_on_tables([("host", host), ("box", box)], list, "--by-table") == CommandResult {
-      stdout: "# host\nshare host:/s 5\nshare host:/a 6\n# box\nshare box:/a 5\n"
-        + "# host\nslave host:/s\n",
-    }
-  })
-}
-
-test "of two tables that receive from each other, the first gets a second heading" with scenarios {
-  host = """
-    31 1 8:2 / /a rw shared:5 - ext4 /dev/sda2 rw
-    32 1 8:2 / /b rw master:6 - ext4 /dev/sda2 rw
-    """
-  box = """
-    41 1 8:2 / /a rw shared:6 - ext4 /dev/sda2 rw
-    42 1 8:2 / /b rw master:5 - ext4 /dev/sda2 rw
-    """
-  list = "host:/a private\nhost:/b private\nbox:/a private\nbox:/b private\n"
-  with_tool(() => {
-    expect run_on_tables([("host", host), ("box", box)], list, "--by-table") == CommandResult {
-      stdout: "# host\nprivate host:/b\n# box\nprivate box:/b\nprivate box:/a\n"
-        + "# host\nprivate host:/a\n",
-    }
-  })
-}
-
-test "a prepared list that leaves out a mount is a mistake that names it" with scenarios {
-  with_tool(() => {
-    write_file("snapshot", "/srv shared data\n/vault private\n")
-    expect run_with_list("/srv private\n") == CommandResult {
-      exit_code: 1,
-      stderr: "propagation-planner: the prepared list: /vault is in the snapshot, but has no line\n",
-    }
-  })
-}
-
-// Returns what a run would print, with no machine to run it on.
-pub fn printout_for(start: Snapshot, goal: State, by_table: Bool) -> Text {
-  format_plan(planner.ordered_steps(start, goal, by_table), by_table)
 }
