@@ -249,3 +249,13 @@ pub fn distances(neighbors: [List<Int>], from: Int) -> Map<Int, Int> {
 
   found
 }
+
+// In these tests, a table's label is one character.
+pub fn table_of(step: Step) -> Text { step.mount[..1] }
+
+// Returns the labels that the steps' headings would have.
+pub fn visits_of(steps: [Step]) -> Text {
+  var visits = steps.map(table_of)
+  visits.dedup()
+  visits.join("")
+}
