@@ -1,46 +1,27 @@
 import ./model { Step }
-import ./plain { visits_of }
+import ./plain { state_of, visits_of }
+import ./samples { Edit, OfFour, Role }
 import ./shortest
 import ./tour
 import ./waits
 
-type Small = Int where 0 <= it < 4
-type Role = peer(Small) | slave(Small) | private
-type Extras = List<(Small, Role, Role)> where it.size <= 12
+type Extras = List<(OfFour, Role<OfFour>, Role<OfFour>)> where it.size <= 12
 
-fn Role.propagation(self) -> model.Propagation {
-  match self {
-    :peer(group) => :shared("{group}")
-    :slave(group) => :slave("{group}")
-    :private => :private
-  }
-}
-
-// `gather` would hide a bad order by printing the plan's own, so this tries them unchecked. Four
-// groups have their peers shuffled, which makes rings, and other mounts get in the way.
+// `gather` would hide a bad order by printing the plan's own, so this tries them unchecked.
 test "the tour and the search are legal without the check, and the search loses nothing" (
   ranks: [u8; 4],
-  homes: [Small; 8],
+  tables: [OfFour; 8],
   extras: Extras,
 ) {
-  shuffled = List.filled_by(4, group => group).sorted_by(group => ranks[group])
+  // These mounts take no step, and rank the tables by their numbers.
+  roots = state_of("0:root 1:root 2:root 3:root")
+  var sample = Edit { start: roots, goal: roots }
   slave_count = each(4, 1)
-  var start = State(), goal = State()
-  for group in 0..4 {
-    (peer, slave) = ("{homes[group]}:peer{group}", "{homes[group + 4]}:slave{group}")
-    start[peer] = :shared("{group}")
-    goal[peer] = :shared("{shuffled[group]}")
-    if group < slave_count {
-      start[slave] = :slave("{group}")
-      goal[slave] = :slave("{group}")
-    }
-  }
-
-  expect_good_orders(start, goal)
-  for index, (home, from, to) in extras {
-    start["{home}:extra{index}"] = from.propagation()
-    goal["{home}:extra{index}"] = to.propagation()
-    expect_good_orders(start, goal)
+  sample.add_shuffled_groups(ranks, List.filled_by(4, group => group < slave_count), tables)
+  expect_good_orders(sample.start, sample.goal)
+  for index, (table, from, to) in extras {
+    sample.add("{table}:extra{index}", from, to)
+    expect_good_orders(sample.start, sample.goal)
   }
 }
 

@@ -1,5 +1,6 @@
 import ./listing
 import ./plain { state_of, ties_of }
+import ./samples { Edit, OfSix, Role }
 
 fn steps_between(start: Str, goal: Str, ties: Ties = Ties.empty()) -> Text {
   listing.format_steps(plan(state_of(start), state_of(goal), ties).steps).lines().join(", ")
@@ -102,6 +103,16 @@ fn expect_bystanders_left_alone(start: State, goal: State, steps: [Step]) {
   expect disturbed.size <= 1 and disturbed.all(mount => start[mount] is :slave(_))
 }
 
+// `fewest` is the number of steps that a search found, if there was one.
+fn expect_good_plan(start: State, goal: State, ties: Ties, fewest: Int? = none) {
+  steps = plan(start, goal, ties).steps
+  expect plain.steps_of(listing.format_steps(steps)) == steps
+  expect plain.after_all(start, steps, ties) == goal
+  expect fewest is none or steps.size == fewest
+  expect plain.keeps_groups(start, steps, goal, ties)
+  expect_bystanders_left_alone(start, goal, steps)
+}
+
 // Compares the plans from each of `starts` to every state with a search of all lists of steps.
 fn expect_shortest(mount_names: [Text], groups: [Text], ties: Ties, starts: fn(State) -> Bool) {
   states = plain.every_state(mount_names, groups, ties)
@@ -109,13 +120,7 @@ fn expect_shortest(mount_names: [Text], groups: [Text], ties: Ties, starts: fn(S
   for from, start in states {
     if not starts(start) { continue }
     distances = plain.distances(neighbors, from)
-    for to, goal in states {
-      steps = plan(start, goal, ties).steps
-      expect plain.after_all(start, steps, ties) == goal
-      expect steps.size == distances[to]
-      expect plain.keeps_groups(start, steps, goal, ties)
-      expect_bystanders_left_alone(start, goal, steps)
-    }
+    for to, goal in states { expect_good_plan(start, goal, ties, fewest: distances[to]) }
   }
 }
 
@@ -165,11 +170,7 @@ fn expect_shortest_with_feeds(start: State, groups: [Text], ties: Ties) {
   distances = plain.distances_with_feeds(start, plain.every_step(start.keys(), groups), ties)
   for goal in plain.every_state(start.keys(), groups, ties) {
     if not plain.respects_feeds(start, goal, ties) { continue }
-    steps = plan(start, goal, ties).steps
-    expect plain.after_all(start, steps, ties) == goal
-    expect steps.size == distances[goal.values()]
-    expect plain.keeps_groups(start, steps, goal, ties)
-    expect_bystanders_left_alone(start, goal, steps)
+    expect_good_plan(start, goal, ties, fewest: distances[goal.values()])
   }
 }
 
@@ -185,76 +186,42 @@ test "so is every plan from groups that an outside one feeds" {
   expect_shortest_with_feeds(start, ["o", "f", "e"], ties_of("o f<o e<f"))
 }
 
-fn expect_good_plan(start: State, goal: State, ties: Ties = Ties.empty()) {
-  steps = plan(start, goal, ties).steps
-  expect plain.steps_of(listing.format_steps(steps)) == steps
-  expect plain.after_all(start, steps, ties) == goal
-  expect plain.keeps_groups(start, steps, goal, ties)
-  expect_bystanders_left_alone(start, goal, steps)
-}
+type Extras = List<(Role<OfSix>, Role<OfSix>)> where it.size <= 16
 
-type GroupName = g | h | i | j | k | l
-type Role = peer(GroupName) | slave(GroupName) | private
-type Extras = List<(Role, Role)> where it.size <= 16
-
-fn Role.propagation(self) -> model.Propagation {
-  match self {
-    :peer(group) => :shared(group.name)
-    :slave(group) => :slave(group.name)
-    :private => :private
-  }
-}
-
-// Rings and cycles seldom come up by chance. So each group starts with a peer and a slave, the
-// peers are shuffled among the groups, and the generated mounts then get in the way. These are too
-// large to search, but `plan` panics unless it can show that its steps are the fewest.
+// These are too large to search, but `plan` panics unless it can show that its steps are the
+// fewest.
 test "shuffled groups get a legal and shortest plan" (
   ranks: [u8; 6],
   has_slave: [Bool; 6],
   extras: Extras,
 ) {
-  shuffled = GroupName.all.sorted_by(group => ranks[Int(group)])
-  var start = State(), goal = State()
-  for index, group in GroupName.all {
-    start["peer{index}"] = :shared(group.name)
-    goal["peer{index}"] = :shared(shuffled[index].name)
-    if has_slave[index] {
-      start["slave{index}"] = :slave(group.name)
-      goal["slave{index}"] = :slave(group.name)
-    }
-  }
-
-  expect_good_plan(start, goal)
+  var sample = Edit {}
+  sample.add_shuffled_groups(ranks, has_slave)
+  expect_good_plan(sample.start, sample.goal, Ties.empty())
   for index, (from, to) in extras {
-    start["extra{index}"] = from.propagation()
-    goal["extra{index}"] = to.propagation()
-    expect_good_plan(start, goal)
+    sample.add("extra{index}", from, to)
+    expect_good_plan(sample.start, sample.goal, Ties.empty())
   }
 }
 
-// Each of the groups k and l ends or stays, while those that may feed them are shuffled.
+// Each of the groups 4 and 5 ends or stays, while those that may feed them are shuffled.
 test "fed groups among shuffled ones get a legal and shortest plan" (
   ranks: [u8; 4],
-  feeders: (GroupName, GroupName),
+  feeders: (OfSix, OfSix),
   extras: Extras,
 ) {
-  fed_by: Map<Text, Text> = Map.of_pairs([("k", feeders.0.name), ("l", feeders.1.name)])
-  ties = Ties.of(Set.of(["o"]), fed_by) catch _ { ties_of("o k<o l<k") }
-  groups = GroupName.all[..4]
-  shuffled = groups.sorted_by(group => ranks[Int(group)])
-  var start = state_of("x=k y=l"), goal = state_of("x y")
-  for index, group in groups {
-    start["peer{index}"] = :shared(group.name)
-    goal["peer{index}"] = :shared(shuffled[index].name)
-    start["slave{index}"] = :slave(group.name)
-    goal["slave{index}"] = :slave(group.name)
-  }
-
-  expect_good_plan(start, goal, ties)
+  fed_by: Map<Text, Text> = Map.of_pairs([("4", "{feeders.0}"), ("5", "{feeders.1}")])
+  ties = Ties.of(Set.of(["o"]), fed_by) catch _ { ties_of("o 4<o 5<4") }
+  var sample = Edit { start: state_of("x=4 y=5"), goal: state_of("x y") }
+  sample.add_shuffled_groups(ranks, has_slave: [true; 4])
+  expect_good_plan(sample.start, sample.goal, ties)
   for index, (from, to) in extras {
-    start["extra{index}"] = from.propagation()
-    goal["extra{index}"] = to.propagation()
-    if not plain.respects_feeds(start, goal, ties) { goal["extra{index}"] = :slave("o") }
-    expect_good_plan(start, goal, ties)
+    mount = "extra{index}"
+    sample.add(mount, from, to)
+    if not plain.respects_feeds(sample.start, sample.goal, ties) {
+      sample.goal[mount] = :slave("o")
+    }
+
+    expect_good_plan(sample.start, sample.goal, ties)
   }
 }

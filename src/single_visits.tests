@@ -1,6 +1,7 @@
 import ./gathering { gather }
 import ./model { Step }
 import ./plain { state_of, table_of, ties_of, visits_of }
+import ./samples { OfFour }
 import ./shortest
 
 test "a long chain of feeds through three tables takes three visits" {
@@ -15,9 +16,8 @@ test "a long chain of feeds through three tables takes three visits" {
   expect visits_of(gather(start, shortest.plan(start, goal, ties), goal, ties)) == "BCA"
 }
 
-type Small = Int where 0 <= it < 4
 type Home = a | b | c | d | e
-data Drawn { home: Home, group: Small, is_peer: Bool }
+data Drawn { home: Home, group: OfFour, is_peer: Bool }
 
 // The first four mounts are each a group's peer. With `is_fed`, a group is fed by the one before
 // it.
