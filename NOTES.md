@@ -8,7 +8,7 @@
 2. No shorter list of legal steps does that, so if I change nothing, I get no steps.
 3. When a mount is demoted, its former peers stay together in their group, and it receives from them.
 4. No step changes a mount that it doesn't name, leaves a slave with no group to receive from, or cuts a remaining group off from its feeder.
-5. It runs nothing but my editor, and only reads my snapshot, my tables and my prepared list. It signals only the editor and what started it, and any process below those that has ".mounts" on its command line. If the editor can't be told from a shell's other children, they're all hung up.
+5. It runs nothing but my editor, and only reads my snapshot, my tables and my prepared list. It signals only the editor, any process below the editor or its script that has ".mounts" on its command line, and the processes that lead down to those. If the editor can't be told from a shell's other children, they're all hung up.
 6. A mistake in my edit gives me no steps, and doesn't cost me the edit. Nor does an interruption, or a failure to write the steps.
 7. Every mount in my tables is listed once, under a name of its own, with the propagation that its table gives.
 8. No step empties a group that has a peer both in the snapshot and in my list, but for one group of each ring that it would take an extra step to keep.
