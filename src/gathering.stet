@@ -15,8 +15,8 @@
 import ./lasting { Lasting }
 import ./model { State, Step }
 import ./mounts
-import ./shortest { Plan }
 import ./search
+import ./shortest { Plan }
 import ./single_visits
 import ./tabled { TabledSteps }
 import ./ties { Ties }

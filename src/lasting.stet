@@ -7,6 +7,7 @@ import ./model { State, Step }
 import ./mounts
 import ./ties { Ties }
 
+// The groups are frozen so that two of these, with and without the open rings, can share them.
 pub type Lasting {
   pub readonly start: read State,
   pub readonly goal: read State,

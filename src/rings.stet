@@ -4,7 +4,7 @@ import ./bound { RingGroup, LockedRings }
 import ./model
 import ./moves { Moves, move_of, passes_along }
 
-// Returns each ring's trail, and the same rings as bound.stet takes them.
+// Returns each locked ring's trail, and the same rings as bound.stet takes them.
 pub fn find_locked_rings(moves: Moves, waiting: Set<Text>) -> (List<List<Text>>, LockedRings) {
   proved require are_all_in_rings(moves, waiting), are_all_locked(moves, waiting)
   claim are_rings(moves, result.0, waiting), covers(result.0, waiting)

@@ -192,7 +192,7 @@ fn Schedule.send_spare_peers(edit self, moves: Moves) {
 }
 
 // Only rings are left by now. A group that keeps no slave lets its peer go first, and is empty
-// until its ring has turned. Returns each group of those rings, with the one that went first.
+// until its ring has turned. Returns each group of those open rings, with the one that went first.
 fn Schedule.turn_open_rings(edit self, moves: Moves) -> Map<Text, Text> {
   proved require @is_stuck(moves), @stand_in is none, are_all_in_rings(moves, @waiting)
   claim @is_stuck(moves), @stand_in is none, are_all_in_rings(moves, @waiting)
