@@ -156,12 +156,6 @@ fn run(source: Source, by_table: Bool) -> u8 {
 
   outcome = print_plan(snapshot, desired, by_table)
   prove if desired == snapshot.state { outcome is :nothing_to_change and io.printed() == "" }
-  prove if outcome is not :incomplete(_) {
-    last user.any_editor returned :saved(saved)
-      and io.printed() is some(printed)
-      and is_plan(snapshot, saved, printed, by_table)
-  }
-
   if outcome is :incomplete(_) { draft.hand_back() } else { draft.discard() }
   outcome.report()
 }
@@ -236,6 +230,11 @@ fn print_plan(snapshot: Snapshot, goal: State, by_table: Bool) -> Outcome {
     io.printed() is some(printed)
       and is_printout(printed, planned, by_table)
       and model.is_best_way(snapshot, planned, goal)
+      and every saved: [u8] {
+        if listing.is_good_edit(saved, snapshot, goal) {
+          is_plan(snapshot, saved, printed, by_table)
+        }
+      }
   }
 
   claim if snapshot.state == goal { result is :nothing_to_change and io.printed() == "" }
