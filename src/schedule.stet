@@ -126,6 +126,8 @@ fn Schedule.send(edit self, moves: Moves, first: Text) {
     action = @pending.swap_remove(mount) else continue
     @route.push(Step { mount, action })
     if action is :share(group) and @waiting.swap_remove(group) {
+      // Only held groups wait, so the lookup can't fail.
+      prove moves.held_peers.has(group)
       ready.extend(moves.held_peers[group])
     }
   }
@@ -249,6 +251,10 @@ fn Schedule.free_trail(edit self, moves: Moves, trail: [Text]) {
   claim every group in trail { not @waiting.has(group) }
 
   @send(moves, moves.replacements[trail[trail.size - 1]])
+
+  // The last group has its replacement, and a group only waits while its source does.
+  prove not @waiting.has(trail[trail.size - 1])
+  prove every i in 1..trail.size { not @waiting.has(trail[i - 1]) or @waiting.has(trail[i]) }
   prove every i in 0..trail.size { not @waiting.has(trail[i]) } by {
     passes_along(trail, group => @waiting.has(group), i, trail.size - 1)
   }
